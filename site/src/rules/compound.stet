@@ -1,0 +1,78 @@
+// A compound, and the one place where its spelling is worked out.
+import json { Json }
+import ./noun { Gender, Noun, Spelling, is_vowel, without_last_vowel }
+
+// A part that has another after it. Its form is always one that its noun lists.
+pub data Link { noun: Noun, form: Spelling } where noun.forms.has(form)
+pub Link is Json
+
+// What happens to a noun when it joins.
+pub table Change | label: Str {
+  stays          | "Stays the same"
+  adds_s         | "Adds an s"
+  loses_vowel    | "Loses a vowel"
+  other          | "Another change"
+}
+
+pub fn Link.change(self) -> Change {
+  if @form == @noun.word { return :stays }
+  if @form == "{@noun.word}s" { return :adds_s }
+  if without_last_vowel(@noun.word) == @form { :loses_vowel } else { :other }
+}
+
+// "arbete" becomes "arbets", so it's as fair to say that it loses a vowel as that it adds an s.
+pub fn Link.shows(self, change: Change) -> Bool {
+  swaps_vowel_for_s = without_last_vowel(@noun.word) is some(stem) and @form == "{stem}s"
+  change == @change() or (swaps_vowel_for_s and change != :stays)
+}
+
+// The letters that the noun and its form both begin with.
+pub fn Link.stem(self) -> Str { @form.common_prefix(@noun.word) }
+
+// A compound stores no spelling or gender, so neither can disagree with its parts.
+pub data Compound { links: List<Link>, last: Noun, english: Text } where links.size >= 1
+pub Compound is Json
+
+// Writes texts one after another, with nothing between them.
+pub fn joined(texts: [Text]) -> Text {
+  claim result.bytes == texts.flat_map(text => text.bytes)
+
+  var whole = ""
+  for text in texts { whole.add(text) }
+  whole
+}
+
+// How each part is written in this compound.
+pub fn Compound.pieces(self) -> List<Text> {
+  var pieces: List<Text> = @links.map(link => link.form)
+  pieces.push(@last.word)
+  pieces
+}
+
+pub fn Compound.spelling(self) -> Text {
+  // No letter is ever added, dropped or changed at a join.
+  claim result.bytes == @links.flat_map(link => link.form.bytes) + @last.word.bytes
+
+  joined(@pieces())
+}
+
+pub fn Compound.gender(self) -> Gender { @last.gender }
+
+pub fn Compound.name(self) -> Text { "{@gender().name} {@spelling()}" }
+
+pub fn Compound.nouns(self) -> List<Noun> { @links.map(link => link.noun) + [@last] }
+
+pub fn Compound.has_noun(self, name: Str) -> Bool {
+  @last.name() == name or @links.any(link => link.noun.name() == name)
+}
+
+// Swedish writes "troll" + "lykta" as "trollykta". Dropping that l would be a guess, so the
+// glossary refuses such a compound until the team has listed the shorter form.
+pub fn Compound.has_triple_consonant(self) -> Bool {
+  letters = @spelling().char_list()
+  for i in 2..letters.size {
+    if letters[i - 2] == letters[i - 1] == letters[i] and not is_vowel(letters[i]) { return true }
+  }
+
+  false
+}

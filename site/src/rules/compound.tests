@@ -1,0 +1,29 @@
+import ./words { drake, egg, join, plain, skaft, strid, yxa }
+
+fn link(word: Str, form: Str) -> Link { Link { noun: plain(word, form), form } }
+
+test "a compound is spelled from its joining forms, and takes its last part's article" {
+  expect join([drake, egg]).name() == "ett drakägg"
+  expect join([egg, drake]).name() == "en äggdrake"
+  expect join([strid, yxa, skaft]).name() == "ett stridsyxskaft"
+}
+
+test "a joining form is described by how it differs from its noun" {
+  expect link("eld", "eld").change() == :stays
+  expect link("is", "is").change() == :stays
+  expect link("strid", "strids").change() == :adds_s
+  expect link("drake", "drak").change() == :loses_vowel
+  expect link("gata", "gatu").change() == :other
+  expect link("troll", "trol").change() == :other
+}
+
+test "a form that swaps its vowel for an s shows both changes" {
+  expect Change.all.filter(change => link("arbete", "arbets").shows(change))
+    == [:adds_s, :loses_vowel, :other]
+  expect Change.all.filter(change => link("strid", "strids").shows(change)) == [:adds_s]
+}
+
+test "three of one consonant are noticed, but two aren't" {
+  expect join([plain("troll", "troll"), plain("lykta", "lykt")]).has_triple_consonant()
+  expect not join([plain("troll", "trol"), plain("lykta", "lykt")]).has_triple_consonant()
+}

@@ -1,0 +1,64 @@
+// A noun as the team enters it.
+import json { Json }
+import unicode
+
+// A gender is named after its indefinite article.
+pub type Gender = en | ett
+pub Gender is Json
+
+pub type Spelling = Text where not it.is_empty()
+
+// `forms` are the shapes that the noun takes before another part, such as "drak" for "drake". A
+// noun that has none can only end a compound, since the page never makes a form up.
+pub data Noun { gender: Gender, word: Spelling, forms: List<Spelling>, english: Text }
+pub Noun is Json
+
+// The name includes the article, because "en lag" (a law) and "ett lag" (a team) are two nouns.
+pub fn Noun.name(self) -> Text { "{@gender.name} {@word}" }
+
+// Capitals don't count, and nor does the way that a keyboard happens to encode å, ä and ö. Game
+// text is full of soft hyphens, which nobody can see, so those are dropped too.
+pub fn tidy(typed: Str) -> Text {
+  var visible = ""
+  for letter in typed.chars {
+    if not unicode.is_default_ignorable(letter) { visible.push_char(letter) }
+  }
+
+  unicode.nfc(unicode.lower(unicode.trim(visible)))
+}
+
+// Returns none unless the text is a single word.
+pub fn read_word(typed: Str) -> Spelling? {
+  word = tidy(typed)
+  if not word.char_list().all(unicode.is_letter) { return none }
+  Spelling.of(word)
+}
+
+// Dictionaries write a joining form with a hyphen at its end, so that's allowed.
+pub fn read_form(typed: Str) -> Spelling? { read_word(tidy(typed).trim_suffix("-")) }
+
+pub fn is_vowel(letter: Char) -> Bool { "aeiouyåäöé".char_list().has(letter) }
+
+// Returns none if the word doesn't end in a vowel.
+pub fn without_last_vowel(word: Str) -> Str? {
+  var rest = word
+  if is_vowel(try rest.next_back()) { rest } else { none }
+}
+
+test "a word is read without its capitals, spaces or invisible characters" {
+  expect read_word(" Ägg\u{a0}") == "ägg"
+  expect read_word("a\u{308}gg") == "ägg"
+  expect read_word("dra\u{ad}ke") == "drake"
+  expect read_form("Drak- ") == "drak"
+}
+
+test "anything but a single word is refused" {
+  expect read_word(each("", " ", "drak ägg", "drak-", "r2d2", "=a")) is none
+  expect read_form("-") is none
+}
+
+test "only a vowel is taken off the end of a word" {
+  expect without_last_vowel("drake") == "drak"
+  expect without_last_vowel("trä") == "tr"
+  expect without_last_vowel(each("strid", "")) is none
+}

@@ -1,0 +1,20 @@
+// The nouns and compounds that the rules' tests share.
+import ./compound { Compound, Link }
+import ./noun { Noun }
+
+pub const drake = Noun { gender: :en, word: "drake", forms: ["drak"], english: "dragon" }
+pub const egg = Noun { gender: :ett, word: "ägg", forms: ["ägg", "äggs"], english: "egg" }
+pub const strid = Noun { gender: :en, word: "strid", forms: ["strids"], english: "battle" }
+pub const yxa = Noun { gender: :en, word: "yxa", forms: ["yx"], english: "axe" }
+pub const skaft = Noun { gender: :ett, word: "skaft", forms: [], english: "handle" }
+
+// Joins the nouns, each by the first of its forms.
+pub fn join(nouns: [Noun], english: Str = "item") -> Compound {
+  links = nouns[..nouns.size - 1].map(noun => Link { noun, form: noun.forms[0] })
+  Compound { links, last: nouns[nouns.size - 1], english }
+}
+
+// An en word that has one joining form.
+pub fn plain(word: Str, form: Str) -> Noun {
+  Noun { gender: :en, word, forms: [form], english: word }
+}
