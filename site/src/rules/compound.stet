@@ -1,6 +1,6 @@
 // A compound, and the one place where its spelling is worked out.
 import json { Json }
-import ./noun { Gender, Noun, Spelling, is_vowel, without_last_vowel }
+import ./noun { Gender, Noun, NounId, Spelling, is_vowel, without_last_vowel }
 
 // A part that has another after it. Its form is always one that its noun lists.
 pub data Link { noun: Noun, form: Spelling } where noun.forms.has(form)
@@ -62,8 +62,8 @@ pub fn Compound.name(self) -> Text { "{@gender().name} {@spelling()}" }
 
 pub fn Compound.nouns(self) -> List<Noun> { @links.map(link => link.noun) + [@last] }
 
-pub fn Compound.has_noun(self, name: Str) -> Bool {
-  @last.name() == name or @links.any(link => link.noun.name() == name)
+pub fn Compound.has_noun(self, id: NounId) -> Bool {
+  @last.id() == id or @links.any(link => link.noun.id() == id)
 }
 
 // Swedish writes "troll" + "lykta" as "trollykta". Dropping that l would be a guess, so the

@@ -13,7 +13,12 @@ pub type Spelling = Text where not it.is_empty()
 pub data Noun { gender: Gender, word: Spelling, forms: List<Spelling>, english: Text }
 pub Noun is Json
 
-// The name includes the article, because "en lag" (a law) and "ett lag" (a team) are two nouns.
+// The gender helps tell nouns apart, because "en lag" (a law) isn't "ett lag" (a team).
+pub data NounId { gender: Gender, word: Text }
+pub NounId is Json
+
+pub fn Noun.id(self) -> NounId { NounId { gender: @gender, word: @word } }
+
 pub fn Noun.name(self) -> Text { "{@gender.name} {@word}" }
 
 // Capitals don't count, and nor does the way that a keyboard happens to encode å, ä and ö. Game

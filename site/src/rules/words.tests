@@ -1,5 +1,6 @@
 // The nouns and compounds that the rules' tests share.
 import ./compound { Compound, Link }
+import ./glossary { Glossary }
 import ./noun { Noun }
 
 pub const drake = Noun { gender: :en, word: "drake", forms: ["drak"], english: "dragon" }
@@ -17,4 +18,18 @@ pub fn join(nouns: [Noun], english: Str = "item") -> Compound {
 // An en word that has one joining form.
 pub fn plain(word: Str, form: Str) -> Noun {
   Noun { gender: :en, word, forms: [form], english: word }
+}
+
+// A glossary of these compounds and their nouns.
+pub fn glossary_of(compounds: [Compound]) -> Glossary {
+  var glossary = Glossary()
+  for compound in compounds {
+    for noun in compound.nouns() {
+      if not glossary.nouns.has(noun.id()) { glossary.add_noun(noun) }
+    }
+
+    glossary.approve(compound)
+  }
+
+  glossary
 }

@@ -1,0 +1,74 @@
+import ./words { drake, egg, glossary_of, join, plain, strid, yxa }
+
+fn names(glossary: Glossary) -> List<Text> { glossary.compounds.map(compound => compound.name()) }
+
+fn eggs() -> Glossary { glossary_of([join([drake, egg]), join([egg, yxa])]) }
+
+test "a word can be entered once for each gender" {
+  var glossary = eggs()
+  expect glossary.add_noun(Noun { ..drake, english: "kite" }) fails :noun_exists("en drake")
+  glossary.add_noun(Noun { ..drake, gender: :ett })
+  expect glossary.nouns.size == 4
+}
+
+test "a compound is refused if its noun isn't in the glossary, or it has a triple consonant" {
+  var glossary = eggs()
+  expect glossary.approve(join([strid, yxa])) fails :out_of_date
+  glossary.add_noun(plain("gula", "gul"))
+  expect glossary.approve(join([egg, plain("gula", "gul")])) fails :triple_consonant("ägggula")
+}
+
+test "the same nouns join in a second way only for a second meaning" {
+  var glossary = eggs()
+  with_s = Compound { links: [Link { noun: egg, form: "äggs" }], last: yxa, english: "item" }
+  expect glossary.approve(join([egg, yxa], english: "other")) fails :compound_exists("äggyxa")
+  expect glossary.approve(with_s) fails :compound_exists("äggyxa")
+  glossary.approve(Compound { ..with_s, english: "other" })
+  expect names(glossary) == ["ett drakägg", "en äggyxa", "en äggsyxa"]
+}
+
+test "a noun can be removed once no compound uses it" {
+  var glossary = eggs()
+  expect glossary.remove_noun(drake.id()) fails :noun_in_use("drakägg")
+  glossary.withdraw(join([drake, egg]))
+  glossary.remove_noun(drake.id())
+  expect glossary.nouns.values() == [egg, yxa]
+}
+
+test "compounds follow a corrected gender, word or form" {
+  var glossary = eggs()
+  glossary.change_noun(egg, Noun { ..egg, gender: :en, word: "egg", forms: ["äggs", "egg"] })
+  expect names(glossary) == ["en drakegg", "en eggyxa"]
+}
+
+test "a form that's in use isn't replaced by a guess" {
+  var glossary = eggs()
+  expect glossary.change_noun(egg, Noun { ..egg, forms: ["äggs"] }) fails :form_in_use(
+    "ägg",
+    "äggyxa",
+  )
+  expect glossary.change_noun(egg, Noun { ..egg, forms: ["ägge"] }) fails :form_in_use("ägg", _)
+  expect glossary.change_noun(drake, Noun { ..drake, forms: ["a", "b"] }) fails :form_in_use(
+    "drak",
+    _,
+  )
+}
+
+test "a change to an entry that has changed meanwhile is refused" {
+  var glossary = eggs()
+  glossary.change_noun(drake, Noun { ..drake, english: "kite" })
+  expect glossary.change_noun(drake, Noun { ..drake, english: "wyrm" }) fails :out_of_date
+  expect glossary.change_compound(join([drake, egg]), join([yxa, egg])) fails :out_of_date
+}
+
+test "a changed compound keeps its place" {
+  var glossary = eggs()
+  glossary.change_compound(join([drake, egg]), join([yxa, egg]))
+  expect names(glossary) == ["ett yxägg", "en äggyxa"]
+}
+
+test "a saved glossary isn't loaded if a compound has a form that its noun doesn't list" {
+  saved = json.encode(eggs())
+  expect json.try_decode<Glossary>(saved) == eggs()
+  expect json.try_decode<Glossary>(saved.replace(`"form":"drak"`, `"form":"draks"`)) is none
+}
