@@ -1,0 +1,185 @@
+// The glossary as a CSV file, which is how a team shares it. Each row is a noun or a compound:
+//
+//     swedish,    article, joining forms, english
+//     kung,       en,      kunga kungs,   king
+//     kungs + örn,,,                      golden eagle
+//
+// Where a piece of a compound could be either of two nouns, it names one, as in "lag (ett lag)".
+import csv
+import unicode
+import ./compound { Compound, Link }
+import ./glossary { Glossary }
+import ./noun { Gender, Noun, Spelling, read_form, read_word, tidy }
+
+const headings: List<Text> = ["swedish", "article", "joining forms", "english"]
+
+data Row { line: Int, swedish: Text, article: Text, forms: Text, english: Text }
+data BadRow { message: Text }
+
+pub data Problem { line: Int, message: Text }
+
+// `glossary` has every row that isn't among the `problems`.
+pub data Imported { glossary: Glossary, problems: List<Problem> }
+
+// Adds the sheet's rows to `base`. A row that's already there isn't a problem.
+pub fn read_sheet(text: Str, base: Glossary) -> Imported {
+  var rows = read_rows(text) catch problem {
+    return Imported { glossary: base, problems: [problem] }
+  }
+
+  var glossary = base, problems = List<Problem>()
+
+  // Nouns go first, since a compound may be listed before its parts.
+  rows.sort_by(row => row.is_compound())
+  for row in rows {
+    add_row(edit glossary, row) catch bad {
+      problems.push(Problem { line: row.line, message: bad.message })
+    }
+  }
+
+  Imported { glossary, problems: problems.sorted_by(problem => problem.line) }
+}
+
+fn read_rows(text: Str) -> List<Row> fails Problem {
+  separator = csv.guess_separator(text)
+  strict = csv.repair(text, separator)
+  var reader = csv.reader(strict, separator)
+  names = (next_cells(edit reader) else []).map(name => tidy(name))
+  columns = headings.filter_map(heading => names.find(heading))
+  if columns.size < headings.size {
+    fail Problem { line: 1, message: "The first row needs these headings: {headings.join(", ")}." }
+  }
+
+  var rows = List<Row>()
+  while next_cells(edit reader) is some(cells) {
+    // A spreadsheet may leave off the empty cells at the end of a row.
+    wanted = columns.map(column => unicode.trim(cells.get(column) else ""))
+    if wanted.all(cell => cell.is_empty()) { continue }
+    [swedish, article, forms, english] = wanted else panic("there are four headings")
+    rows.push(Row {
+      line: reader.line,
+      swedish,
+      article: tidy(article),
+      forms,
+      english: csv.unescape_formula(english),
+    })
+  }
+
+  rows
+}
+
+fn next_cells(edit reader: csv.Reader) -> List<Text>? fails Problem {
+  has_row = reader.next() catch error {
+    fail Problem { line: error.line, message: "This isn't valid CSV. Check its quotation marks." }
+  }
+
+  if has_row { reader.row } else { none }
+}
+
+fn Row.is_compound(self) -> Bool { @swedish.has('+') }
+
+fn add_row(edit glossary: Glossary, row: Row) fails BadRow {
+  if row.english.is_empty() { fail BadRow { message: "“{row.swedish}” has no English." } }
+  if row.is_compound() {
+    compound = row.compound(glossary)
+    if glossary.compounds.has(compound) { return }
+    glossary.approve(compound) catch refusal { fail BadRow { message: refusal.message() } }
+  } else {
+    noun = row.noun()
+    if glossary.nouns.get(noun.id()) == noun { return }
+    glossary.add_noun(noun) catch refusal { fail BadRow { message: refusal.message() } }
+  }
+}
+
+fn Row.noun(self) -> Noun fails BadRow {
+  word = read_word(@swedish) else fail BadRow { message: "“{@swedish}” isn't a single word." }
+  gender = Gender.from_name(@article) else fail BadRow { message: "“{word}” needs en or ett." }
+  var forms = List<Spelling>()
+  for typed in unicode.words(@forms.replace(",", " ").replace("/", " ")) {
+    form = read_form(typed) else fail BadRow { message: "“{typed}” isn't a joining form." }
+    if not forms.has(form) { forms.push(form) }
+  }
+
+  Noun { gender, word, forms, english: @english }
+}
+
+fn Row.compound(self, glossary: Glossary) -> Compound fails BadRow {
+  var pieces = @swedish.split('+').list().map(read_piece)
+  ending = pieces.pop() else panic("a split has at least one part")
+  last = ending.choose(nouns_spelled(glossary, ending.spelling), "is spelled")
+  if not @article.is_empty() and @article != last.gender.name {
+    fail BadRow { message: "“{@swedish}” ends in “{last.name()}”, so it can't take “{@article}”." }
+  }
+
+  links = pieces.map(piece => {
+    noun = piece.choose(nouns_joining_as(glossary, piece.spelling), "joins as")
+    Link { noun, form: piece.spelling }
+  })
+
+  Compound { links, last, english: @english }
+}
+
+data Piece { spelling: Text, noun_name: Text? }
+
+fn read_piece(typed: Str) -> Piece {
+  (spelling, note) = typed.cut('(')
+  Piece {
+    spelling: tidy(spelling).trim_suffix("-"),
+    noun_name: note.map(name => tidy(name.replace(")", ""))),
+  }
+}
+
+fn Piece.choose(self, nouns: [Noun], verb: Str) -> Noun fails BadRow {
+  match nouns.filter(noun => @noun_name is none or @noun_name == noun.name()) {
+    [] => fail BadRow { message: "No noun {verb} “{@spelling}”." }
+    [noun] => noun
+    [first, ..] => fail BadRow {
+      message: "More than one noun {verb} “{@spelling}”. Say which, as in “{@spelling} ({first.name()})”.",
+    }
+  }
+}
+
+fn nouns_where(glossary: Glossary, is_wanted: fn(Noun) -> Bool) -> List<Noun> {
+  var found = List<Noun>()
+  for _, noun in glossary.nouns {
+    if is_wanted(noun) { found.push(noun) }
+  }
+
+  found
+}
+
+fn nouns_spelled(glossary: Glossary, word: Str) -> List<Noun> {
+  nouns_where(glossary, noun => noun.word == word)
+}
+
+fn nouns_joining_as(glossary: Glossary, form: Str) -> List<Noun> {
+  nouns_where(glossary, noun => noun.forms.any(listed => listed == form))
+}
+
+pub fn write_sheet(glossary: Glossary) -> Text {
+  var writer = csv.Writer.for_people(',')
+  writer.write_row(headings)
+  for _, noun in glossary.nouns {
+    writer.write_row([noun.word, noun.gender.name, noun.forms.join(" "), noun.english])
+  }
+
+  for compound in glossary.compounds {
+    writer.write_row([write_pieces(glossary, compound), "", "", compound.english])
+  }
+
+  // Without the byte order mark, Excel garbles å, ä and ö.
+  "\u{feff}{writer.take_text()}"
+}
+
+fn write_pieces(glossary: Glossary, compound: Compound) -> Text {
+  var pieces = compound.links.map(
+    link => write_piece(link.form, link.noun, nouns_joining_as(glossary, link.form))
+  )
+  last = compound.last
+  pieces.push(write_piece(last.word, last, nouns_spelled(glossary, last.word)))
+  pieces.join(" + ")
+}
+
+fn write_piece(spelling: Str, noun: Noun, candidates: [Noun]) -> Text {
+  if candidates.size > 1 { "{spelling} ({noun.name()})" } else { spelling }
+}

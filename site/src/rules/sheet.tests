@@ -1,0 +1,57 @@
+import ./words { drake, egg, glossary_of, join, plain }
+
+const header = "swedish,article,joining forms,english\n"
+
+fn problems(rows: Str) -> List<Text> {
+  base = glossary_of([join([drake, egg])])
+  read_sheet(header + rows, base).problems.map(problem => "{problem.line}: {problem.message}")
+}
+
+test "a sheet from a Swedish spreadsheet is read, whatever its order" {
+  text = "English;Swedish;Article;Joining forms;Notes\r\nitem;Drak- + ägg;ett\r\n;;;;\r\n"
+    + "dragon;drake;EN;drak-;big\r\negg;ägg;ett;ägg, äggs, ägg\r\n"
+  expect read_sheet(text, Glossary())
+    == Imported { glossary: glossary_of([join([drake, egg])]), problems: [] }
+}
+
+test "each bad row is reported by its line, and the rest are kept" {
+  rows = "drake + ägg,,,x\ntvå ord,en,,x\nyxa,den,,axe\neld,en,eld,fire\nis,en,i5,ice\nis,en,is,\n"
+  expect problems(rows) == [
+    "2: No noun joins as “drake”.",
+    "3: “två ord” isn't a single word.",
+    "4: “yxa” needs en or ett.",
+    "6: “i5” isn't a joining form.",
+    "7: “is” has no English.",
+  ]
+  expect read_sheet(header + rows, Glossary()).glossary.nouns.size == 1
+}
+
+test "a row may repeat the glossary, but not contradict it" {
+  expect problems("drake,en,drak,dragon\ndrak + ägg,,,item") == []
+  expect problems("drake,en,draks,dragon") == ["2: The glossary already has “en drake”."]
+  expect problems("ägg + drake,ett,,x")
+    == ["2: “ägg + drake” ends in “en drake”, so it can't take “ett”."]
+  expect problems("+,,,x") == ["2: No noun is spelled “”."]
+}
+
+test "a noun with no joining form isn't given one" {
+  expect problems("eld,en,,fire\neld + drake,,,x") == ["3: No noun joins as “eld”."]
+}
+
+test "a file that isn't a glossary changes nothing" {
+  imported = read_sheet(each("", "name,age\nAda,36", header + `"drake,en`), Glossary())
+  expect imported.problems.size == 1 and imported.glossary == Glossary()
+}
+
+test "nouns that are spelled alike are told apart, and read back" {
+  (law, team) = (plain("lag", "lag"), Noun { ..plain("lag", "lag"), gender: :ett })
+  glossary = glossary_of([join([law, team], english: "=1, \"odd\"")])
+  expect write_sheet(glossary).contains("lag (en lag) + lag (ett lag)")
+  expect read_sheet(write_sheet(glossary), Glossary()).glossary == glossary
+  expect read_sheet(header + "lag + lag,,,x", glossary).problems[0].message
+    == "More than one noun is spelled “lag”. Say which, as in “lag (en lag)”."
+}
+
+test "no row makes the reader panic" (cells: List<Text>) {
+  _ = problems(cells.join(each(",", " + ")) + ",,,x")
+}
