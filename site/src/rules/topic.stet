@@ -1,0 +1,28 @@
+// What a learner has records for. Every miss is traced to one of these.
+import json { Json }
+import ./noun { NounId }
+
+pub table Skill | label: Str {
+  split         | "Split"
+  link          | "Linking letter"
+  gender        | "Gender"
+  spelling      | "Spelling"
+}
+
+pub Skill is Json
+
+pub table Habit | label: Str                            | cure: Str {
+  spaces        | "Writing the parts as separate words" | "English leaves a space. Swedish closes it."
+  hyphens       | "Joining the parts with a hyphen"     | "Ordinary nouns join without one."
+  missing_s     | "Leaving out the linking s"           | "Learn the s along with the noun."
+  extra_s       | "Adding an s that doesn't belong"     | "Many nouns join without one."
+  kept_vowel    | "Keeping a vowel that should go"      | "A final a or e often drops or changes."
+  stray_s       | "Cutting before the linking s"        | "The s stays with the part before it."
+}
+
+pub Habit is Json
+
+pub type Topic = part(noun: NounId, skill: Skill) | habit(Habit)
+pub Topic is Json
+
+pub fn Topic.is_gender(self) -> Bool { self is :part(_, :gender) }

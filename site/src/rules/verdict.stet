@@ -1,0 +1,95 @@
+// What was right and wrong in an answer, and which records that counts for.
+import ./compound { Compound, Link }
+import ./noun { Gender, Noun }
+import ./topic { Habit, Skill, Topic }
+
+// One thing that was noticed about how a word was written or cut. The article isn't among them.
+pub type Finding =
+  | one_word
+  | spaced
+  | hyphenated
+  | spelled(Noun)
+  | misspelled(noun: Noun, written: Text)
+  | linked(Link)
+  | mislinked(link: Link, written: Text)
+  | cut_out(Noun)
+  | miscut(Noun)
+  | s_kept
+  | s_strayed(Link)
+  | change_named(Link)
+  | change_misnamed(Link)
+
+pub fn Finding.is_right(self) -> Bool {
+  self is :one_word | :spelled(_) | :linked(_) | :cut_out(_) | :s_kept | :change_named(_)
+}
+
+pub fn Finding.skill(self) -> Skill {
+  match self {
+    :one_word | :spaced | :hyphenated | :cut_out(_) | :miscut(_) | :s_kept | :s_strayed(_) => :split
+    :linked(_) | :mislinked(_, _) | :change_named(_) | :change_misnamed(_) => :link
+    :spelled(_) | :misspelled(_, _) => :spelling
+  }
+}
+
+// The records that this counts for, or against.
+pub fn Finding.topics(self) -> List<Topic> {
+  claim not result.is_empty()
+  claim every topic in result { not topic.is_gender() }
+
+  match self {
+    :one_word => [:habit(:spaces), :habit(:hyphens)]
+    :spaced => [:habit(:spaces)]
+    :hyphenated => [:habit(:hyphens)]
+    :s_kept | :s_strayed(_) => [:habit(:stray_s)]
+    :spelled(noun) | :misspelled(noun, _) => [:part(noun.id(), :spelling)]
+    :cut_out(noun) | :miscut(noun) => [:part(noun.id(), :split)]
+    :change_named(link) | :change_misnamed(link) => link_topics(link, none)
+    :linked(link) => link_topics(link, tempting_habit(link))
+    :mislinked(link, written) => link_topics(link, habit_behind(link, written))
+  }
+}
+
+fn link_topics(link: Link, habit: Habit?) -> List<Topic> {
+  part = Topic.part(link.noun.id(), :link)
+  if habit is some(known) { [part, :habit(known)] } else { [part] }
+}
+
+// The habit that someone has to resist to write this link.
+pub fn tempting_habit(link: Link) -> Habit? {
+  match link.change() {
+    :stays => :extra_s
+    :adds_s => :missing_s
+    :loses_vowel => :kept_vowel
+    :other => none
+  }
+}
+
+fn habit_behind(link: Link, written: Str) -> Habit? {
+  if "{written}s" == link.form { return :missing_s }
+  if written == "{link.form}s" { return :extra_s }
+  if written == link.noun.word and link.shows(:loses_vowel) { :kept_vowel } else { none }
+}
+
+// `reading` is the compound that the answer was marked against. It's the one that was asked, unless
+// the learner found another split that the glossary supports.
+pub data Verdict { reading: Compound, findings: List<Finding>, article: Gender }
+
+pub fn Verdict.has_right_article(self) -> Bool { @article == @reading.gender() }
+
+pub fn Verdict.is_right(self) -> Bool {
+  @has_right_article() and @findings.all(finding => finding.is_right())
+}
+
+pub type Mark = right | missed | unmarked
+
+pub fn Verdict.mark(self, skill: Skill) -> Mark {
+  if skill == :gender {
+    return if @has_right_article() { :right } else { :missed }
+  }
+
+  if @findings.any(finding => finding.skill() == skill and not finding.is_right()) {
+    return :missed
+  }
+
+  if @findings.any(finding => finding.skill() == skill) { :right } else { :unmarked }
+}
