@@ -1,0 +1,63 @@
+// Shares out the letters that a learner wrote among the parts that they were meant to be. This only
+// decides which part a miss is traced to, and never whether an answer is right.
+import ./compound { joined }
+
+pub fn align(written: Str, expected: [Text]) -> List<Text> {
+  require expected.size >= 1
+  claim result.size == expected.size
+  claim result.flat_map(piece => piece.bytes) == written.bytes
+  claim if written.bytes == expected.flat_map(piece => piece.bytes) { result == expected }
+
+  if written == joined(expected) { return expected }
+  if expected.size == 1 { return [written] }
+  earlier = expected[..expected.size - 1]
+  (start, ending) = best_cut(written, joined(earlier), expected[expected.size - 1])
+  var pieces = align(start, earlier)
+  pieces.push(ending)
+  pieces
+}
+
+// In a tie the ending is kept whole, since a linking letter belongs to the part before it.
+fn best_cut(written: Str, start: Str, ending: Str) -> (Text, Text) {
+  claim result.0.bytes + result.1.bytes == written.bytes
+
+  var best: (Text, Text) = (written, "")
+  var lowest = (Int.max_value(), 0)
+  for at in 0..=written.size {
+    left = written.slice(0, at) else continue
+    right = written.slice(at, written.size) else continue
+    ending_cost = edit_distance(right, ending)
+    cost = (edit_distance(left, start) + ending_cost, ending_cost)
+    if cost < lowest { (best, lowest) = ((left, right), cost) }
+  }
+
+  best
+}
+
+// The fewest letters to add, drop or change to turn one text into the other.
+fn edit_distance(from: Str, to: Str) -> Int {
+  letters = to.char_list()
+  var above: List<Int> = List.filled_by(letters.size + 1, i => i)
+  for letter in from.chars {
+    var row: List<Int> = [above[0] + 1]
+    for i, other in letters {
+      changing = above[i] + (if letter == other { 0 } else { 1 })
+      row.push(min(changing, min(above[i + 1], row[i]) + 1))
+    }
+
+    above = row
+  }
+
+  above[letters.size]
+}
+
+expect edit_distance("kitten", "sitting") == 3
+expect edit_distance("agg", "ägg") == 1
+
+test "a letter that's added or missing at a join goes to the part before it" {
+  expect align("drakeägg", ["drak", "ägg"]) == ["drake", "ägg"]
+  expect align("drakeeld", ["drak", "eld"]) == ["drake", "eld"]
+  expect align("tidstopp", ["tids", "stopp"]) == ["tid", "stopp"]
+  expect align("stridyxaskaft", ["strids", "yx", "skaft"]) == ["strid", "yxa", "skaft"]
+  expect align("drak", ["drak", "ägg"]) == ["drak", ""]
+}

@@ -1,0 +1,41 @@
+import ./topic { Skill }
+import ./verdict { Mark, Verdict }
+import ./words { drake, egg, join, skaft, strid, yxa }
+
+// The marks for the split, the linking letter and the spelling of "drakägg".
+fn marks(written: Str) -> List<Mark> {
+  reading = join([drake, egg])
+  verdict = Verdict { reading, findings: mark_building(reading, written), article: :ett }
+  [Skill.split, Skill.link, Skill.spelling].map(skill => verdict.mark(skill))
+}
+
+fn misses(compound: Compound, written: Str) -> List<Finding> {
+  mark_building(compound, written).filter(finding => not finding.is_right())
+}
+
+test "the split and the linking letter are marked separately" {
+  expect marks("drakägg") == [:right, :right, :right]
+  expect marks(each("drak ägg", "drak-ägg", "drak\u{a0}ägg", "drak – ägg"))
+    == [:missed, :right, :right]
+  expect marks(each("drakeägg", "draksägg")) == [:right, :missed, :right]
+  expect marks("drake ägg") == [:missed, :missed, :right]
+}
+
+test "a typing slip isn't taken for a wrong linking letter" {
+  expect marks("drakagg") == [:right, :right, :missed]
+  expect marks("darkägg") == [:right, :unmarked, :missed]
+  expect marks(each("ägg", "")) == [:unmarked, :unmarked, :missed]
+}
+
+test "a miss is traced to the part that it's in" {
+  handle = join([strid, yxa, skaft])
+  expect misses(handle, "stridyxskaft") == [:mislinked(handle.links[0], "strid")]
+  expect misses(handle, "stridsyxaskaft") == [:mislinked(handle.links[1], "yxa")]
+  expect misses(handle, "stridsyxskafft") == [:misspelled(skaft, "skafft")]
+  expect misses(handle, "stridsyx skaft") == [:spaced]
+  expect misses(handle, "stridsyx-skaft") == [:hyphenated]
+}
+
+test "anything can be marked" (written: Text) {
+  expect marks(written).has(:missed) == (written != "drakägg")
+}
