@@ -44,7 +44,13 @@ pub fn joined(texts: [Text]) -> Text {
 
 // How each part is written in this compound.
 pub fn Compound.pieces(self) -> List<Text> {
-  var pieces: List<Text> = @links.map(link => link.form)
+  claim result.flat_map(piece => piece.bytes)
+    == @links.flat_map(link => link.form.bytes) + @last.word.bytes
+  claim result.size == @links.size + 1 and result[@links.size] == @last.word
+  claim every i in 0..@links.size { result[i] == @links[i].form }
+
+  var pieces = List<Text>()
+  for link in @links { pieces.push(link.form) }
   pieces.push(@last.word)
   pieces
 }
@@ -53,7 +59,16 @@ pub fn Compound.spelling(self) -> Text {
   // No letter is ever added, dropped or changed at a join.
   claim result.bytes == @links.flat_map(link => link.form.bytes) + @last.word.bytes
 
-  joined(@pieces())
+  @front() + @last.word
+}
+
+// All that comes before the last part.
+pub fn Compound.front(self) -> Text {
+  claim result.bytes == @links.flat_map(link => link.form.bytes)
+
+  var front = ""
+  for link in @links { front.add(link.form) }
+  front
 }
 
 pub fn Compound.gender(self) -> Gender { @last.gender }

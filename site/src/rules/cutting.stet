@@ -1,0 +1,83 @@
+// Marks a compound that a learner has cut apart.
+import ./compound { Change, Compound, Link }
+import ./glossary { Glossary }
+import ./noun { Gender }
+import ./splits { endings, leads, supports }
+import ./verdict { Finding, Verdict }
+
+// `changes` has what the learner says happened to each piece but the last.
+pub data Cutting { pieces: List<Text>, changes: List<Change>, article: Gender }
+  where pieces.size >= 2 and changes.size == pieces.size - 1
+
+pub fn mark_cutting(glossary: Glossary, asked: Compound, cutting: Cutting) -> Verdict {
+  // Every split that the glossary supports is accepted, and no other.
+  claim result.mark(:split) == if supports(glossary, cutting.pieces) { :right } else { :missed }
+
+  mark_supported(glossary, asked, cutting) else Verdict {
+    reading: asked,
+    findings: trace_miscuts(asked, cutting.pieces),
+    article: cutting.article,
+  }
+}
+
+// Where a piece could be several nouns, it's taken to be one that makes the answer right, and
+// failing that, one of the compound that was asked.
+fn mark_supported(glossary: Glossary, asked: Compound, cutting: Cutting) -> Verdict? {
+  claim (result is not none) == supports(glossary, cutting.pieces)
+  claim if result is some(verdict) { verdict.mark(:split) == :right }
+
+  var links = List<Link>(), findings = List<Finding>()
+  for i, change in cutting.changes {
+    candidates = leads(glossary, cutting.pieces[i])
+    lead = try candidates.max_by(it => (it.link.shows(change), asked.links.has(it.link)))
+    links += lead.before + [lead.link]
+    findings += mark_lead(lead.link, change)
+  }
+
+  candidates = endings(glossary, cutting.pieces[cutting.changes.size])
+  ending = try candidates.max_by(it => (it.noun.gender == cutting.article, it.noun == asked.last))
+  links += ending.before
+  findings.push(:cut_out(ending.noun))
+  Verdict {
+    reading: Compound { ..asked, links, last: ending.noun },
+    findings,
+    article: cutting.article,
+  }
+}
+
+fn mark_lead(link: Link, change: Change) -> List<Finding> {
+  claim every finding in result { finding.skill() != :split or finding.is_right() }
+
+  var findings: List<Finding> = [:cut_out(link.noun)]
+  findings.push(if link.shows(change) { :change_named(link) } else { :change_misnamed(link) })
+  if link.shows(:adds_s) { findings.push(:s_kept) }
+  findings
+}
+
+// The parts that were cut through are to blame. If there are none, a cut was left out.
+fn trace_miscuts(asked: Compound, pieces: [Text]) -> List<Finding> {
+  claim not result.is_empty()
+  claim every finding in result { finding.skill() == :split and not finding.is_right() }
+
+  (cuts, edges, nouns) = (edges_of(pieces), edges_of(asked.pieces()), asked.nouns())
+  var findings = List<Finding>()
+  for i, noun in nouns {
+    inside = cuts.filter(cut => edges[i] < cut < edges[i + 1])
+    if asked.links.get(i) is some(link) and link.shows(:adds_s) and inside == [edges[i + 1] - 1] {
+      findings.push(:s_strayed(link))
+    } else if not inside.is_empty() {
+      findings.push(:miscut(noun))
+    }
+  }
+
+  if not findings.is_empty() { return findings }
+  uncut = edges.find_where(edge => not cuts.has(edge)) else panic("the approved split is supported")
+  [:miscut(nouns[uncut - 1])]
+}
+
+// Where each piece starts, in bytes, and then where the last one ends.
+fn edges_of(pieces: [Text]) -> List<Int> {
+  var edges: List<Int> = [0]
+  for i, piece in pieces { edges.push(edges[i] + piece.size) }
+  edges
+}

@@ -1,0 +1,79 @@
+import ./compound { joined }
+import ./noun { Noun }
+import ./sample { sample_glossary }
+import ./splits { attach_linking_letters, cut_at }
+import ./words { drake, glossary_of, join, plain, skaft, strid, yxa }
+
+fn mark_in(glossary: Glossary, split: Str, changes: [Change], article: Gender) -> Verdict {
+  pieces = attach_linking_letters(glossary, split.split('|').list().map(piece => Text(piece)))
+  asked =
+    glossary.compounds.first_where(it => it.spelling() == joined(pieces)) else panic("not approved")
+  mark_cutting(glossary, asked, Cutting { pieces, changes, article })
+}
+
+fn mark(split: Str, changes: [Change], article: Gender) -> Verdict {
+  mark_in(sample_glossary(), split, changes, article)
+}
+
+fn misses(verdict: Verdict) -> List<Finding> { verdict.findings.filter(it => not it.is_right()) }
+
+expect cut_at("örnägg", [3, 1]) == ["ö", "rn", "ägg"]
+
+test "both splits of an ambiguous word are accepted, each with its own article" {
+  expect mark(each("glas|skål", "glass|kål"), [:stays], :en).is_right()
+  expect mark("bergs|topp", [:adds_s], :en).is_right()
+  expect mark("berg|stopp", [:stays], :ett).is_right()
+  verdict = mark("berg|stopp", [:stays], :en)
+  expect verdict.mark(:gender) == :missed and verdict.reading.last.word == "stopp"
+  expect misses(verdict) == []
+}
+
+test "an approved compound may be left whole, but two nouns that aren't one may not" {
+  expect mark("spök|skeppsvrak", [:loses_vowel], :ett).is_right()
+  verdict = mark("spökskepps|vrak", [:adds_s], :ett)
+  expect verdict.is_right() and verdict.reading.pieces() == ["spök", "skepps", "vrak"]
+  glossary = glossary_of([join([strid, yxa, skaft])])
+  expect misses(mark_in(glossary, "strids|yxskaft", [:adds_s], :ett)) == [:miscut(yxa)]
+}
+
+test "a linking letter may be cut out by itself, but no other letter may" {
+  expect mark("strid|s|yxa", [:adds_s], :en).is_right()
+  expect mark("gat|u|lykta", [:other], :en).is_right()
+  expect misses(mark("dra|k|ägg", [:stays, :stays], :ett)) == [:miscut(drake)]
+}
+
+test "a wrong cut is traced to the part that it goes through, or to the stray s" {
+  expect misses(mark("stri|dsyxa", [:stays], :en)) == [:miscut(strid)]
+  expect misses(mark("stridsy|xa", [:stays], :en)) == [:miscut(yxa)]
+  verdict = mark("strid|syxa", [:stays], :en)
+  expect misses(verdict) == [:s_strayed(Link { noun: strid, form: "strids" })]
+  expect verdict.mark(:link) == :unmarked and verdict.mark(:gender) == :right
+}
+
+test "naming the wrong change costs only the linking letter" {
+  verdict = mark("drak|ägg", [:stays], :ett)
+  expect misses(verdict) == [:change_misnamed(Link { noun: drake, form: "drak" })]
+}
+
+test "a last piece that's a noun of each gender takes either article" {
+  var glossary = glossary_of([join([drake, plain("lag", "lag")])])
+  glossary.add_noun(Noun { ..plain("lag", "lag"), gender: :ett })
+  expect mark_in(glossary, "drak|lag", [:loses_vowel], each(Gender.en, Gender.ett)).is_right()
+}
+
+test "of all the ways to cut a word, just the supported ones pass, and each reading spells it" {
+  (a, b) = (plain("a", "as"), plain("sa", "sa"))
+  var glossary = glossary_of([join([a, a, b])])
+  glossary.add_noun(plain("assa", "a"))
+  var passed = Set<Text>()
+  for bits in 1..32 {
+    cuts = [1, 2, 3, 4, 5].filter(cut => (bits >> (cut - 1)) % 2 == 1)
+    pieces = attach_linking_letters(glossary, cut_at("asassa", cuts))
+    verdict = mark_in(glossary, pieces.join("|"), List.filled(pieces.size - 1, Change.stays), :en)
+    expect verdict.reading.spelling() == "asassa"
+    if verdict.mark(:split) == :right { passed.add(pieces.join("|")) }
+  }
+
+  expected: List<Text> = ["as|assa", "as|as|sa"]
+  expect passed == Set.of(expected)
+}
