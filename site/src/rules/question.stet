@@ -1,0 +1,84 @@
+// Chooses what to ask next.
+import ./compound { Compound }
+import ./progress { Progress }
+import ./topic { Topic }
+import ./verdict { tempting_habit }
+
+pub type Exercise = build | cut | article
+
+// A question that `follows` a topic was chosen because the learner missed that.
+pub data Question { exercise: Exercise, compound: Compound, follows: Topic? = none }
+
+// A word is worth cutting if it has this many letters.
+const long_word = 9
+
+fn is_long(compound: Compound) -> Bool { compound.spelling().char_count() >= long_word }
+
+// The exercises that mark a topic, with the most direct one first.
+fn exercises_for(topic: Topic) -> List<Exercise> {
+  match topic {
+    :part(_, :gender) => [:article, :build, :cut]
+    :part(_, :link) => [:build, :cut]
+    :part(_, :split) | :habit(:stray_s) => [:cut]
+    :part(_, :spelling) | :habit(_) => [:build]
+  }
+}
+
+// A noun's gender only shows when it's last, and its joining form only when it isn't.
+pub fn practices(compound: Compound, topic: Topic) -> Bool {
+  claim if result and topic is :part(id, _) { compound.has_noun(id) }
+
+  match topic {
+    :part(id, :gender) => compound.last.id() == id
+    :part(id, :link) => compound.links.any(link => link.noun.id() == id)
+    :part(id, _) => compound.has_noun(id)
+    :habit(:spaces | :hyphens) => true
+    :habit(:stray_s) => compound.links.any(link => link.shows(:adds_s))
+    :habit(habit) => compound.links.any(link => tempting_habit(link) == habit)
+  }
+}
+
+// Returns a compound in which to try a missed topic again.
+pub fn reuse(pool: [Compound], topic: Topic, missed_in: Str) -> Compound? {
+  claim (result is none) == not any compound in pool { practices(compound, topic) }
+  claim if result is some(chosen) { pool.has(chosen) and practices(chosen, topic) }
+
+  // The word that was missed is only asked again if there's no other.
+  claim if result is some(chosen) and chosen.spelling() == missed_in {
+    every other in pool {
+      if practices(other, topic) { other.spelling() == missed_in }
+    }
+  }
+
+  var same: Compound? = none
+  for compound in pool {
+    if not practices(compound, topic) { continue }
+    if compound.spelling() != missed_in { return compound }
+    same = compound
+  }
+
+  same
+}
+
+// Returns none if no miss can be followed up with these compounds and exercises.
+pub fn follow_up(pool: [Compound], progress: Progress, allowed: [Exercise]) -> Question? {
+  claim if result is some(question) { pool.has(question.compound) }
+
+  for topic in progress.due() {
+    exercise = exercises_for(topic).first_where(it => allowed.has(it)) else continue
+    compound = reuse(pool, topic, progress.record(topic).missed_in) else continue
+    return Question { exercise, compound, follows: topic }
+  }
+
+  none
+}
+
+pub fn fresh_question(pool: [Compound], exercise: Exercise) -> Question? {
+  claim if result is some(question) { pool.has(question.compound) } else { pool.is_empty() }
+
+  if exercise == :cut and pool.first_where(is_long) is some(compound) {
+    return Question { exercise, compound }
+  }
+
+  Question { exercise, compound: try pool.first() }
+}
