@@ -1,0 +1,47 @@
+// Puts a verdict into words.
+import ./compound { Link }
+import ./topic { Skill }
+import ./verdict { Finding, Verdict }
+
+pub fn explain(verdict: Verdict, skill: Skill) -> Text {
+  if skill == :gender { return explain_article(verdict) }
+  misses = verdict.findings.filter(finding => finding.skill() == skill).filter_map(explain_miss)
+  if not misses.is_empty() { return misses.join(" ") }
+  if verdict.mark(skill) == :unmarked { return "This can't be marked until the parts are right." }
+  if skill == :link { return verdict.reading.links.map(explain_link).join(" ") }
+  if verdict.findings.has(:one_word) { return "You wrote it as one word." }
+  "It comes apart as {verdict.reading.pieces().join(" + ")}."
+}
+
+fn explain_miss(finding: Finding) -> Text? {
+  match finding {
+    :spaced => "You left a space. Swedish writes the parts as one word."
+    :hyphenated => "These parts join without a hyphen."
+    :misspelled(noun, "") => "“{noun.word}” is missing."
+    :misspelled(noun, written) => "You wrote “{written}” for “{noun.word}”."
+    :mislinked(link, written) if link.noun.forms.any(form => form == written) =>
+      "“{written}-” is a form of “{link.noun.word}” too, but this word uses “{link.form}-”."
+    :mislinked(link, written) => "{explain_link(link)} You wrote “{written}-”."
+    :miscut(noun) => "You missed the edges of “{noun.word}” ({noun.english})."
+    :s_strayed(link) => "The s belongs to “{link.form}-”, so the cut comes after it."
+    :change_misnamed(link) => explain_link(link)
+    :one_word | :spelled(_) | :linked(_) | :cut_out(_) | :s_kept | :change_named(_) => none
+  }
+}
+
+fn explain_link(link: Link) -> Text {
+  word = link.noun.word
+  match link.change() {
+    :stays => "“{word}” joins as it is."
+    :adds_s => "“{word}” adds an s: “{link.form}-”."
+    :loses_vowel => "“{word}” loses its {word.trim_prefix(link.form)}: “{link.form}-”."
+    :other => "“{word}” becomes “{link.form}-”."
+  }
+}
+
+fn explain_article(verdict: Verdict) -> Text {
+  rule = "The article follows the last part, “{verdict.reading.last.name()}”."
+  first = verdict.reading.links[0].noun
+  if verdict.has_right_article() or first.gender != verdict.article { return rule }
+  "{rule} “{first.name()}” has no say."
+}
