@@ -1,11 +1,11 @@
 import icons { Icon }
-import ./drill/welcome { Welcome }
+import ./drill/drill { Drill }
 
 view Page() {
   <div class="shell">
     <header>
       <a class="brand" href="/"><Icon name={icons.puzzle}/>"Swedish Words That Join"</a>
     </header>
-    <Welcome/>
+    <Drill/>
   </div>
 }

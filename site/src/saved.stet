@@ -1,7 +1,13 @@
 // The glossary and the learner's records, which are kept in the browser and shared by its tabs.
 import storage
+import ./rules/progress { Progress }
 import ./rules/sample { sample_glossary }
+import ./rules/verdict { Verdict }
 
 live glossary_slot = storage.slot("glossary", sample_glossary(), area: :unsent)
+live progress_slot = storage.slot("progress", Progress())
 
 pub live glossary = @glossary_slot.value
+pub live progress = @progress_slot.value
+
+pub fn record(verdict: Verdict) { @progress_slot.change(it => it.add(verdict)) }

@@ -3,6 +3,7 @@ import icons { Icon }
 import ../parts/tiles { JoinedTiles, LooseTiles }
 import ../rules/compound { Compound }
 import ../saved
+import ./session
 
 // The best example has a linking s, and a first part whose article loses.
 fn teaching_value(compound: Compound) -> (Bool, Bool, Bool) {
@@ -20,6 +21,9 @@ pub view Welcome() {
     </hgroup>
     if saved.glossary.compounds.max_by(teaching_value) is some(example) {
       <Lesson example={example}/>
+      <div class="start">
+        <button class="primary large" on.click={session.start(:build)}>"Start a round"</button>
+      </div>
     }
   </main>
 }

@@ -80,6 +80,17 @@ pub fn Verdict.is_right(self) -> Bool {
   @has_right_article() and @findings.all(finding => finding.is_right())
 }
 
+// The parts and habits that this answer's misses are traced to.
+pub fn Verdict.missed_topics(self) -> List<Topic> {
+  var topics = List<Topic>()
+  for topic in @findings.filter(finding => not finding.is_right()).flat_map(miss => miss.topics()) {
+    if not topics.has(topic) { topics.push(topic) }
+  }
+
+  if not @has_right_article() { topics.push(:part(@reading.last.id(), :gender)) }
+  topics
+}
+
 pub type Mark = right | missed | unmarked
 
 pub fn Verdict.mark(self, skill: Skill) -> Mark {

@@ -1,0 +1,88 @@
+import test_tabs { BrowserTab, css }
+import ../visits { answer, marked, open_with }
+
+with test_tabs
+
+fn start_building() -> BrowserTab {
+  tab = open_with([
+    ("drak + ägg", "dragon egg"), ("örn + ägg", "eagle egg"), ("drak + yxa", "dragon axe"),
+  ])
+  tab.click("Start a round")
+  tab
+}
+
+test "a right answer gets three marks" {
+  tab = start_building()
+  expect tab.texts(css("h1, .count, .tile")) == ["Word 1 of 3", "dragon egg", "en drake", "ett ägg"]
+  tab.click("ett")
+  answer(tab, "Drakägg ")
+  expect marked(tab, "right") == ["Split", "Linking letter", "Gender"]
+  expect tab.is_visible("Rätt! That's right") and tab.is_focused("Next")
+  expect tab.count(css(".steps .right")) == 1 and tab.count(css(".traced")) == 0
+}
+
+test "a space costs the split alone, and is traced to a habit" {
+  tab = start_building()
+  answer(tab, "ett drak ägg")
+  expect marked(tab, "missed") == ["Split"]
+  expect tab.texts(css(".traced li")) == ["Writing the parts as separate words"]
+  expect tab.texts(css(".joined > span")) == ["ett", "drak", "ägg"]
+  expect tab.count(css(".steps .missed")) == 1
+}
+
+test "a missed joining form comes straight back in another compound" {
+  tab = start_building()
+  answer(tab, "ett drakeägg")
+  expect tab.texts(css(".is-missed dd")) == ["“drake” loses its e: “drak-”. You wrote “drake-”."]
+  expect tab.texts(css(".traced li"))
+    == ["The joining form of drake", "Keeping a vowel that should go"]
+  tab.click("Next")
+  expect tab.texts(css(".follow-up, h1"))
+    == ["Another try: The joining form of drake", "dragon axe"]
+  expect tab.value("Swedish name") == "" and tab.count(css("[aria-pressed=true]")) == 0
+}
+
+test "a wrong article is traced to the last part, whose gender is then hidden" {
+  tab = start_building()
+  answer(tab, "en drakägg")
+  expect marked(tab, "missed") == ["Gender"]
+  expect tab.texts(css(".traced li")) == ["The gender of ägg"]
+  tab.click("Next")
+  expect tab.texts(css(".tile")) == ["örn", "ägg"] and tab.count(css(".tile.en, .tile.ett")) == 0
+}
+
+test "a typing slip gets a mark of its own" {
+  tab = start_building()
+  answer(tab, "ett drakagg")
+  expect marked(tab, "missed") == ["Spelling"]
+}
+
+test "half an answer gets a hint, and no marks" {
+  tab = start_building()
+  tab.click("Check")
+  expect tab.is_visible("Write the Swedish name first.")
+  answer(tab, "drakägg")
+  expect tab.is_visible("Choose en or ett.") and tab.value("Swedish name") == "drakägg"
+  tab.click("ett")
+  expect not tab.is_visible("Choose en or ett.")
+}
+
+test "a letter's button types it at the caret" {
+  tab = start_building()
+  tab.type("Swedish name", "örngg")
+  for _ in 0..2 { tab.press("left") }
+  tab.click("ä")
+  tab.click("å")
+  expect tab.value("Swedish name") == "örnäågg" and tab.is_focused("Swedish name")
+}
+
+test "holding Enter checks an answer, and doesn't skip its marks" {
+  tab = start_building()
+  tab.type("Swedish name", "ett drakägg")
+  tab.key_down("enter")
+  tab.key_repeat("enter")
+  tab.key_up("enter")
+  expect tab.is_visible("Word 1 of 3") and tab.is_focused("Next")
+  tab.press("enter")
+  expect tab.is_visible("Word 2 of 3") and tab.is_focused("Swedish name")
+}

@@ -1,0 +1,59 @@
+// The round that's being played. It outlasts a visit to another screen, but not a reload.
+import ../rules/draft { Draft }
+import ../rules/noun { Gender }
+import ../rules/question { Question }
+import ../rules/round { Mode, Round, Turn }
+import ../saved
+
+pub type Stage = welcome | asking(Question) | marked(Turn)
+
+pub var stage = Stage.welcome
+pub var round = Round { mode: :mixed }
+pub var draft = Draft {}
+
+// Says what an answer lacks, from when it's checked too early until it's next changed.
+pub var hint = ""
+
+pub fn start(mode: Mode) {
+  @round = Round { mode }
+  deal()
+}
+
+pub fn go_on() {
+  if @stage is :marked(_) { deal() }
+}
+
+pub fn end_round() { @stage = :welcome }
+
+fn deal() {
+  @draft = Draft {}
+  @hint = ""
+  match @round.next(saved.glossary, saved.progress, Random.below(1 << 32)) {
+    some(question) => @stage = :asking(question)
+    none => end_round()
+  }
+}
+
+pub fn write(typed: Str) {
+  :asking(question) = @stage else return
+  @draft.write(typed, question.compound)
+  @hint = ""
+}
+
+pub fn choose_article(article: Gender) {
+  @draft.article = article
+  @hint = ""
+}
+
+pub fn check() {
+  :asking(question) = copy @stage else return
+  verdict = @draft.mark(saved.glossary, question) catch unfinished {
+    @hint = unfinished.hint
+    return
+  }
+
+  saved.record(verdict)
+  turn = Turn { question, verdict }
+  @round.turns.push(turn)
+  @stage = :marked(turn)
+}
