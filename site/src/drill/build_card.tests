@@ -7,7 +7,7 @@ fn start_building() -> BrowserTab {
   tab = open_with([
     ("drak + ägg", "dragon egg"), ("örn + ägg", "eagle egg"), ("drak + yxa", "dragon axe"),
   ])
-  tab.click("Start a round")
+  tab.click("Build")
   tab
 }
 

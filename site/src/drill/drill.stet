@@ -3,7 +3,9 @@ import icons { Icon }
 import ../parts/topic_name { TopicName }
 import ../rules/question { Question }
 import ../saved
+import ./article_card { ArticleCard }
 import ./build_card { BuildCard }
+import ./cut_card { CutCard }
 import ./feedback { Feedback }
 import ./session
 import ./welcome { Welcome }
@@ -44,13 +46,17 @@ view Card(question: Question) {
   if question.follows is some(topic) {
     <p class="follow-up">
       <Icon name={icons.repeat}/>
-      // A habit's name would give the answer away.
-      if topic is :habit(_) {
-        "Another try at a habit"
+      // Naming a habit, or a part of a word that's to be cut, would give the answer away.
+      if topic is :habit(_) or question.exercise == :cut {
+        "Another try at something that you missed"
       } else {
         <span>"Another try: " <TopicName topic={topic}/></span>
       }
     </p>
   }
-  <BuildCard compound={question.compound}/>
+  match question.exercise {
+    :build => <BuildCard compound={question.compound}/>
+    :cut => <CutCard compound={question.compound}/>
+    :article => <ArticleCard compound={question.compound}/>
+  }
 }

@@ -1,4 +1,5 @@
 // The round that's being played. It outlasts a visit to another screen, but not a reload.
+import ../rules/compound { Change }
 import ../rules/draft { Draft }
 import ../rules/noun { Gender }
 import ../rules/question { Question }
@@ -37,6 +38,16 @@ fn deal() {
 pub fn write(typed: Str) {
   :asking(question) = @stage else return
   @draft.write(typed, question.compound)
+  @hint = ""
+}
+
+pub fn toggle_cut(cut: Int) {
+  @draft.toggle_cut(cut)
+  @hint = ""
+}
+
+pub fn choose_change(piece: Str, change: Change) {
+  @draft.changes[piece] = change
   @hint = ""
 }
 

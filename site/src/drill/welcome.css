@@ -17,7 +17,8 @@ hgroup p { margin: 0.75rem auto 0; max-width: none; font-size: 1.05rem; }
 }
 .lessons dd { margin: 0.25rem 0 0; }
 
-.start { display: grid; justify-items: center; gap: 1rem; }
+.start { display: grid; justify-items: center; gap: 1.25rem; margin-top: 0.75rem; }
+.start .row { justify-content: center; }
 
 @media (max-width: 60rem) {
   .example { flex-direction: column; align-items: center; }

@@ -21,11 +21,23 @@ pub view Welcome() {
     </hgroup>
     if saved.glossary.compounds.max_by(teaching_value) is some(example) {
       <Lesson example={example}/>
-      <div class="start">
-        <button class="primary large" on.click={session.start(:build)}>"Start a round"</button>
-      </div>
+      <StartButtons/>
     }
   </main>
+}
+
+view StartButtons() {
+  <div class="start">
+    <button class="primary large" on.click={session.start(:mixed)}>"Start a round"</button>
+    <div class="row">
+      <span class="muted">"Or practice one thing:"</span>
+      <div class="row">
+        <button on.click={session.start(:build)}><Icon name={icons.hammer}/>"Build"</button>
+        <button on.click={session.start(:cut)}><Icon name={icons.scissors}/>"Cut"</button>
+        <button on.click={session.start(:article)}><Icon name={icons.tag}/>"En or ett"</button>
+      </div>
+    </div>
+  </div>
 }
 
 view Lesson(example: Compound) {

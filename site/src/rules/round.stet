@@ -12,12 +12,7 @@ const round_length = 10
 // Without a limit, someone who's struggling would never get a new word.
 const follow_ups_in_a_row = 2
 
-pub table Mode | label: Str {
-  mixed        | "Mixed"
-  build        | "Build"
-  cut          | "Cut"
-  article      | "En or ett"
-}
+pub type Mode = mixed | build | cut | article
 
 fn Mode.exercises(self) -> List<Exercise> {
   match self {

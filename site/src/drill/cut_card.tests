@@ -1,0 +1,56 @@
+import test_tabs { BrowserTab, css }
+import ../visits { marked, open_with }
+
+with test_tabs
+
+fn start_cutting(pieces: Str, english: Str) -> BrowserTab {
+  tab = open_with([(pieces, english)])
+  tab.click("Cut")
+  tab
+}
+
+fn click_all(tab: BrowserTab, buttons: [Str]) {
+  for button in buttons { tab.click(button) }
+}
+
+test "a cut can be made, mended and moved" {
+  tab = start_cutting("strids + örn + ägg", "battle eagle egg")
+  click_all(tab, ["Cut after stridsörn", "Cut after str"])
+  expect tab.texts(css(".piece b")) == ["str-", "idsörn-", "ägg"]
+  click_all(tab, ["Cut after str", "Cut after strids"])
+  expect tab.texts(css(".piece b")) == ["strids-", "örn-", "ägg"]
+  tab.click(css(".piece:nth-child(1) button", text: "Adds an s"))
+  tab.click(css(".piece:nth-child(2) button", text: "Loses a vowel"))
+  click_all(tab, ["ett", "Check"])
+  expect marked(tab, "right") == ["Split", "Gender"]
+  expect tab.texts(css(".traced li")) == ["The joining form of örn"]
+}
+
+test "a split that the team didn't have in mind is accepted, with its own article" {
+  tab = start_cutting("bergs + topp", "mountain peak")
+  click_all(tab, ["Cut after berg", "Stays the same", "ett", "Check"])
+  expect marked(tab, "right") == ["Split", "Linking letter", "Gender"]
+  expect tab.texts(css(".joined > span")) == ["ett", "berg", "stopp"]
+  expect tab.is_visible(
+    "You found another reading, mountain + stop. The team's is bergs + topp (mountain peak)."
+  )
+}
+
+test "cutting before the s is traced to that habit, and leaves the link unmarked" {
+  tab = start_cutting("strids + yxa", "battle axe")
+  click_all(tab, ["Cut after strid", "Stays the same", "en", "Check"])
+  expect marked(tab, "missed") == ["Split"] and marked(tab, "unmarked") == ["Linking letter"]
+  expect tab.texts(css(".traced li")) == ["Cutting before the linking s"]
+}
+
+test "an s that's cut out by itself stays with its noun" {
+  tab = start_cutting("strids + yxa", "battle axe")
+  click_all(tab, ["Cut after strid", "Cut after strids"])
+  expect tab.texts(css(".piece b")) == ["strids-", "yxa"]
+}
+
+test "a word with no cut gets a hint" {
+  tab = start_cutting("strids + yxa", "battle axe")
+  click_all(tab, ["Cut after strid", "Cut after strid", "Check"])
+  expect tab.is_visible("Make a cut first, by pressing between two letters.")
+}
