@@ -8,6 +8,7 @@ import ./build_card { BuildCard }
 import ./cut_card { CutCard }
 import ./feedback { Feedback }
 import ./session
+import ./summary { Summary }
 import ./welcome { Welcome }
 
 pub view Drill() {
@@ -17,6 +18,7 @@ pub view Drill() {
       <Card question={question}/>
     </Frame>
     :marked(turn) => <Frame number={session.round.turns.size}><Feedback turn={turn}/></Frame>
+    :over => <Summary round={session.round}/>
   }
 }
 

@@ -30,7 +30,7 @@ pub view Feedback(turn: Turn) {
       </dl>
       if not verdict.is_right() {
         <div class="traced">
-          <h2 class="eyebrow">"You'll get another try at"</h2>
+          <h2 class="eyebrow">"Traced to"</h2>
           <ul>
             for i, topic in verdict.missed_topics() key i { <li><TopicName topic={topic}/></li> }
           </ul>

@@ -6,7 +6,7 @@ import ../rules/question { Question }
 import ../rules/round { Mode, Round, Turn }
 import ../saved
 
-pub type Stage = welcome | asking(Question) | marked(Turn)
+pub type Stage = welcome | asking(Question) | marked(Turn) | over
 
 pub var stage = Stage.welcome
 pub var round = Round { mode: :mixed }
@@ -24,7 +24,9 @@ pub fn go_on() {
   if @stage is :marked(_) { deal() }
 }
 
-pub fn end_round() { @stage = :welcome }
+pub fn end_round() {
+  @stage = if @round.turns.is_empty() { :welcome } else { :over }
+}
 
 fn deal() {
   @draft = Draft {}

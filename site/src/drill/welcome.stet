@@ -26,7 +26,7 @@ pub view Welcome() {
   </main>
 }
 
-view StartButtons() {
+pub view StartButtons() {
   <div class="start">
     <button class="primary large" on.click={session.start(:mixed)}>"Start a round"</button>
     <div class="row">

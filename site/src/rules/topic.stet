@@ -11,6 +11,9 @@ pub table Skill | label: Str {
 
 pub Skill is Json
 
+// Spelling only keeps a typing slip from being blamed on one of these.
+pub const main_skills: List<Skill> = [:split, :link, :gender]
+
 pub table Habit | label: Str                            | cure: Str {
   spaces        | "Writing the parts as separate words" | "English leaves a space. Swedish closes it."
   hyphens       | "Joining the parts with a hyphen"     | "Ordinary nouns join without one."
