@@ -27,6 +27,16 @@ body, .shell { background: var(--paper); }
   box-shadow: 0 12px 32px -20px rgb(60 40 0 / 0.35);
 }
 
+.panel {
+  display: flex;
+  flex-direction: column;
+  gap: 0.75rem;
+  padding: clamp(1rem, 3vw, 1.5rem);
+  border: 1px solid var(--border);
+  border-radius: 14px;
+  background: var(--card);
+}
+
 .eyebrow {
   color: var(--muted-foreground);
   font: 600 0.78rem var(--font-sans);

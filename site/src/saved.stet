@@ -11,3 +11,5 @@ pub live glossary = @glossary_slot.value
 pub live progress = @progress_slot.value
 
 pub fn record(verdict: Verdict) { @progress_slot.change(it => it.add(verdict)) }
+
+pub fn erase_progress() { @progress_slot.set(Progress()) }

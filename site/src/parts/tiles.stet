@@ -1,6 +1,6 @@
 // Words drawn as jigsaw pieces, whose color is their gender.
 import ../rules/compound { Compound, Link }
-import ../rules/noun { Noun }
+import ../rules/noun { Gender, Noun }
 
 // The nouns before they're joined. Their genders can be hidden while a question is open.
 pub view LooseTiles(nouns: [Noun], shows_genders: Bool = true) {
@@ -40,6 +40,10 @@ pub view JoinedWord(compound: Compound) {
     }
     <span class={compound.gender().name}>{compound.last.word}</span>
   </span>
+}
+
+pub view NounTag(gender: Gender, word: Str) {
+  <span class="noun-tag {gender.name}" lang="sv"><small>"{gender.name} "</small>{word}</span>
 }
 
 // A joining form, with the letters that it adds to its noun marked.

@@ -1,0 +1,85 @@
+import test_tabs { BrowserTab, css, open_tab }
+import ../visits { answer, open_with }
+
+with test_tabs
+
+fn records_after(typed: Str) -> BrowserTab {
+  tab = open_with([("drak + ägg", "dragon egg"), ("örn + ägg", "eagle egg")])
+  tab.click("Build")
+  answer(tab, typed)
+  tab.click("Records")
+  tab
+}
+
+fn row(tab: BrowserTab, number: Int) -> Text {
+  tab.texts(css("tbody tr:nth-child({number}) > *")).join(" | ")
+}
+
+test "a wrong article counts against the last part, and the first part's row is the same either way" {
+  article = each("en", "ett")
+  tab = records_after("{article} drakägg")
+  drake = "en drake | dragon | – | 1 of 1 right | – | 1 of 1 right | 0"
+  if article == "en" {
+    expect [row(tab, 1), row(tab, 2)]
+      == ["ett ägg | egg | – | – | 0 of 1 right | 1 of 1 right | 1", drake]
+  } else {
+    expect [row(tab, 1), row(tab, 2)]
+      == [drake, "ett ägg | egg | – | – | 1 of 1 right | 1 of 1 right | 0"]
+  }
+
+  expect tab.is_visible("None of your misses looks like a habit.")
+}
+
+test "what's coming back is counted down, and outlasts a reload" {
+  tab = records_after("en drake ägg")
+  tab.click("Drill")
+  tab.click("Next")
+  answer(tab, "ett örn ägg")
+  tab.click("Records")
+  tab.reload()
+  expect tab.texts(css(".coming-back :is(.topic, .badge)")).chunks(2).map(pair => pair.join(": "))
+    == [
+      "The joining form of drake: 2 to go",
+      "Keeping a vowel that should go: 2 to go",
+      "Writing the parts as separate words: 2 to go",
+      "The gender of ägg: 1 to go",
+    ]
+  outlooks = tab.texts(css(".coming-back small"))
+  expect outlooks[0] == "Missed in drakägg. No other word practices it, so that one will return."
+  expect outlooks[3] == "Missed in drakägg. It can return in 1 other word."
+  expect tab.texts(css(".habits span")) == [
+    "Writing the parts as separate words",
+    "2 times",
+    "Keeping a vowel that should go",
+    "1 time",
+  ]
+}
+
+test "answers from two tabs are all counted" {
+  first = open_with([("drak + ägg", "dragon egg")])
+  second = open_tab("/")
+  for tab in [first, second] { tab.click("En or ett") }
+  first.click("en")
+  second.click("ett")
+  first.click("Records")
+  expect row(first, 1) == "ett ägg | egg | – | – | 1 of 2 right | – | 1"
+}
+
+test "records are erased only once that's confirmed" {
+  tab = records_after("ett drakägg")
+  tab.click("Erase my records")
+  tab.click("Cancel")
+  expect tab.is_visible("Nothing is waiting for another try.")
+  tab.click("Erase my records")
+  tab.click("Erase")
+  expect tab.is_visible("Go to the drill") and tab.count(css("table")) == 0
+}
+
+test "half an answer is still there after a look at the records" {
+  tab = open_tab("/")
+  tab.click("Build")
+  tab.type("Swedish name", "ett drak")
+  tab.click("Records")
+  tab.back()
+  expect tab.value("Swedish name") == "drak" and tab.texts(css("[aria-pressed=true]")) == ["ett"]
+}
