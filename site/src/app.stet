@@ -1,10 +1,12 @@
 import calls { CallError }
 import icons { Icon }
 import widgets/dialog
+import widgets/toasts
 import ./drill/drill { Drill }
+import ./editor/editor { Editor }
 import ./records/records { Records }
 
-type Screen = drill | records
+type Screen = drill | records | glossary
 
 // The screen is in the query string, so that a host needs to serve only one file.
 view Home(screen: Screen = :drill) at "/" {
@@ -18,13 +20,18 @@ view Home(screen: Screen = :drill) at "/" {
         <a href="/?screen=records" aria-current={if screen == :records { "page" }}>
           <Icon name={icons.target}/>"Records"
         </a>
+        <a href="/?screen=glossary" aria-current={if screen == :glossary { "page" }}>
+          <Icon name={icons.book_open}/>"Glossary"
+        </a>
       </nav>
     </header>
     match screen {
       :drill => <Drill/>
       :records => <Records/>
+      :glossary => <Editor/>
     }
     <dialog.ConfirmDialog/>
+    <toasts.ToastList/>
   </div>
 }
 

@@ -1,5 +1,7 @@
 // The glossary and the learner's records, which are kept in the browser and shared by its tabs.
 import storage
+import ./rules/glossary { Refusal }
+import ./rules/noun { Noun }
 import ./rules/progress { Progress }
 import ./rules/sample { sample_glossary }
 import ./rules/verdict { Verdict }
@@ -13,3 +15,16 @@ pub live progress = @progress_slot.value
 pub fn record(verdict: Verdict) { @progress_slot.change(it => it.add(verdict)) }
 
 pub fn erase_progress() { @progress_slot.set(Progress()) }
+
+// `before` is none for a new noun.
+pub fn save_noun(before: Noun?, noun: Noun) fails Refusal {
+  @glossary_slot.change(it => if before is some(earlier) {
+    it.change_noun(earlier, noun)
+  } else {
+    it.add_noun(noun)
+  })
+}
+
+pub fn remove_noun(noun: Noun) fails Refusal {
+  @glossary_slot.change(it => it.remove_noun(noun.id()))
+}

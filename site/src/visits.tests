@@ -33,3 +33,10 @@ pub fn answer(tab: BrowserTab, typed: Str) {
 
 // The skills that have a mark, which is "right", "missed" or "unmarked".
 pub fn marked(tab: BrowserTab, mark: Str) -> List<Text> { tab.texts(css(".is-{mark} dt")) }
+
+// The cells of the row that begins with `first`, without the one for its buttons.
+pub fn table_row(tab: BrowserTab, first: Str) -> Text {
+  rows = tab.texts(css("tbody tr > *")).chunks(tab.count(css("thead th"))).map(row => row.list())
+  row = rows.first_where(cells => cells[0] == first) else return "no such row"
+  row.filter(cell => not cell.is_empty()).join(" | ")
+}

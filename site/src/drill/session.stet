@@ -15,6 +15,13 @@ pub var draft = Draft {}
 // Says what an answer lacks, from when it's checked too early until it's next changed.
 pub var hint = ""
 
+// An open question is replaced if its compound has been corrected or withdrawn meanwhile.
+task follow_glossary {
+  restart on saved.glossary
+
+  if @stage is :asking(question) and not saved.glossary.compounds.has(question.compound) { deal() }
+}
+
 pub fn start(mode: Mode) {
   @round = Round { mode }
   deal()

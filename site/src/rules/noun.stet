@@ -33,14 +33,36 @@ pub fn tidy(typed: Str) -> Text {
 }
 
 // Returns none unless the text is a single word.
-pub fn read_word(typed: Str) -> Spelling? {
+fn read_word(typed: Str) -> Spelling? {
   word = tidy(typed)
   if not word.char_list().all(unicode.is_letter) { return none }
   Spelling.of(word)
 }
 
 // Dictionaries write a joining form with a hyphen at its end, so that's allowed.
-pub fn read_form(typed: Str) -> Spelling? { read_word(tidy(typed).trim_suffix("-")) }
+fn read_form(typed: Str) -> Spelling? { read_word(tidy(typed).trim_suffix("-")) }
+
+pub data BadEntry { message: Text }
+
+pub fn read_noun(swedish: Str, article: Gender?, typed_forms: [Text], english: Str) -> Noun
+    fails BadEntry {
+  if tidy(swedish).is_empty() { fail BadEntry { message: "The Swedish noun is missing." } }
+  word = read_word(swedish) else fail BadEntry { message: "“{swedish}” isn't a single word." }
+  gender = article else fail BadEntry { message: "“{word}” needs en or ett." }
+  var forms = List<Spelling>()
+  for typed in typed_forms {
+    form = read_form(typed) else fail BadEntry { message: "“{typed}” isn't a joining form." }
+    if not forms.has(form) { forms.push(form) }
+  }
+
+  Noun { gender, word, forms, english: read_english(english, word) }
+}
+
+pub fn read_english(typed: Str, swedish: Str) -> Text fails BadEntry {
+  english = unicode.trim(typed)
+  if english.is_empty() { fail BadEntry { message: "“{swedish}” has no English." } }
+  english
+}
 
 pub fn is_vowel(letter: Char) -> Bool { "aeiouyåäöé".char_list().has(letter) }
 

@@ -9,12 +9,11 @@ import csv
 import unicode
 import ./compound { Compound, Link }
 import ./glossary { Glossary }
-import ./noun { Gender, Noun, Spelling, read_form, read_word, tidy }
+import ./noun { BadEntry, Gender, Noun, read_english, read_noun, tidy }
 
 const headings: List<Text> = ["swedish", "article", "joining forms", "english"]
 
 data Row { line: Int, swedish: Text, article: Text, forms: Text, english: Text }
-data BadRow { message: Text }
 
 pub data Problem { line: Int, message: Text }
 
@@ -78,37 +77,31 @@ fn next_cells(edit reader: csv.Reader) -> List<Text>? fails Problem {
 
 fn Row.is_compound(self) -> Bool { @swedish.has('+') }
 
-fn add_row(edit glossary: Glossary, row: Row) fails BadRow {
-  if row.english.is_empty() { fail BadRow { message: "“{row.swedish}” has no English." } }
+fn add_row(edit glossary: Glossary, row: Row) fails BadEntry {
   if row.is_compound() {
     compound = row.compound(glossary)
     if glossary.compounds.has(compound) { return }
-    glossary.approve(compound) catch refusal { fail BadRow { message: refusal.message() } }
+    glossary.approve(compound) catch refusal { fail BadEntry { message: refusal.message() } }
   } else {
     noun = row.noun()
     if glossary.nouns.get(noun.id()) == noun { return }
-    glossary.add_noun(noun) catch refusal { fail BadRow { message: refusal.message() } }
+    glossary.add_noun(noun) catch refusal { fail BadEntry { message: refusal.message() } }
   }
 }
 
-fn Row.noun(self) -> Noun fails BadRow {
-  word = read_word(@swedish) else fail BadRow { message: "“{@swedish}” isn't a single word." }
-  gender = Gender.from_name(@article) else fail BadRow { message: "“{word}” needs en or ett." }
-  var forms = List<Spelling>()
-  for typed in unicode.words(@forms.replace(",", " ").replace("/", " ")) {
-    form = read_form(typed) else fail BadRow { message: "“{typed}” isn't a joining form." }
-    if not forms.has(form) { forms.push(form) }
-  }
-
-  Noun { gender, word, forms, english: @english }
+fn Row.noun(self) -> Noun fails BadEntry {
+  forms = unicode.words(@forms.replace(",", " ").replace("/", " ")).map(form => Text(form))
+  read_noun(@swedish, Gender.from_name(@article), forms, @english)
 }
 
-fn Row.compound(self, glossary: Glossary) -> Compound fails BadRow {
+fn Row.compound(self, glossary: Glossary) -> Compound fails BadEntry {
   var pieces = @swedish.split('+').list().map(read_piece)
   ending = pieces.pop() else panic("a split has at least one part")
   last = ending.choose(nouns_spelled(glossary, ending.spelling), "is spelled")
   if not @article.is_empty() and @article != last.gender.name {
-    fail BadRow { message: "“{@swedish}” ends in “{last.name()}”, so it can't take “{@article}”." }
+    fail BadEntry {
+      message: "“{@swedish}” ends in “{last.name()}”, so it can't take “{@article}”.",
+    }
   }
 
   links = pieces.map(piece => {
@@ -116,7 +109,7 @@ fn Row.compound(self, glossary: Glossary) -> Compound fails BadRow {
     Link { noun, form: piece.spelling }
   })
 
-  Compound { links, last, english: @english }
+  Compound { links, last, english: read_english(@english, @swedish) }
 }
 
 data Piece { spelling: Text, noun_name: Text? }
@@ -129,11 +122,11 @@ fn read_piece(typed: Str) -> Piece {
   }
 }
 
-fn Piece.choose(self, nouns: [Noun], verb: Str) -> Noun fails BadRow {
+fn Piece.choose(self, nouns: [Noun], verb: Str) -> Noun fails BadEntry {
   match nouns.filter(noun => @noun_name is none or @noun_name == noun.name()) {
-    [] => fail BadRow { message: "No noun {verb} “{@spelling}”." }
+    [] => fail BadEntry { message: "No noun {verb} “{@spelling}”." }
     [noun] => noun
-    [first, ..] => fail BadRow {
+    [first, ..] => fail BadEntry {
       message: "More than one noun {verb} “{@spelling}”. Say which, as in “{@spelling} ({first.name()})”.",
     }
   }

@@ -1,0 +1,112 @@
+import widgets/combobox { MultiSelect, Option }
+import widgets/dialog
+import widgets/toasts
+import ../rules/glossary { Glossary, corrected }
+import ../rules/noun { Gender, Noun, read_noun, tidy, without_last_vowel }
+import ../saved
+
+// `before` is none for a new noun.
+pub view NounDialog(before: Noun?, on.close) {
+  var word: Text = before?.word else ""
+  var gender: Gender? = before?.gender
+  var english: Text = before?.english else ""
+  var forms: List<Option> = before?.forms.map(form => option(form)) else []
+  var search = ""
+  var problem = ""
+  live title = if before is none { "New noun" } else { "Edit noun" }
+
+  fn entered() -> Noun {
+    read_noun(@word, @gender, @forms.map(form => form.value), @english)
+  }
+
+  live respelled = if before is some(earlier) {
+    respellings(saved.glossary, earlier, entered()) catch _ { [] }
+  } else {
+    []
+  }
+
+  fn save() {
+    noun = entered() catch bad {
+      @problem = bad.message
+      return
+    }
+
+    saved.save_noun(before, noun) catch refusal {
+      @problem = refusal.message()
+      return
+    }
+
+    toasts.show("Saved “{noun.name()}”.", kind: :success)
+    on.close()
+  }
+
+  <dialog.AlertDialog aria-label={@title} on.close={on.close()}>
+    <form on.submit={save()} on.input={@problem = ""}>
+      <h2>{@title}</h2>
+      <label>
+        "Swedish" <input lang="sv" autocapitalize="off" autocomplete="off" value={edit @word}/>
+      </label>
+      <fieldset>
+        <legend>"Gender"</legend>
+        <div class="row">
+          for choice in Gender.all {
+            <label>
+              <input
+                type="radio"
+                name="gender"
+                checked={@gender == choice}
+                on.change={@gender = choice}
+              />
+              {choice.name}
+            </label>
+          }
+        </div>
+      </fieldset>
+      <div class="stack" style.--gap="0.35rem">
+        <label for="forms">"Joining forms"</label>
+        <MultiSelect
+          id="forms"
+          allows_custom={true}
+          no_options=""
+          chosen={@forms}
+          options={usual_forms(@word, @search)}
+          on.search={@search = value}
+          on.change={@forms = value}
+        />
+        <small class="muted">
+          "How it's written before another part. Pick a pattern, or type the form. Without one, the noun can only come last."
+        </small>
+      </div>
+      <label>"In English" <input autocomplete="off" value={edit @english}/></label>
+      if not @respelled.is_empty() {
+        <p class="alert warning respelled">"This also changes {@respelled.join(", ")}."</p>
+      }
+      if not @problem.is_empty() { <p class="alert danger" role="alert">{@problem}</p> }
+      <footer>
+        <button type="button" on.click={on.close()}>"Cancel"</button>
+        <button class="primary">"Save"</button>
+      </footer>
+    </form>
+  </dialog.AlertDialog>
+}
+
+fn option(form: Str) -> Option { Option { value: form, label: form } }
+
+// These only save typing. None of them is used unless someone picks it.
+fn usual_forms(typed_word: Str, search: Str) -> List<Option> {
+  word = tidy(typed_word)
+  if word.is_empty() { return [] }
+  var forms: List<Text> = [word, "{word}s"]
+  if without_last_vowel(word) is some(stem) and not stem.is_empty() { forms.push(stem) }
+  forms.filter(form => form.starts_with(tidy(search))).map(form => option(form))
+}
+
+fn respellings(glossary: Glossary, before: Noun, after: Noun) -> List<Text> {
+  var changes = List<Text>()
+  for compound in glossary.compounds_with(before.id()) {
+    name = corrected(compound, before, after).name()
+    if name != compound.name() { changes.push("“{compound.name()}” to “{name}”") }
+  }
+
+  changes
+}

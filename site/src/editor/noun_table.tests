@@ -1,0 +1,89 @@
+import test_tabs { BrowserTab, css, open_tab }
+import ../visits { answer, marked, open_with, table_row }
+
+with test_tabs
+
+fn open_glossary() -> BrowserTab {
+  tab = open_with([("drak + ägg", "dragon egg"), ("drak + drake", "dragon dragon")])
+  tab.click("Glossary")
+  tab
+}
+
+fn problem(tab: BrowserTab) -> Text { tab.texts(css("dialog .danger")).join("") }
+
+test "nouns are listed with their forms, and how many compounds use them" {
+  tab = open_glossary()
+  expect table_row(tab, "ett berg") == "ett berg | berg-, bergs- | mountain | 0"
+  expect table_row(tab, "en drake") == "en drake | drak- | dragon | 2"
+  expect table_row(tab, "en topp") == "en topp | last part only | peak | 0"
+}
+
+test "a noun is saved once it's complete, with no gender or form chosen for it" {
+  tab = open_glossary()
+  tab.click("Add a noun")
+  tab.click("Save")
+  expect problem(tab) == "The Swedish noun is missing."
+  tab.type("Swedish", "Gata")
+  tab.click("Save")
+  expect problem(tab) == "“gata” needs en or ett."
+  tab.click("en")
+  tab.click("Save")
+  expect problem(tab) == "“gata” has no English."
+  tab.type("In English", "street")
+  tab.click("Save")
+  tab.reload()
+  expect table_row(tab, "en gata") == "en gata | last part only | street | 0"
+}
+
+test "a form that's typed and left in its field is saved too" {
+  tab = open_glossary()
+  tab.click("Edit en topp")
+  tab.type("Joining forms", "Topp-")
+  tab.click("Save")
+  expect table_row(tab, "en topp") == "en topp | topp- | peak | 0"
+}
+
+test "a corrected form is previewed, and changes the answer to the open question" {
+  tab = open_with([("drak + ägg", "dragon egg")])
+  tab.click("Build")
+  tab.click("Glossary")
+  tab.click("Edit en drake")
+  tab.click(css(".chip-remove"))
+  tab.click("Save")
+  expect problem(tab) == "“drakägg” uses the form “drak-”. Change that compound first."
+  tab.type("Joining forms", "draks")
+  tab.press("enter")
+  expect tab.is_visible("This also changes “ett drakägg” to “ett draksägg”.")
+  tab.click("Save")
+  tab.click("Drill")
+  answer(tab, "ett draksägg")
+  expect marked(tab, "right") == ["Split", "Linking letter", "Gender"]
+}
+
+test "a canceled form leaves nothing behind" {
+  tab = open_glossary()
+  tab.click("Edit en topp")
+  tab.type("Swedish", "tipp")
+  tab.click("Cancel")
+  tab.click("Edit en topp")
+  expect tab.value("Swedish") == "topp"
+}
+
+test "an edit doesn't overwrite one that another tab made meanwhile" {
+  (first, second) = (open_glossary(), open_tab("/?screen=glossary"))
+  for tab in [first, second] { tab.click("Edit en topp") }
+  first.type("In English", "summit")
+  for tab in [first, second] { tab.click("Save") }
+  expect problem(second).starts_with("The glossary has changed")
+  expect table_row(first, "en topp").contains("summit")
+}
+
+test "only an unused noun can be removed, and that can be undone" {
+  tab = open_glossary()
+  tab.click("Remove en drake")
+  expect tab.is_visible("This noun is part of “drakägg”. Remove its compounds first.")
+  tab.click("Remove en topp")
+  expect tab.count(css("tbody tr")) == 7
+  tab.click("Undo")
+  expect tab.count(css("tbody tr")) == 8
+}
