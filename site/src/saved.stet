@@ -1,5 +1,6 @@
 // The glossary and the learner's records, which are kept in the browser and shared by its tabs.
 import storage
+import ./rules/compound { Compound }
 import ./rules/glossary { Refusal }
 import ./rules/noun { Noun }
 import ./rules/progress { Progress }
@@ -28,3 +29,14 @@ pub fn save_noun(before: Noun?, noun: Noun) fails Refusal {
 pub fn remove_noun(noun: Noun) fails Refusal {
   @glossary_slot.change(it => it.remove_noun(noun.id()))
 }
+
+// `before` is none for a new compound.
+pub fn save_compound(before: Compound?, compound: Compound) fails Refusal {
+  @glossary_slot.change(it => if before is some(earlier) {
+    it.change_compound(earlier, compound)
+  } else {
+    it.approve(compound)
+  })
+}
+
+pub fn remove_compound(compound: Compound) { @glossary_slot.change(it => it.withdraw(compound)) }

@@ -23,5 +23,4 @@
   border-top: 1px solid var(--border);
 }
 .words li { display: flex; flex-wrap: wrap; align-items: center; gap: 0.2rem 0.5rem; margin: 0; }
-.words i { width: 1.5em; }
 .words small { color: var(--missed); }

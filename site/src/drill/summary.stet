@@ -45,7 +45,6 @@ view AskedWord(turn: Turn) {
 
   <li>
     <MarkIcon mark={if verdict.is_right() { :right } else { :missed }}/>
-    <i class="swedish" lang="sv">"{verdict.reading.gender().name} "</i>
     <JoinedWord compound={verdict.reading}/>
     <small>" {missed.map(skill => Text(skill.name)).join(", ")}"</small>
   </li>

@@ -1,7 +1,14 @@
 // The screen on which a team keeps its glossary.
+import widgets/tabs
+import ../saved
+import ./compound_table { CompoundTable }
 import ./noun_table { NounTable }
 
+type Section = nouns | compounds
+
 pub view Editor() {
+  var section = Section.nouns
+
   <main class="flow">
     <header>
       <hgroup>
@@ -9,6 +16,27 @@ pub view Editor() {
         <p>"Every spelling that the drill expects comes from here."</p>
       </hgroup>
     </header>
-    <div class="panel"><NounTable/></div>
+    <div class="panel">
+      <tabs.Tabs
+        id="entries"
+        aria-label="Entries"
+        items={Section.all}
+        selected={@section}
+        on.select={@section = value}
+      >
+        view label(tab) {
+          match tab {
+            :nouns => "Nouns ({saved.glossary.nouns.size})"
+            :compounds => "Approved compounds ({saved.glossary.compounds.size})"
+          }
+        }
+      </tabs.Tabs>
+      <tabs.Panel id="entries">
+        match @section {
+          :nouns => <NounTable/>
+          :compounds => <CompoundTable/>
+        }
+      </tabs.Panel>
+    </div>
   </main>
 }

@@ -54,7 +54,8 @@
 .joined-word { font: 1.1em var(--font-heading); }
 .joined-word > span { padding: 0.12em 0.05em; background: var(--tile); color: var(--ink); }
 .joined-word > span + span { margin-left: 1px; }
-.joined-word > :first-child { padding-left: 0.35em; border-radius: 0.25em 0 0 0.25em; }
+.joined-word > i { display: inline-block; min-width: 1.7em; color: var(--ink); white-space: pre; }
+.joined-word > i + span { padding-left: 0.35em; border-radius: 0.25em 0 0 0.25em; }
 .joined-word > :last-child { padding-right: 0.35em; border-radius: 0 0.25em 0.25em 0; }
 
 .noun-tag { padding: 0.12em 0.35em; border-radius: 0.25em; background: var(--tile); color: var(--ink); font: 1.1em var(--font-heading); white-space: nowrap; }

@@ -35,6 +35,7 @@ pub view JoinedTiles(compound: Compound) {
 // The same colors, at the size of the text around it.
 pub view JoinedWord(compound: Compound) {
   <span class="joined-word" lang="sv">
+    <i class={compound.gender().name}>"{compound.gender().name} "</i>
     for i, link in compound.links key i {
       <span class={link.noun.gender.name}><Form link={link}/></span>
     }

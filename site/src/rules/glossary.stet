@@ -32,7 +32,7 @@ pub fn Refusal.message(self) -> Text {
     :triple_consonant(spelling) =>
       "“{spelling}” has three of one consonant in a row, and Swedish writes only two. "
         + "Give the noun a shorter joining form, and use that one."
-    :out_of_date => "The glossary has changed in another tab. Close this, and try again."
+    :out_of_date => "The glossary has changed meanwhile, so this wasn't saved."
   }
 }
 

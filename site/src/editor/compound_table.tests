@@ -1,0 +1,67 @@
+import test_tabs { BrowserTab, css }
+import ../visits { open_with, table_row }
+
+with test_tabs
+
+fn open_compounds() -> BrowserTab {
+  tab = open_with([("drak + ägg", "dragon egg"), ("strids + yxa", "battle axe")])
+  tab.click("Build")
+  tab.click("Glossary")
+  tab.click("Approved compounds (2)")
+  tab
+}
+
+fn add_parts(tab: BrowserTab, searches: [Str]) {
+  for search in searches {
+    tab.type("Add a part", search)
+    tab.press("enter")
+  }
+}
+
+// Presses Approve, and returns why that was refused.
+fn approve(tab: BrowserTab) -> Text {
+  tab.click("Approve")
+  tab.texts(css("dialog .danger")).join("")
+}
+
+test "a compound is approved once its parts, form and English are given" {
+  tab = open_compounds()
+  tab.click("Add a compound")
+  expect approve(tab) == "A compound needs at least two parts."
+  add_parts(tab, ["berg", "Eagle"])
+  expect approve(tab) == "Choose how “berg” joins."
+  tab.type("Form of berg", "bergs-")
+  expect tab.texts(css(".preview")) == ["en bergsörn"]
+  expect approve(tab) == "“bergsörn” has no English."
+  tab.type("In English", "mountain eagle")
+  expect approve(tab) == ""
+  expect table_row(tab, "en bergsörn") == "en bergsörn | ett berg + en örn | mountain eagle"
+  expect tab.texts(css("[role=tab]")) == ["Nouns (8)", "Approved compounds (3)"]
+}
+
+test "a noun with no form can't lead, and a compound can't be approved twice" {
+  tab = open_compounds()
+  tab.click("Add a compound")
+  add_parts(tab, ["topp", "drake", "ägg"])
+  tab.type("In English", "egg of a dragon")
+  expect approve(tab) == "“topp” has no joining form, so it can only come last."
+  tab.click("Take out topp")
+  expect approve(tab) == "The glossary already has this compound, as “drakägg”."
+}
+
+test "an edit replaces the compound" {
+  tab = open_compounds()
+  tab.click("Edit stridsyxa")
+  add_parts(tab, ["stopp"])
+  expect approve(tab) == ""
+  expect tab.texts(css("tbody .joined-word")) == ["ett drakägg", "ett stridsyxstopp"]
+}
+
+test "a removed compound leaves the drill at once, and can be put back" {
+  tab = open_compounds()
+  tab.click("Remove drakägg")
+  tab.click("Drill")
+  expect tab.texts(css(".count, h1")) == ["Word 1 of 1", "battle axe"]
+  tab.click("Undo")
+  expect tab.texts(css(".count, h1")) == ["Word 1 of 2", "battle axe"]
+}
