@@ -5,6 +5,7 @@ import widgets/toasts
 import ./drill/drill { Drill }
 import ./editor/editor { Editor }
 import ./records/records { Records }
+import ./saved
 
 type Screen = drill | records | glossary
 
@@ -25,6 +26,11 @@ view Home(screen: Screen = :drill) at "/" {
         </a>
       </nav>
     </header>
+    if saved.is_unreadable {
+      <p class="alert warning unreadable">
+        "The saved glossary couldn't be read, so this is the sample. Import your team's file again."
+      </p>
+    }
     match screen {
       :drill => <Drill/>
       :records => <Records/>

@@ -1,16 +1,19 @@
 // The glossary and the learner's records, which are kept in the browser and shared by its tabs.
 import storage
 import ./rules/compound { Compound }
-import ./rules/glossary { Refusal }
+import ./rules/glossary { Glossary, Refusal }
 import ./rules/noun { Noun }
 import ./rules/progress { Progress }
 import ./rules/sample { sample_glossary }
+import ./rules/sheet { read_sheet }
 import ./rules/verdict { Verdict }
 
 live glossary_slot = storage.slot("glossary", sample_glossary(), area: :unsent)
 live progress_slot = storage.slot("progress", Progress())
 
 pub live glossary = @glossary_slot.value
+pub live is_sample = @glossary == sample_glossary()
+pub live is_unreadable = @glossary_slot.is_unreadable
 pub live progress = @progress_slot.value
 
 pub fn record(verdict: Verdict) { @progress_slot.change(it => it.add(verdict)) }
@@ -40,3 +43,12 @@ pub fn save_compound(before: Compound?, compound: Compound) fails Refusal {
 }
 
 pub fn remove_compound(compound: Compound) { @glossary_slot.change(it => it.withdraw(compound)) }
+
+// The sheet is read again here, so that it's added to the newest glossary.
+pub fn import_sheet(text: Str, replaces: Bool) {
+  @glossary_slot.change(
+    it => it = read_sheet(text, if replaces { Glossary() } else { it }).glossary
+  )
+}
+
+pub fn set_glossary(replacement: Glossary) { @glossary_slot.set(replacement) }

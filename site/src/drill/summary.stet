@@ -24,7 +24,7 @@ pub view Summary(round: Round) {
         for i, turn in round.turns key i { <AskedWord turn={turn}/> }
       </ul>
     </div>
-    if not saved.glossary.compounds.is_empty() { <StartButtons/> }
+    <StartButtons/>
   </main>
 }
 

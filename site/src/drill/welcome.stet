@@ -21,12 +21,20 @@ pub view Welcome() {
     </hgroup>
     if saved.glossary.compounds.max_by(teaching_value) is some(example) {
       <Lesson example={example}/>
-      <StartButtons/>
     }
+    <StartButtons/>
   </main>
 }
 
 pub view StartButtons() {
+  if saved.glossary.compounds.is_empty() {
+    <div class="empty">
+      <p>"The drill needs at least one approved compound."</p>
+      <a class="button primary" href="/?screen=glossary">"Open the glossary"</a>
+    </div>
+    return
+  }
+
   <div class="start">
     <button class="primary large" on.click={session.start(:mixed)}>"Start a round"</button>
     <div class="row">

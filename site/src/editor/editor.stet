@@ -3,6 +3,7 @@ import widgets/tabs
 import ../saved
 import ./compound_table { CompoundTable }
 import ./noun_table { NounTable }
+import ./sharing { Sharing }
 
 type Section = nouns | compounds
 
@@ -15,7 +16,13 @@ pub view Editor() {
         <h1>"Your team's glossary"</h1>
         <p>"Every spelling that the drill expects comes from here."</p>
       </hgroup>
+      <Sharing/>
     </header>
+    if saved.is_sample {
+      <p class="alert sample-note">
+        "This is a sample from a made-up game. Edit it, or import your own. An export shows the format."
+      </p>
+    }
     <div class="panel">
       <tabs.Tabs
         id="entries"

@@ -1,0 +1,45 @@
+// Shows what a file would do to the glossary, before anything is changed.
+import widgets/dialog
+import ../rules/glossary { Glossary }
+import ../rules/sheet { read_sheet }
+import ../saved
+
+pub view ImportDialog(text: Str, on.close) {
+  // A team's first file is meant to take the sample's place, but its own work is kept unless it
+  // says so.
+  var replaces = saved.is_sample
+  live imported = read_sheet(text, if @replaces { Glossary() } else { saved.glossary })
+  live nouns = @imported.glossary.nouns.size
+  live compounds = @imported.glossary.compounds.size
+
+  <dialog.AlertDialog aria-label="Import a glossary" on.close={on.close()}>
+    <form
+      on.submit={
+        saved.import_sheet(text, @replaces)
+        on.close()
+      }
+    >
+      <h2>"Import a glossary"</h2>
+      <label>
+        <input type="checkbox" checked={edit @replaces}/>"Replace all the entries that are here now"
+      </label>
+      <p class="outcome">
+        "The glossary will have {@nouns.with_noun("noun", "nouns")} and {@compounds.with_noun("compound", "compounds")}."
+      </p>
+      if not @imported.problems.is_empty() {
+        <div>
+          <b>"These lines will be left out:"</b>
+          <ul class="problems">
+            for i, problem in @imported.problems key i {
+              <li>"Line {problem.line}: {problem.message}"</li>
+            }
+          </ul>
+        </div>
+      }
+      <footer>
+        <button type="button" on.click={on.close()}>"Cancel"</button>
+        <button class="primary" disabled={@nouns == 0}>"Import"</button>
+      </footer>
+    </form>
+  </dialog.AlertDialog>
+}

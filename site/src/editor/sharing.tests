@@ -1,0 +1,86 @@
+import test_tabs { BrowserTab, css, open_tab }
+import ../visits { answer, open_with }
+
+with test_tabs
+
+const team_file = """
+  swedish,article,joining forms,english
+  is,en,is,ice
+  yxa,en,yx,axe
+  is + yxa,,,ice axe
+  yxa + is,,,axe ice
+  """
+
+fn choose_file(tab: BrowserTab, contents: [u8]) {
+  tab.click("Glossary")
+  tab.add_file("words.csv", "text/csv", contents)
+  tab.type("Import CSV", "words.csv")
+}
+
+fn counts(tab: BrowserTab) -> List<Text> { tab.texts(css("[role=tab]")) }
+
+test "a team's file takes the sample's place, after a look at what's wrong in it" {
+  tab = open_tab("/")
+  choose_file(tab, team_file.bytes)
+  expect tab.count(css(".sample-note")) == 1
+  expect tab.texts(css(".outcome, .problems li"))
+    == ["The glossary will have 2 nouns and 1 compound.", "Line 5: No noun joins as “yxa”."]
+  tab.click("Import")
+  expect counts(tab) == ["Nouns (2)", "Approved compounds (1)"]
+    and tab.count(css(".sample-note")) == 0
+}
+
+test "a file is added to a team's own glossary" {
+  tab = open_with([("drak + ägg", "dragon egg")])
+  choose_file(tab, team_file.bytes)
+  tab.click("Cancel")
+  expect counts(tab) == ["Nouns (8)", "Approved compounds (1)"]
+  choose_file(tab, team_file.bytes)
+  expect tab.is_visible("The glossary will have 9 nouns and 2 compounds.")
+  tab.click("Import")
+  expect counts(tab) == ["Nouns (9)", "Approved compounds (2)"]
+}
+
+test "the wrong kind of file can't wipe the glossary" {
+  tab = open_tab("/")
+  choose_file(tab, [0xe4, 0x67, 0x67])
+  expect tab.is_visible("That file couldn't be read. Save it as “CSV UTF-8”.")
+  choose_file(tab, "name,age".bytes)
+  expect tab.is_disabled("Import")
+}
+
+test "a newcomer practices on the file that a colleague exported" {
+  colleague = open_with([("strids + yxa", "battle axe")])
+  colleague.click("Glossary")
+  colleague.click("Export CSV")
+  newcomer = open_tab("/", browser: "newcomer")
+  choose_file(newcomer, colleague.downloads()[0].body)
+  for button in ["Import", "Drill", "Build"] { newcomer.click(button) }
+  answer(newcomer, "en stridsyxa")
+  expect newcomer.is_visible("Rätt! That's right")
+}
+
+test "an emptied glossary says what the drill needs, and records return with their nouns" {
+  tab = open_tab("/")
+  for button in [
+    "En or ett", "en", "Next", "Glossary", "More", "Start from nothing", "Start over", "Drill",
+  ] {
+    tab.click(button)
+  }
+
+  expect tab.is_visible("The drill needs at least one approved compound.")
+  tab.click("Records")
+  expect tab.texts(css(".topic")) == []
+  for button in ["Glossary", "More", "Restore the sample", "Start over", "Records"] {
+    tab.click(button)
+  }
+
+  expect tab.texts(css(".topic")) == ["The gender of ägg"]
+}
+
+test "a saved glossary that can't be read is reported" {
+  tab = open_tab("/")
+  tab.store(:unsent, "glossary", "damaged")
+  tab.reload()
+  expect tab.has_text(css(".unreadable"), "couldn't be read")
+}
