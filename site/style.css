@@ -28,6 +28,7 @@ body, .shell { background: var(--paper); }
 }
 
 .panel {
+  --background: var(--card);
   display: flex;
   flex-direction: column;
   gap: 0.75rem;
@@ -36,6 +37,9 @@ body, .shell { background: var(--paper); }
   border-radius: 14px;
   background: var(--card);
 }
+
+.sample-note { max-width: none; background: var(--wood); }
+.unreadable { margin: 1rem auto 0; }
 
 .eyebrow {
   color: var(--muted-foreground);

@@ -24,3 +24,9 @@ hgroup p { margin: 0.75rem auto 0; max-width: none; font-size: 1.05rem; }
   .example { flex-direction: column; align-items: center; }
   .arrow { margin: 0; rotate: 90deg; }
 }
+
+/* On a phone the lesson fills the screen, so the buttons go above it. */
+@media (max-width: 40rem) {
+  .welcome { display: flex; flex-direction: column; }
+  .bench { order: 1; }
+}

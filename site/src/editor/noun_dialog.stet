@@ -48,7 +48,7 @@ pub view NounDialog(before: Noun?, on.close) {
       </label>
       <fieldset>
         <legend>"Gender"</legend>
-        <div class="row">
+        <div class="row" style.--gap="1.75rem">
           for choice in Gender.all {
             <label>
               <input
@@ -74,7 +74,7 @@ pub view NounDialog(before: Noun?, on.close) {
           on.change={@forms = value}
         />
         <small class="muted">
-          "How it's written before another part. Pick a pattern, or type the form. Without one, the noun can only come last."
+          "How it's written before another part. Type it, or pick a suggestion. Without one, the noun can only come last."
         </small>
       </div>
       <label>"In English" <input autocomplete="off" value={edit @english}/></label>

@@ -48,7 +48,7 @@ view ComingBack() {
   live spots = weak_spots(saved.glossary, saved.progress)
 
   <div class="panel coming-back">
-    <h2>"Coming back"</h2>
+    <h2>"Coming back ({@spots.size})"</h2>
     if @spots.is_empty() { <p class="muted">"Nothing is waiting for another try."</p> }
     <ul class="list">
       for i, spot in @spots key i {

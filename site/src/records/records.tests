@@ -44,6 +44,7 @@ test "what's coming back is counted down, and outlasts a reload" {
       "Writing the parts as separate words: 2 to go",
       "The gender of ägg: 1 to go",
     ]
+  expect tab.is_visible("Coming back (4)")
   outlooks = tab.texts(css(".coming-back small"))
   expect outlooks[0] == "Missed in drakägg. No other word practices it, so that one will return."
   expect outlooks[3] == "Missed in drakägg. It can return in 1 other word."
