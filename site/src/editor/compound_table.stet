@@ -4,30 +4,32 @@ import extra/data_table { DataTable, actions_column, column }
 import widgets/toasts
 import ../parts/tiles { JoinedWord }
 import ../rules/compound { Compound }
+import ../rules/noun { swedish_order }
 import ../saved
 import ./compound_dialog { CompoundDialog }
 import ./row_buttons { RowButtons }
 
-data CompoundRow { compound: Compound, spelling: Text, parts: Text }
+data CompoundRow { compound: Compound, spelling: Text, order: Text, parts: Text }
 pub CompoundRow is fields.Fields
 
 fn compound_row(compound: Compound) -> CompoundRow {
   parts = compound.nouns().map(noun => noun.name()).join(" + ")
-  CompoundRow { compound, spelling: compound.spelling(), parts }
+  spelling = compound.spelling()
+  CompoundRow { compound, spelling, order: swedish_order(spelling), parts }
 }
 
 pub view CompoundTable() {
   var is_adding = false
   var editing: Compound? = none
   live columns = [
-    column("spelling", "Compound"),
+    column("order", "Compound", also_shows: ["spelling"]),
     column("parts", "Parts"),
     column("compound.english", "English"),
     actions_column("Actions", width: 96),
   ]
   live rows = saved.glossary.compounds.map(compound_row)
   live table =
-    data_table.table(@rows, row => "{row.spelling} {row.parts}", @columns, default_sort: "spelling")
+    data_table.table(@rows, row => "{row.spelling} {row.parts}", @columns, default_sort: "order")
 
   <DataTable table={@table} label="Approved compounds" empty="No compound has been approved yet.">
     view buttons() {
@@ -37,7 +39,7 @@ pub view CompoundTable() {
     }
     view cell(row, field) {
       match field {
-        "spelling" => <JoinedWord compound={row.compound}/>
+        "order" => <JoinedWord compound={row.compound}/>
         "actions" => <RowButtons
           name={row.spelling}
           on.open={@editing = row.compound}

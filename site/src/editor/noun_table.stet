@@ -4,12 +4,12 @@ import extra/data_table { DataTable, actions_column, column }
 import widgets/toasts
 import ../parts/tiles { NounTag }
 import ../rules/glossary { Glossary }
-import ../rules/noun { Noun, NounId }
+import ../rules/noun { Noun, NounId, swedish_order }
 import ../saved
 import ./noun_dialog { NounDialog }
 import ./row_buttons { RowButtons }
 
-data NounRow { noun: Noun, forms: Text, compounds: Int }
+data NounRow { noun: Noun, order: Text, forms: Text, compounds: Int }
 pub NounRow is fields.Fields
 
 fn noun_rows(glossary: Glossary) -> List<NounRow> {
@@ -20,6 +20,7 @@ fn noun_rows(glossary: Glossary) -> List<NounRow> {
 
   glossary.nouns.values().map(noun => NounRow {
     noun,
+    order: swedish_order(noun.word),
     forms: noun.forms.map(form => "{form}-").join(", "),
     compounds: counts.get(noun.id()) else 0,
   })
@@ -29,14 +30,14 @@ pub view NounTable() {
   var is_adding = false
   var editing: Noun? = none
   live columns = [
-    column("noun.word", "Noun"),
+    column("order", "Noun", also_shows: ["noun.word"]),
     column("forms", "Joins as"),
     column("noun.english", "English"),
     column("compounds", "Used in"),
     actions_column("Actions", width: 96),
   ]
   live rows = noun_rows(saved.glossary)
-  live table = data_table.table(@rows, row => row.noun.name(), @columns, default_sort: "noun.word")
+  live table = data_table.table(@rows, row => row.noun.name(), @columns, default_sort: "order")
 
   <DataTable
     table={@table}
@@ -50,7 +51,7 @@ pub view NounTable() {
     }
     view cell(row, field) {
       match field {
-        "noun.word" => <NounTag gender={row.noun.gender} word={row.noun.word}/>
+        "order" => <NounTag gender={row.noun.gender} word={row.noun.word}/>
         "forms" if row.forms.is_empty() => <span class="muted">"last part only"</span>
         "forms" => <span class="swedish" lang="sv">{row.forms}</span>
         "actions" => <RowButtons

@@ -1,4 +1,4 @@
-import test_tabs { BrowserTab, css, open_tab }
+import test_tabs { BrowserTab, css, open_tab, wait }
 import ../visits { answer, marked, open_with, table_row }
 
 with test_tabs
@@ -86,4 +86,12 @@ test "only an unused noun can be removed, and that can be undone" {
   expect tab.count(css("tbody tr")) == 7
   tab.click("Undo")
   expect tab.count(css("tbody tr")) == 8
+}
+
+test "nouns are in Swedish alphabetical order, and can be searched for" {
+  tab = open_glossary()
+  expect tab.texts(css(".noun-tag"))[5..] == ["en yxa", "ett ägg", "en örn"]
+  tab.type("Search", "örn")
+  wait(1s)
+  expect tab.texts(css(".noun-tag")) == ["en örn"]
 }

@@ -64,6 +64,12 @@ pub fn read_english(typed: Str, swedish: Str) -> Text fails BadEntry {
   english
 }
 
+// The tables sort as English does, with å and ä among the a's. In Swedish, å, ä and ö come after z,
+// which is where English puts Greek letters.
+pub fn swedish_order(word: Str) -> Text {
+  word.replace("å", "α").replace("ä", "β").replace("ö", "γ")
+}
+
 pub fn is_vowel(letter: Char) -> Bool { "aeiouyåäöé".char_list().has(letter) }
 
 // Returns none if the word doesn't end in a vowel.
