@@ -42,7 +42,7 @@ pub view CompoundDialog(before: Compound?, on.close) {
       return
     }
 
-    toasts.show("Approved “{compound.name()}”.", kind: :success)
+    if not saved.has_save_failed { toasts.show("Approved “{compound.name()}”.", kind: :success) }
     on.close()
   }
 
@@ -102,7 +102,7 @@ view PickedParts(edit picks: List<Pick>) {
           type="button"
           class="ghost icon small"
           aria-label="Take out {part.noun.word}"
-          on.click={_ = @picks.remove(i)}
+          on.click={if event.click_count < 2 { _ = @picks.remove(i) }}
         >
           <Icon name={icons.x}/>
         </button>

@@ -36,7 +36,7 @@ pub view NounDialog(before: Noun?, on.close) {
       return
     }
 
-    toasts.show("Saved “{noun.name()}”.", kind: :success)
+    if not saved.has_save_failed { toasts.show("Saved “{noun.name()}”.", kind: :success) }
     on.close()
   }
 

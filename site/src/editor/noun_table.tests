@@ -95,3 +95,13 @@ test "nouns are in Swedish alphabetical order, and can be searched for" {
   wait(1s)
   expect tab.texts(css(".noun-tag")) == ["en örn"]
 }
+
+test "a noun is only said to be saved if the browser had room for it" {
+  is_full = each(false, true)
+  tab = open_glossary()
+  tab.set_storage_full(is_full)
+  tab.click("Edit en topp")
+  tab.type("In English", "summit")
+  tab.click("Save")
+  expect tab.is_visible("Saved “en topp”.") == not is_full
+}
