@@ -13,6 +13,14 @@ pub fn mark_cutting(glossary: Glossary, asked: Compound, cutting: Cutting) -> Ve
   // Every split that the glossary supports is accepted, and no other.
   claim result.mark(:split) == if supports(glossary, cutting.pieces) { :right } else { :missed }
 
+  // The article is judged by the last part of the learner's own split, if that's accepted.
+  claim result.article == cutting.article
+  claim if supports(glossary, cutting.pieces) {
+    cutting.pieces[cutting.changes.size].ends_with(result.reading.last.word)
+  } else {
+    result.reading == asked
+  }
+
   mark_supported(glossary, asked, cutting) else Verdict {
     reading: asked,
     findings: trace_miscuts(asked, cutting.pieces),
@@ -24,7 +32,11 @@ pub fn mark_cutting(glossary: Glossary, asked: Compound, cutting: Cutting) -> Ve
 // failing that, one of the compound that was asked.
 fn mark_supported(glossary: Glossary, asked: Compound, cutting: Cutting) -> Verdict? {
   claim (result is not none) == supports(glossary, cutting.pieces)
-  claim if result is some(verdict) { verdict.mark(:split) == :right }
+  claim if result is some(verdict) {
+    verdict.mark(:split) == :right
+      and verdict.article == cutting.article
+      and cutting.pieces[cutting.changes.size].ends_with(verdict.reading.last.word)
+  }
 
   var links = List<Link>(), findings = List<Finding>()
   for i, change in cutting.changes {

@@ -39,6 +39,9 @@ pub fn Draft.pieces(self, glossary: Glossary, asked: Compound) -> List<Text> {
 
 // An unfinished answer isn't marked, so an early Enter costs nothing.
 pub fn Draft.mark(self, glossary: Glossary, question: Question) -> Verdict fails Unfinished {
+  claim if succeeds { @article == result.article }
+  claim if succeeds and question.exercise != :cut { result.reading == question.compound }
+
   asked = question.compound
   match question.exercise {
     :build => {

@@ -63,6 +63,7 @@ fn link_spelled(noun: Noun, front: Str, piece: Str) -> Link? {
 
 pub fn endings(glossary: Glossary, piece: Str) -> List<Ending> {
   claim result.is_empty() == not can_end(glossary, piece)
+  claim every ending in result { piece.ends_with(ending.noun.word) }
 
   var found = List<Ending>()
   for _, noun in glossary.nouns {

@@ -82,6 +82,9 @@ pub fn Verdict.is_right(self) -> Bool {
 
 // The parts and habits that this answer's misses are traced to.
 pub fn Verdict.missed_topics(self) -> List<Topic> {
+  // No miss goes untraced, and nothing is blamed for a right answer.
+  claim result.is_empty() == @is_right()
+
   var topics = List<Topic>()
   for topic in @findings.filter(finding => not finding.is_right()).flat_map(miss => miss.topics()) {
     if not topics.has(topic) { topics.push(topic) }
