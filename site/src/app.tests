@@ -36,12 +36,9 @@ test "every screen fits a phone, and a long word stays on one line" {
   expect not tab.bounding_box("Edit en topp").overlaps(tab.bounding_box("Remove en topp"))
 }
 
-test "no run of clicks, keys and reloads breaks the page" {
+test "random clicks, keys and reloads don't break the page" {
   set_time_limit(120s)
-  address = each("/", "/?screen=glossary")
-  simulate(only: [], () => {
-    tab = open_with([("drak + ägg", "dragon egg"), ("bergs + topp", "mountain peak")])
-    tab.visit(address)
-    tab.run_random_steps(40)
-  })
+  tab = open_with([("drak + ägg", "dragon egg"), ("bergs + topp", "mountain peak")])
+  tab.click(each("Build", "Cut", "En or ett", "Glossary"))
+  tab.run_random_steps(40)
 }
