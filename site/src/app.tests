@@ -8,6 +8,7 @@ test "the first screen shows an example from the glossary" {
   expect tab.texts(css(".loose .tile")) == ["en skog", "ett troll"]
   expect tab.texts(css(".joined > span")) == ["ett", "skogs", "troll"]
   expect tab.texts(css(".joined mark")) == ["s"]
+  expect tab.texts(css(".tile.en")) == ["en skog", "skogs"]
 }
 
 test "every screen fits a phone, and a long word stays on one line" {

@@ -27,7 +27,8 @@ test "a space costs the split alone, and is traced to a habit" {
   expect marked(tab, "missed") == ["Split"]
   expect tab.texts(css(".traced li")) == ["Writing the parts as separate words"]
   expect tab.texts(css(".joined > span")) == ["ett", "drak", "ägg"]
-  expect tab.count(css(".steps .missed")) == 1
+  expect tab.attribute(css(".is-missed .mark-icon"), "aria-label") == "missed"
+  expect tab.count(css(".steps .missed")) == 1 and tab.count(css(".steps .missed.now")) == 1
 }
 
 test "a missed joining form comes straight back in another compound" {

@@ -45,6 +45,7 @@ test "what's coming back is counted down, and outlasts a reload" {
       "The gender of ägg: 1 to go",
     ]
   expect tab.is_visible("Coming back (4)")
+  expect tab.texts(css("tbody .warning")) == ["0 of 1 right", "1 of 2 right"]
   outlooks = tab.texts(css(".coming-back small"))
   expect outlooks[0] == "Missed in drakägg. No other word practices it, so that one will return."
   expect outlooks[3] == "Missed in drakägg. It can return in 1 other word."

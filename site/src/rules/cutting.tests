@@ -77,3 +77,10 @@ test "of all the ways to cut a word, just the supported ones pass, and each read
   expected: List<Text> = ["as|assa", "as|as|sa"]
   expect passed == Set.of(expected)
 }
+
+test "a piece that's a form of two nouns is read as the one that the learner describes" {
+  var glossary = glossary_of([join([drake, yxa])])
+  glossary.add_noun(plain("drak", "drak"))
+  expect mark_in(glossary, "drak|yxa", [each(Change.stays, Change.loses_vowel)], :en).is_right()
+  expect mark_in(glossary, "drak|yxa", [:adds_s], :en).reading == join([drake, yxa])
+}

@@ -94,3 +94,13 @@ test "a round is no longer than its glossary" {
   expect round.next(Glossary(), Progress(), 0) is none
   expect round.length(glossary_of([join([drake, egg])])) == 1
 }
+
+test "a mixed round takes the exercises in turn, and cuts a long word" {
+  var learner = after_first_answer("drakägg", :ett)
+  expect learner.next(each(0..10)) == Question { exercise: :cut, compound: join([strid, egg]) }
+  for exercise in [Exercise.cut, :build, :article, :cut] {
+    question = learner.next()
+    expect question.exercise == exercise
+    learner.answer(question, question.compound.spelling(), question.compound.gender())
+  }
+}
