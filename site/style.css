@@ -55,4 +55,9 @@ button.large { min-width: 9rem; height: 2.9rem; padding-inline: 1.5rem; font-siz
 .exercise { display: grid; grid-template-columns: minmax(0, 1fr); gap: 1.5rem; max-width: none; }
 .exercise hgroup { text-align: center; }
 .exercise hgroup p { max-width: none; }
-.exercise hgroup h1 { margin-top: 0.3rem; outline: none; font-size: clamp(1.5rem, 5vw, 2.1rem); font-weight: 500; }
+.exercise hgroup h1 {
+  margin-top: 0.3rem;
+  outline: none;
+  font-size: clamp(1.5rem, 5vw, 2.1rem);
+  font-weight: 500;
+}

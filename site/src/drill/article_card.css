@@ -1,4 +1,8 @@
-.exercise .word { margin-block: 1.25rem 0.25rem; font-size: clamp(1.6rem, 7vw, 3.2rem); overflow-wrap: anywhere; }
+.exercise .word {
+  margin-block: 1.25rem 0.25rem;
+  font-size: clamp(1.6rem, 7vw, 3.2rem);
+  overflow-wrap: anywhere;
+}
 
 .choices { display: flex; justify-content: center; gap: 1rem; }
 .choices button {

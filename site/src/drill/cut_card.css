@@ -24,8 +24,21 @@ form { container-type: inline-size; }
   font: inherit;
   transition: width 0.15s, color 0.15s;
 }
-.gap::before { content: ""; position: absolute; inset: 8% auto 8% calc(50% - 1px); border-left: 2px dashed; }
-.gap :global(svg) { position: absolute; bottom: 96%; left: 50%; margin: 0; font-size: 1.2rem; translate: -50% 0; rotate: 90deg; }
+.gap::before {
+  content: "";
+  position: absolute;
+  inset: 8% auto 8% calc(50% - 1px);
+  border-left: 2px dashed;
+}
+.gap :global(svg) {
+  position: absolute;
+  bottom: 96%;
+  left: 50%;
+  margin: 0;
+  font-size: 1.2rem;
+  translate: -50% 0;
+  rotate: 90deg;
+}
 .gap:focus-visible { color: var(--muted-foreground); }
 @media (hover: hover) {
   .gap:hover { color: var(--muted-foreground); }
@@ -34,9 +47,21 @@ form { container-type: inline-size; }
 
 .how { margin-inline: auto; text-align: center; }
 
-.piece { display: flex; flex-wrap: wrap; align-items: center; justify-content: space-between; gap: 0.5rem 1rem; padding-block: 0.75rem; border-top: 1px solid var(--border); }
+.piece {
+  display: flex;
+  flex-wrap: wrap;
+  align-items: center;
+  justify-content: space-between;
+  gap: 0.5rem 1rem;
+  padding-block: 0.75rem;
+  border-top: 1px solid var(--border);
+}
 .piece b { display: block; font: 1.4rem var(--font-heading); overflow-wrap: anywhere; }
 .piece small { color: var(--muted-foreground); }
 
 .changes { display: flex; flex-wrap: wrap; gap: 0.4rem; }
-.changes [aria-pressed="true"] { border-color: transparent; background: var(--link); color: #3b2c00; }
+.changes [aria-pressed="true"] {
+  border-color: transparent;
+  background: var(--link);
+  color: #3b2c00;
+}

@@ -1,6 +1,12 @@
 .summary { max-width: 58rem; }
 
-.scores { display: flex; justify-content: center; gap: clamp(0.5rem, 4vw, 3rem); margin: 0; text-align: center; }
+.scores {
+  display: flex;
+  justify-content: center;
+  gap: clamp(0.5rem, 4vw, 3rem);
+  margin: 0;
+  text-align: center;
+}
 .scores dd {
   display: grid;
   place-items: center;

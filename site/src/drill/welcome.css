@@ -4,7 +4,13 @@ hgroup { padding-top: clamp(0rem, 3vh, 2rem); text-align: center; }
 h1 { font-size: clamp(1.7rem, 4.5vw, 2.6rem); font-weight: 500; line-height: 1.15; }
 hgroup p { margin: 0.75rem auto 0; max-width: none; font-size: 1.05rem; }
 
-.example { display: flex; flex-wrap: wrap; align-items: start; justify-content: center; gap: 0.5rem 1.5rem; }
+.example {
+  display: flex;
+  flex-wrap: wrap;
+  align-items: start;
+  justify-content: center;
+  gap: 0.5rem 1.5rem;
+}
 .arrow { margin-top: 1.4rem; color: var(--muted-foreground); font-size: 1.5rem; }
 
 .lessons {

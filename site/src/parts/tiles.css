@@ -58,7 +58,14 @@
 .joined-word > i + span { padding-left: 0.35em; border-radius: 0.25em 0 0 0.25em; }
 .joined-word > :last-child { padding-right: 0.35em; border-radius: 0 0.25em 0.25em 0; }
 
-.noun-tag { padding: 0.12em 0.35em; border-radius: 0.25em; background: var(--tile); color: var(--ink); font: 1.1em var(--font-heading); white-space: nowrap; }
+.noun-tag {
+  padding: 0.12em 0.35em;
+  border-radius: 0.25em;
+  background: var(--tile);
+  color: var(--ink);
+  font: 1.1em var(--font-heading);
+  white-space: nowrap;
+}
 .noun-tag small { display: inline; color: inherit; font-size: 0.75em; font-style: italic; }
 
 mark { padding: 0 0.06em; border-radius: 0.15em; background: var(--link); color: #3b2c00; }
