@@ -49,7 +49,10 @@ fn mark_supported(glossary: Glossary, asked: Compound, cutting: Cutting) -> Verd
   candidates = endings(glossary, cutting.pieces[cutting.changes.size])
   ending = try candidates.max_by(it => (it.noun.gender == cutting.article, it.noun == asked.last))
   links += ending.before
-  findings.push(:cut_out(ending.noun))
+
+  // The article may choose the reading, but it has no say in whose edges were found.
+  cut_out = try candidates.max_by(it => it.noun == asked.last)
+  findings.push(:cut_out(cut_out.noun))
   Verdict {
     reading: Compound { ..asked, links, last: ending.noun },
     findings,

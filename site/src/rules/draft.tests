@@ -1,3 +1,5 @@
+import ./noun { Noun }
+import ./progress { Progress }
 import ./words { drake, egg, glossary_of, join, plain }
 
 test "an article that's typed before the word is chosen" {
@@ -31,4 +33,19 @@ test "a cut word isn't marked until it has a cut, a change for each piece and an
 
   draft.changes["drak"] = :loses_vowel
   expect draft.mark(glossary, question).is_right()
+}
+
+test "the article given for krigs|lag doesn't decide whose split record moves" {
+  (law, team) = (plain("lag", "lag"), Noun { ..plain("lag", "lag"), gender: :ett })
+  (asked, other) = each((law, team), (team, law))
+  question = Question { exercise: :cut, compound: join([plain("krig", "krigs"), asked]) }
+  glossary = glossary_of([join([other, egg]), question.compound])
+  named = each(law, team)
+  var draft = Draft { cuts: [5], article: named.gender }, progress = Progress()
+  draft.changes["krigs"] = :adds_s
+  progress.add(draft.mark(glossary, question))
+  expect progress.due() == []
+  expect progress.record(:part(named.id(), :gender)).right == 1
+  expect progress.record(:part(asked.id(), :split)).right == 1
+  expect not progress.records.has(:part(other.id(), :split))
 }
