@@ -33,6 +33,14 @@ pub fn Link.stem(self) -> Str { @form.common_prefix(@noun.word) }
 pub data Compound { links: List<Link>, last: Noun, english: Text } where links.size >= 1
 pub Compound is Json
 
+// The letters of some texts, one after another.
+pub spec fn letters_of(texts: [Text]) -> [u8] { texts.flat_map(text => text.bytes) }
+
+// The letters of a compound's joining forms, and then of its last noun.
+pub spec fn Compound.letters(self) -> [u8] {
+  @links.flat_map(link => link.form.bytes) + @last.word.bytes
+}
+
 // Writes texts one after another, with nothing between them.
 pub fn joined(texts: [Text]) -> Text {
   claim result.bytes == texts.flat_map(text => text.bytes)

@@ -1,5 +1,5 @@
 // Marks a compound that a learner has cut apart.
-import ./compound { Change, Compound, Link }
+import ./compound { Change, Compound, Link, letters_of }
 import ./glossary { Glossary }
 import ./noun { Gender }
 import ./splits { endings, leads, supports }
@@ -21,6 +21,11 @@ pub fn mark_cutting(glossary: Glossary, asked: Compound, cutting: Cutting) -> Ve
     result.reading == asked
   }
 
+  // The reading of an accepted split has just the letters that were cut.
+  claim if supports(glossary, cutting.pieces) {
+    result.reading.letters() == letters_of(cutting.pieces)
+  }
+
   mark_supported(glossary, asked, cutting) else Verdict {
     reading: asked,
     findings: trace_miscuts(asked, cutting.pieces),
@@ -36,10 +41,14 @@ fn mark_supported(glossary: Glossary, asked: Compound, cutting: Cutting) -> Verd
     verdict.mark(:split) == :right
       and verdict.article == cutting.article
       and cutting.pieces[cutting.changes.size].ends_with(verdict.reading.last.word)
+      and verdict.reading.letters() == letters_of(cutting.pieces)
   }
 
   var links = List<Link>(), findings = List<Finding>()
   for i, change in cutting.changes {
+    invariant links.flat_map(link => link.form.bytes) == letters_of(cutting.pieces[..i])
+    invariant every finding in findings { finding.skill() != :split or finding.is_right() }
+
     candidates = leads(glossary, cutting.pieces[i])
     lead = try candidates.max_by(it => (it.link.shows(change), asked.links.has(it.link)))
     links += lead.before + [lead.link]

@@ -18,6 +18,7 @@ fn mark(split: Str, changes: [Change], article: Gender) -> Verdict {
 fn misses(verdict: Verdict) -> List<Finding> { verdict.findings.filter(it => not it.is_right()) }
 
 expect cut_at("örnägg", [3, 1]) == ["ö", "rn", "ägg"]
+expect cut_at("örn", [0, 2, 2, 3, -1]) == ["ör", "n"]
 
 test "both splits of an ambiguous word are accepted, each with its own article" {
   expect mark(each("glas|skål", "glass|kål"), [:stays], :en).is_right()

@@ -1,6 +1,6 @@
 // An answer that the learner is still working on.
 import ./building { mark_building }
-import ./compound { Change, Compound }
+import ./compound { Change, Compound, letters_of }
 import ./cutting { Cutting, mark_cutting }
 import ./glossary { Glossary }
 import ./noun { Gender, tidy }
@@ -34,6 +34,8 @@ pub fn Draft.toggle_cut(edit self, cut: Int) {
 }
 
 pub fn Draft.pieces(self, glossary: Glossary, asked: Compound) -> List<Text> {
+  claim letters_of(result) == asked.letters()
+
   attach_linking_letters(glossary, cut_at(asked.spelling(), @cuts))
 }
 
@@ -41,6 +43,9 @@ pub fn Draft.pieces(self, glossary: Glossary, asked: Compound) -> List<Text> {
 pub fn Draft.mark(self, glossary: Glossary, question: Question) -> Verdict fails Unfinished {
   claim if succeeds { @article == result.article }
   claim if succeeds and question.exercise != :cut { result.reading == question.compound }
+
+  // The reading that's shown always spells the word that was asked.
+  claim if succeeds { result.reading.letters() == question.compound.letters() }
 
   asked = question.compound
   match question.exercise {

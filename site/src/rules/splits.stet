@@ -1,6 +1,6 @@
 // Which splits of a word the glossary supports. A piece may be a noun or an approved compound, so
 // "stridsyx|skaft" is as good as "strids|yx|skaft" once "stridsyxa" is approved.
-import ./compound { Link }
+import ./compound { Link, letters_of }
 import ./glossary { Glossary }
 import ./noun { Noun }
 
@@ -36,6 +36,7 @@ pub data Ending { before: List<Link>, noun: Noun }
 
 pub fn leads(glossary: Glossary, piece: Str) -> List<Lead> {
   claim result.is_empty() == not can_lead(glossary, piece)
+  claim every lead in result { spells(lead.before, lead.link.form, piece) }
 
   var found = List<Lead>()
   for _, noun in glossary.nouns {
@@ -53,6 +54,9 @@ pub fn leads(glossary: Glossary, piece: Str) -> List<Lead> {
 
 fn link_spelled(noun: Noun, front: Str, piece: Str) -> Link? {
   claim (result is not none) == any form in noun.forms { front.bytes + form.bytes == piece.bytes }
+  claim if result is some(link) {
+    link.noun == noun and front.bytes + link.form.bytes == piece.bytes
+  }
 
   for form in noun.forms {
     if front + form == piece { return Link { noun, form } }
@@ -64,6 +68,7 @@ fn link_spelled(noun: Noun, front: Str, piece: Str) -> Link? {
 pub fn endings(glossary: Glossary, piece: Str) -> List<Ending> {
   claim result.is_empty() == not can_end(glossary, piece)
   claim every ending in result { piece.ends_with(ending.noun.word) }
+  claim every ending in result { spells(ending.before, ending.noun.word, piece) }
 
   var found = List<Ending>()
   for _, noun in glossary.nouns {
@@ -79,14 +84,42 @@ pub fn endings(glossary: Glossary, piece: Str) -> List<Ending> {
   found
 }
 
+// The cuts that fall inside a word of this many letters, in order.
+pub spec fn cuts_within(length: Int, cuts: [Int]) -> [Int] {
+  range_list(0, length).filter(at => at > 0 and cuts.has(at))
+}
+
 // Each cut is the number of letters that come before it.
 pub fn cut_at(word: Str, cuts: [Int]) -> List<Text> {
-  var pieces: List<Text> = [""]
-  for i, letter in word.char_list() {
-    if i > 0 and cuts.has(i) { pieces.push("") }
-    pieces[pieces.size - 1].push_char(letter)
+  // The pieces spell the word, which is cut at each of those places and nowhere else.
+  spec places = cuts_within(utf8_chars(word).size, cuts)
+  claim letters_of(result) == word.bytes
+  claim result.size == places.size + 1
+  claim every i, place in places { utf8_chars(letters_of(result[..i + 1])).size == place }
+
+  var pieces = List<Text>(), piece = ""
+  for at, letter in word.char_list() {
+    invariant is_utf8(letters_of(pieces) + piece.bytes)
+    invariant utf8_chars(letters_of(pieces) + piece.bytes) == utf8_chars(word)[..at]
+    invariant pieces.size == cuts_within(at, cuts).size
+    invariant every i, place in cuts_within(at, cuts) {
+      utf8_chars(letters_of(pieces[..i + 1])).size == place
+    }
+
+    spec done = letters_of(pieces) + piece.bytes
+    proof utf8_push(done, Int(u32(letter)))
+    if at > 0 and cuts.has(at) {
+      pieces.push(piece)
+      piece = ""
+      prove letters_of(pieces) == done
+    }
+
+    piece.push_char(letter)
+    prove letters_of(pieces) + piece.bytes == done + utf8_of(Int(u32(letter)))
   }
 
+  proof utf8_back(letters_of(pieces) + piece.bytes, word.bytes)
+  pieces.push(piece)
   pieces
 }
 
@@ -94,14 +127,20 @@ pub fn cut_at(word: Str, cuts: [Int]) -> List<Text> {
 // letter that's a part in its own right, such as "ö", is left alone.
 pub fn attach_linking_letters(glossary: Glossary, pieces: [Text]) -> List<Text> {
   claim if supports(glossary, pieces) { result == pieces }
+  claim letters_of(result) == letters_of(pieces)
 
   var attached = List<Text>()
   for i, piece in pieces {
+    invariant letters_of(attached) == letters_of(pieces[..i])
+
     is_lone_letter = 0 < i < pieces.size - 1 and piece.char_count() == 1
     if is_lone_letter
         and leads(glossary, piece).is_empty()
         and links_with(glossary, attached[attached.size - 1], piece) {
+      spec earlier = attached[..attached.size - 1]
+      prove attached == earlier + [attached[earlier.size]]
       attached[attached.size - 1].add(piece)
+      prove attached == earlier + [attached[earlier.size]]
     } else {
       attached.push(piece)
     }
