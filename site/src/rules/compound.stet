@@ -20,8 +20,21 @@ pub fn Link.change(self) -> Change {
   if without_last_vowel(@noun.word) == @form { :loses_vowel } else { :other }
 }
 
+// Whether it's fair to say that `word` becomes `form` by this change.
+pub spec fn becomes(word: Str, form: Str, change: Change) -> Bool {
+  opaque
+
+  if form == word { return change == :stays }
+  if form.bytes == word.bytes + "s".bytes { return change == :adds_s }
+  stem = without_last_vowel(word) else return change == :other
+  if form == stem { return change == :loses_vowel }
+  if form.bytes == stem.bytes + "s".bytes { change != :stays } else { change == :other }
+}
+
 // "arbete" becomes "arbets", so it's as fair to say that it loses a vowel as that it adds an s.
 pub fn Link.shows(self, change: Change) -> Bool {
+  claim result == becomes(@noun.word, @form, change)
+
   swaps_vowel_for_s = without_last_vowel(@noun.word) is some(stem) and @form == "{stem}s"
   change == @change() or (swaps_vowel_for_s and change != :stays)
 }

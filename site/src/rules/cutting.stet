@@ -1,13 +1,21 @@
 // Marks a compound that a learner has cut apart.
-import ./compound { Change, Compound, Link, letters_of }
+import ./compound { Change, Compound, Link, becomes, letters_of }
 import ./glossary { Glossary }
 import ./noun { Gender }
-import ./splits { endings, leads, supports }
+import ./splits { can_end_as, can_lead_by, endings, leads, supports }
 import ./verdict { Finding, Verdict }
 
 // `changes` has what the learner says happened to each piece but the last.
 pub data Cutting { pieces: List<Text>, changes: List<Change>, article: Gender }
   where pieces.size >= 2 and changes.size == pieces.size - 1
+
+pub spec fn names_changes(glossary: Glossary, cutting: Cutting) -> Bool {
+  every i, change in cutting.changes { can_lead_by(glossary, cutting.pieces[i], change) }
+}
+
+pub spec fn names_article(glossary: Glossary, cutting: Cutting) -> Bool {
+  can_end_as(glossary, cutting.pieces[cutting.changes.size], cutting.article)
+}
 
 pub fn mark_cutting(glossary: Glossary, asked: Compound, cutting: Cutting) -> Verdict {
   // Every split that the glossary supports is accepted, and no other.
@@ -19,6 +27,12 @@ pub fn mark_cutting(glossary: Glossary, asked: Compound, cutting: Cutting) -> Ve
     cutting.pieces[cutting.changes.size].ends_with(result.reading.last.word)
   } else {
     result.reading == asked
+  }
+
+  // In an accepted split, a change or an article passes if any reading of its piece has it.
+  claim if supports(glossary, cutting.pieces) {
+    result.findings.all(finding => finding.is_right()) == names_changes(glossary, cutting)
+      and result.has_right_article() == names_article(glossary, cutting)
   }
 
   // The reading of an accepted split has just the letters that were cut.
@@ -41,6 +55,8 @@ fn mark_supported(glossary: Glossary, asked: Compound, cutting: Cutting) -> Verd
     verdict.mark(:split) == :right
       and verdict.article == cutting.article
       and cutting.pieces[cutting.changes.size].ends_with(verdict.reading.last.word)
+      and verdict.findings.all(finding => finding.is_right()) == names_changes(glossary, cutting)
+      and verdict.has_right_article() == names_article(glossary, cutting)
       and verdict.reading.letters() == letters_of(cutting.pieces)
   }
 
@@ -48,9 +64,14 @@ fn mark_supported(glossary: Glossary, asked: Compound, cutting: Cutting) -> Verd
   for i, change in cutting.changes {
     invariant links.flat_map(link => link.form.bytes) == letters_of(cutting.pieces[..i])
     invariant every finding in findings { finding.skill() != :split or finding.is_right() }
+    invariant findings.all(finding => finding.is_right()) == every done in 0..i {
+      can_lead_by(glossary, cutting.pieces[done], cutting.changes[done])
+    }
 
     candidates = leads(glossary, cutting.pieces[i])
     lead = try candidates.max_by(it => (it.link.shows(change), asked.links.has(it.link)))
+    prove becomes(lead.link.noun.word, lead.link.form, change)
+      == can_lead_by(glossary, cutting.pieces[i], change)
     links += lead.before + [lead.link]
     findings += mark_lead(lead.link, change)
   }
@@ -71,6 +92,7 @@ fn mark_supported(glossary: Glossary, asked: Compound, cutting: Cutting) -> Verd
 
 fn mark_lead(link: Link, change: Change) -> List<Finding> {
   claim every finding in result { finding.skill() != :split or finding.is_right() }
+  claim result.all(finding => finding.is_right()) == becomes(link.noun.word, link.form, change)
 
   var findings: List<Finding> = [:cut_out(link.noun)]
   findings.push(if link.shows(change) { :change_named(link) } else { :change_misnamed(link) })

@@ -5,7 +5,7 @@ import ./cutting { Cutting, mark_cutting }
 import ./glossary { Glossary }
 import ./noun { Gender, tidy }
 import ./question { Question }
-import ./splits { attach_linking_letters, cut_at }
+import ./splits { attach_linking_letters, can_end_as, can_lead_by, cut_at, supports }
 import ./verdict { Verdict }
 
 // `changes` goes by a piece's letters, so moving a cut never leaves a choice on the wrong piece.
@@ -30,11 +30,18 @@ pub fn Draft.write(edit self, typed: Str, asked: Compound) {
 }
 
 pub fn Draft.toggle_cut(edit self, cut: Int) {
+  claim every at: Int { @cuts.has(at) == ((old @cuts).has(at) != (at == cut)) }
+
   if @cuts.has(cut) { @cuts.retain(other => other != cut) } else { @cuts.push(cut) }
 }
 
 pub fn Draft.pieces(self, glossary: Glossary, asked: Compound) -> List<Text> {
   claim letters_of(result) == asked.letters()
+
+  // Cuts that make a supported split are marked just as they were made.
+  claim if cut_at(asked.spelling(), @cuts) returns made and supports(glossary, made) {
+    result == made
+  }
 
   attach_linking_letters(glossary, cut_at(asked.spelling(), @cuts))
 }
@@ -46,6 +53,32 @@ pub fn Draft.mark(self, glossary: Glossary, question: Question) -> Verdict fails
 
   // The reading that's shown always spells the word that was asked.
   claim if succeeds { result.reading.letters() == question.compound.letters() }
+
+  // A built word passes if it has the glossary's spelling, and its last part's article.
+  spec has_its_article = @article == question.compound.last.gender
+  claim if question.exercise == :build and tidy(@typed) returns written {
+    succeeds == (not written.is_empty() and @article is not none)
+      and if succeeds {
+        result.is_right() == (written.bytes == question.compound.letters() and has_its_article)
+      }
+  }
+
+  // In "en or ett", nothing is marked but the article.
+  claim if question.exercise == :article {
+    succeeds == (@article is not none)
+      and if succeeds {
+        result.findings.is_empty() and result.is_right() == has_its_article
+      }
+  }
+
+  // A split passes if the glossary supports it, whatever else is wrong in the answer.
+  claim if question.exercise == :cut and @pieces(glossary, question.compound) returns pieces {
+    succeeds == @covers(pieces)
+      and if succeeds {
+        result.mark(:split) == (if supports(glossary, pieces) { :right } else { :missed })
+          and result.is_right() == (supports(glossary, pieces) and @describes(glossary, pieces))
+      }
+  }
 
   asked = question.compound
   match question.exercise {
@@ -63,7 +96,31 @@ pub fn Draft.mark(self, glossary: Glossary, question: Question) -> Verdict fails
   }
 }
 
+// Whether there's a cut, a change for each piece but the last, and an article.
+pub spec fn Draft.covers(self, pieces: [Text]) -> Bool {
+  pieces.size >= 2
+    and @article is not none
+    and every i in 0..pieces.size - 1 { @changes.has(pieces[i]) }
+}
+
+// Whether the glossary bears out each of those changes, and the article.
+pub spec fn Draft.describes(self, glossary: Glossary, pieces: [Text]) -> Bool {
+  (pieces.last() is some(last)
+      and @article is some(article)
+      and can_end_as(glossary, last, article))
+    and every i in 0..pieces.size - 1 {
+      @changes.get(pieces[i]) is some(change) and can_lead_by(glossary, pieces[i], change)
+    }
+}
+
 fn Draft.cutting(self, pieces: [Text]) -> Cutting fails Unfinished {
+  claim succeeds == @covers(pieces)
+  claim if succeeds {
+    result.pieces == pieces
+      and @article == result.article
+      and every i, change in result.changes { @changes.get(pieces[i]) == change }
+  }
+
   if pieces.size < 2 {
     fail Unfinished { hint: "Make a cut first, by pressing between two letters." }
   }

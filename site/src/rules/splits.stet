@@ -1,8 +1,8 @@
 // Which splits of a word the glossary supports. A piece may be a noun or an approved compound, so
 // "stridsyx|skaft" is as good as "strids|yx|skaft" once "stridsyxa" is approved.
-import ./compound { Link, letters_of }
+import ./compound { Change, Compound, Link, becomes, letters_of }
 import ./glossary { Glossary }
-import ./noun { Noun }
+import ./noun { Gender, Noun }
 
 pub spec fn supports(glossary: Glossary, pieces: [Text]) -> Bool {
   pieces.size >= 2
@@ -24,8 +24,35 @@ pub spec fn can_end(glossary: Glossary, piece: Str) -> Bool {
     or any compound in glossary.compounds { spells(compound.links, compound.last.word, piece) }
 }
 
+// Whether the piece is a joining form that has undergone this change.
+pub spec fn can_lead_by(glossary: Glossary, piece: Str, change: Change) -> Bool {
+  (any _, noun in glossary.nouns { joins_by(noun, [], piece, change) })
+    or any compound in glossary.compounds { joins_by(compound.last, compound.links, piece, change) }
+}
+
+pub spec fn joins_by(noun: Noun, before: [Link], piece: Str, change: Change) -> Bool {
+  any form in noun.forms {
+    spells(before, form, piece) and becomes(noun.word, form, change)
+  }
+}
+
+// Whether the piece is a noun, or an approved compound, that takes this article.
+pub spec fn can_end_as(glossary: Glossary, piece: Str, article: Gender) -> Bool {
+  (any _, noun in glossary.nouns { noun.word == piece and noun.gender == article })
+    or any compound in glossary.compounds {
+      spells(compound.links, compound.last.word, piece) and compound.last.gender == article
+    }
+}
+
 pub spec fn spells(links: [Link], ending: Str, piece: Str) -> Bool {
   links.flat_map(link => link.form.bytes) + ending.bytes == piece.bytes
+}
+
+// The team's own split is never refused.
+pub proof fn approved_split_is_supported(glossary: Glossary, compound: Compound, pieces: [Text]) {
+  require glossary.compounds.has(compound) and pieces == compound.pieces()
+  claim supports(glossary, pieces)
+  claim can_end_as(glossary, pieces[pieces.size - 1], compound.last.gender)
 }
 
 // One way to read a piece that has another after it. `before` is empty unless it's a compound.
@@ -37,6 +64,10 @@ pub data Ending { before: List<Link>, noun: Noun }
 pub fn leads(glossary: Glossary, piece: Str) -> List<Lead> {
   claim result.is_empty() == not can_lead(glossary, piece)
   claim every lead in result { spells(lead.before, lead.link.form, piece) }
+  claim every change: Change {
+    (any lead in result { becomes(lead.link.noun.word, lead.link.form, change) })
+      == can_lead_by(glossary, piece, change)
+  }
 
   var found = List<Lead>()
   for _, noun in glossary.nouns {
@@ -69,6 +100,9 @@ pub fn endings(glossary: Glossary, piece: Str) -> List<Ending> {
   claim result.is_empty() == not can_end(glossary, piece)
   claim every ending in result { piece.ends_with(ending.noun.word) }
   claim every ending in result { spells(ending.before, ending.noun.word, piece) }
+  claim every article: Gender {
+    (any ending in result { ending.noun.gender == article }) == can_end_as(glossary, piece, article)
+  }
 
   var found = List<Ending>()
   for _, noun in glossary.nouns {

@@ -77,6 +77,9 @@ pub data Verdict { reading: Compound, findings: List<Finding>, article: Gender }
 pub fn Verdict.has_right_article(self) -> Bool { @article == @reading.gender() }
 
 pub fn Verdict.is_right(self) -> Bool {
+  // An answer is called right just when none of its marks is a miss.
+  claim result == Skill.all.all(skill => @mark(skill) != :missed)
+
   @has_right_article() and @findings.all(finding => finding.is_right())
 }
 
@@ -97,6 +100,14 @@ pub fn Verdict.missed_topics(self) -> List<Topic> {
 pub type Mark = right | missed | unmarked
 
 pub fn Verdict.mark(self, skill: Skill) -> Mark {
+  // The gender's mark goes by the article alone, and the other marks by their own findings.
+  claim (result == :missed)
+    == if skill == :gender {
+      @article != @reading.last.gender
+    } else {
+      any finding in @findings { finding.skill() == skill and not finding.is_right() }
+    }
+
   if skill == :gender {
     return if @has_right_article() { :right } else { :missed }
   }
