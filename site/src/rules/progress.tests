@@ -47,3 +47,31 @@ test "a bad join is traced to its noun, and to a habit if one explains it" {
   expect Finding.mislinked(link, "yxs").topics() == [part, :habit(:extra_s)]
   expect Finding.mislinked(link, "yxo").topics() == [part]
 }
+
+test "a miss that's made twice in one word is shown once" {
+  reading = join([strid, strid, skaft])
+  miss = Finding.mislinked(reading.links[0], "strid")
+  expect Verdict { reading, findings: [miss, miss, :hyphenated], article: :en }.missed_topics()
+    == [:part(strid.id(), :link), :habit(:missing_s), :habit(:hyphens), :part(skaft.id(), :gender)]
+}
+
+test "each kind of miss is cleared by getting that same thing right twice, and not by other answers" {
+  [with_s, shortened, unchanged] = join([strid, yxa, egg, skaft]).links else panic("three links")
+  slips: List<(Finding, Finding)> = [
+    (:spaced, :one_word),
+    (:hyphenated, :one_word),
+    (:misspelled(yxa, "yks"), :spelled(yxa)),
+    (:mislinked(with_s, "strid"), :linked(with_s)),
+    (:mislinked(shortened, "yxa"), :linked(shortened)),
+    (:mislinked(unchanged, "äggs"), :linked(unchanged)),
+    (:change_misnamed(shortened), :change_named(shortened)),
+    (:miscut(yxa), :cut_out(yxa)),
+    (:s_strayed(with_s), :s_kept),
+  ]
+  other = Verdict { ..egg_with(:ett), findings: [:spelled(drake), :cut_out(drake)] }
+  for (slip, cure) in slips {
+    (wrong, right) = (Verdict { ..other, findings: [slip] }, Verdict { ..other, findings: [cure] })
+    expect after([right, wrong, other, right, other]).due().size == wrong.missed_topics().size
+    expect after([wrong, right, other, right]).due() == []
+  }
+}

@@ -10,6 +10,18 @@ import ./topic { Habit, Skill, Topic }
 pub data WeakSpot { topic: Topic, record: Record, words: List<Text> }
 
 pub fn weak_spots(glossary: Glossary, progress: Progress) -> List<WeakSpot> {
+  // All that's due is listed with its own record, unless its noun has left the glossary.
+  claim every spot in result {
+    spot.record == progress.record(spot.topic) and spot.record.owed > 0
+  }
+
+  claim every topic: Topic {
+    if progress.record(topic).owed > 0
+        and not (topic is :part(id, _) and not glossary.nouns.has(id)) {
+      any spot in result { spot.topic == topic }
+    }
+  }
+
   var spots = List<WeakSpot>()
   for topic in progress.due() {
     if topic is :part(id, _) and not glossary.nouns.has(id) { continue }

@@ -83,14 +83,39 @@ pub fn Verdict.is_right(self) -> Bool {
   @has_right_article() and @findings.all(finding => finding.is_right())
 }
 
+pub spec fn is_blamed(topic: Topic, findings: [Finding]) -> Bool {
+  any finding in findings { not finding.is_right() and finding.topics().has(topic) }
+}
+
+pub spec fn is_tried(topic: Topic, findings: [Finding]) -> Bool {
+  any finding in findings { finding.topics().has(topic) }
+}
+
+// Whether this answer got the topic wrong.
+pub spec fn Verdict.misses(self, topic: Topic) -> Bool {
+  is_blamed(topic, @findings)
+    or (topic == :part(@reading.last.id(), :gender) and @article != @reading.last.gender)
+}
+
+// Whether this answer had a try at the topic, rightly or wrongly.
+pub spec fn Verdict.tries(self, topic: Topic) -> Bool {
+  is_tried(topic, @findings) or topic == :part(@reading.last.id(), :gender)
+}
+
 // The parts and habits that this answer's misses are traced to.
 pub fn Verdict.missed_topics(self) -> List<Topic> {
   // No miss goes untraced, and nothing is blamed for a right answer.
   claim result.is_empty() == @is_right()
+  claim every topic: Topic { result.has(topic) == @misses(topic) }
 
   var topics = List<Topic>()
-  for topic in @findings.filter(finding => not finding.is_right()).flat_map(miss => miss.topics()) {
-    if not topics.has(topic) { topics.push(topic) }
+  for i, finding in @findings {
+    invariant every topic: Topic { topics.has(topic) == is_blamed(topic, @findings[..i]) }
+    invariant topics.is_empty() == @findings[..i].all(earlier => earlier.is_right())
+
+    if not finding.is_right() {
+      topics += finding.topics().filter(topic => not topics.has(topic))
+    }
   }
 
   if not @has_right_article() { topics.push(:part(@reading.last.id(), :gender)) }
