@@ -2,8 +2,8 @@
 import ./compound { Change, Compound, Link, becomes, letters_of }
 import ./glossary { Glossary }
 import ./noun { Gender }
-import ./splits { can_end_as, can_lead_by, endings, leads, supports }
-import ./verdict { Finding, Verdict }
+import ./splits { Ending, can_end_as, can_lead_by, endings, leads, supports }
+import ./verdict { Finding, Verdict, differ_only_in_article }
 
 // `changes` has what the learner says happened to each piece but the last.
 pub data Cutting { pieces: List<Text>, changes: List<Change>, article: Gender }
@@ -15,6 +15,10 @@ pub spec fn names_changes(glossary: Glossary, cutting: Cutting) -> Bool {
 
 pub spec fn names_article(glossary: Glossary, cutting: Cutting) -> Bool {
   can_end_as(glossary, cutting.pieces[cutting.changes.size], cutting.article)
+}
+
+pub spec fn takes_either_article(glossary: Glossary, piece: Str) -> Bool {
+  can_end_as(glossary, piece, :en) and can_end_as(glossary, piece, :ett)
 }
 
 pub fn mark_cutting(glossary: Glossary, asked: Compound, cutting: Cutting) -> Verdict {
@@ -40,54 +44,88 @@ pub fn mark_cutting(glossary: Glossary, asked: Compound, cutting: Cutting) -> Ve
     result.reading.letters() == letters_of(cutting.pieces)
   }
 
-  mark_supported(glossary, asked, cutting) else Verdict {
-    reading: asked,
-    findings: trace_miscuts(asked, cutting.pieces),
-    article: cutting.article,
+  // The findings don't depend on the article, and nor does the reading, unless both are right.
+  claim match mark_supported(glossary, asked, cutting.pieces, cutting.changes) {
+    some(split) => result.findings == split.findings
+      and (result.reading.last == split.ending.noun
+        or takes_either_article(glossary, cutting.pieces[cutting.changes.size]))
+    none => result.findings == trace_miscuts(asked, cutting.pieces)
+  }
+
+  article = cutting.article
+  split = mark_supported(glossary, asked, cutting.pieces, cutting.changes)
+    else return Verdict { reading: asked, findings: trace_miscuts(asked, cutting.pieces), article }
+
+  ending = match split.other_gender {
+    some(other) if other.noun.gender == article => other
+    else => split.ending
+  }
+
+  Verdict {
+    reading: Compound { ..asked, links: split.links + ending.before, last: ending.noun },
+    findings: split.findings,
+    article,
   }
 }
 
-// Where a piece could be several nouns, it's taken to be one that makes the answer right, and
-// failing that, one of the compound that was asked.
-fn mark_supported(glossary: Glossary, asked: Compound, cutting: Cutting) -> Verdict? {
-  claim (result is not none) == supports(glossary, cutting.pieces)
-  claim if result is some(verdict) {
-    verdict.mark(:split) == :right
-      and verdict.article == cutting.article
-      and cutting.pieces[cutting.changes.size].ends_with(verdict.reading.last.word)
-      and verdict.findings.all(finding => finding.is_right()) == names_changes(glossary, cutting)
-      and verdict.has_right_article() == names_article(glossary, cutting)
-      and verdict.reading.letters() == letters_of(cutting.pieces)
+pub proof fn cutting_ignores_article(glossary: Glossary, asked: Compound, a: Cutting, b: Cutting) {
+  require a.pieces == b.pieces and a.changes == b.changes
+  claim if mark_cutting(glossary, asked, a) returns one
+      and mark_cutting(glossary, asked, b) returns other {
+    differ_only_in_article(one, other)
+  }
+}
+
+// `other_gender` is a second way to read the last piece, as "ett lag" is beside "en lag".
+data Split { links: List<Link>, ending: Ending, other_gender: Ending?, findings: List<Finding> }
+
+// Where a piece could be several nouns, it's taken to be one that joins as the learner says, and
+// then one of the compound that was asked. This isn't told the article.
+fn mark_supported(
+  glossary: Glossary,
+  asked: Compound,
+  pieces: [Text],
+  changes: [Change],
+) -> Split? {
+  require pieces.size >= 2 and changes.size == pieces.size - 1
+  spec last = pieces[changes.size]
+  claim (result is not none) == supports(glossary, pieces)
+  claim if result is some(split) {
+    split.findings.has(:cut_out(split.ending.noun))
+      and split.findings.all(finding => finding.skill() != :split or finding.is_right())
+      and split.findings.all(finding => finding.is_right())
+        == every i, change in changes { can_lead_by(glossary, pieces[i], change) }
+  }
+
+  claim if result is some(split) {
+    split.links.flat_map(link => link.form.bytes) == letters_of(pieces[..changes.size])
+      and split.ending.reads(glossary, last)
+      and match split.other_gender {
+        some(other) => other.reads(glossary, last) and other.noun.gender != split.ending.noun.gender
+        none => not takes_either_article(glossary, last)
+      }
   }
 
   var links = List<Link>(), findings = List<Finding>()
-  for i, change in cutting.changes {
-    invariant links.flat_map(link => link.form.bytes) == letters_of(cutting.pieces[..i])
+  for i, change in changes {
+    invariant links.flat_map(link => link.form.bytes) == letters_of(pieces[..i])
     invariant every finding in findings { finding.skill() != :split or finding.is_right() }
-    invariant findings.all(finding => finding.is_right()) == every done in 0..i {
-      can_lead_by(glossary, cutting.pieces[done], cutting.changes[done])
-    }
+    invariant findings.all(finding => finding.is_right())
+      == every done in 0..i { can_lead_by(glossary, pieces[done], changes[done]) }
 
-    candidates = leads(glossary, cutting.pieces[i])
+    candidates = leads(glossary, pieces[i])
     lead = try candidates.max_by(it => (it.link.shows(change), asked.links.has(it.link)))
     prove becomes(lead.link.noun.word, lead.link.form, change)
-      == can_lead_by(glossary, cutting.pieces[i], change)
+      == can_lead_by(glossary, pieces[i], change)
     links += lead.before + [lead.link]
     findings += mark_lead(lead.link, change)
   }
 
-  candidates = endings(glossary, cutting.pieces[cutting.changes.size])
-  ending = try candidates.max_by(it => (it.noun.gender == cutting.article, it.noun == asked.last))
-  links += ending.before
-
-  // The article may choose the reading, but it has no say in whose edges were found.
-  cut_out = try candidates.max_by(it => it.noun == asked.last)
-  findings.push(:cut_out(cut_out.noun))
-  Verdict {
-    reading: Compound { ..asked, links, last: ending.noun },
-    findings,
-    article: cutting.article,
-  }
+  candidates = endings(glossary, pieces[changes.size])
+  ending = try candidates.max_by(it => it.noun == asked.last)
+  other_gender = copy candidates.first_where(it => it.noun.gender != ending.noun.gender)
+  findings.push(:cut_out(ending.noun))
+  Split { links, ending, other_gender, findings }
 }
 
 fn mark_lead(link: Link, change: Change) -> List<Finding> {

@@ -1,12 +1,14 @@
 // An answer that the learner is still working on.
 import ./building { mark_building }
 import ./compound { Change, Compound, letters_of }
-import ./cutting { Cutting, mark_cutting }
+import ./cutting { Cutting, cutting_ignores_article, mark_cutting }
 import ./glossary { Glossary }
 import ./noun { Gender, tidy }
+import ./progress { Progress }
 import ./question { Question }
 import ./splits { attach_linking_letters, can_end_as, can_lead_by, cut_at, supports }
-import ./verdict { Verdict }
+import ./topic { Topic }
+import ./verdict { Verdict, differ_only_in_article }
 
 // `changes` goes by a piece's letters, so moving a cut never leaves a choice on the wrong piece.
 pub data Draft {
@@ -135,4 +137,51 @@ fn Draft.cutting(self, pieces: [Text]) -> Cutting fails Unfinished {
 
 fn Draft.chosen_article(self) -> Gender fails Unfinished {
   @article else fail Unfinished { hint: "Choose en or ett." }
+}
+
+// Nothing calls this. It marks and records one answer with each article, and states that the only
+// records that differ are for the last part's gender. If either article is wrong, that's one
+// record.
+pub fn article_counts_for_last_part_alone(
+  draft: Draft,
+  glossary: Glossary,
+  question: Question,
+  before: Progress,
+  topic: Topic,
+) -> Bool fails Unfinished {
+  claim fails or result
+
+  en = Draft { ..draft, article: Gender.en }.mark(glossary, question)
+  ett = Draft { ..draft, article: Gender.ett }.mark(glossary, question)
+  proof marking_ignores_article(
+    Draft { ..draft, article: Gender.en },
+    Draft { ..draft, article: Gender.ett },
+    glossary,
+    question,
+  )
+  prove differ_only_in_article(en, ett)
+  prove en.reading.letters() == ett.reading.letters()
+  var with_en = copy before, with_ett = copy before
+  with_en.add(en)
+  with_ett.add(ett)
+  is_last_gender =
+    topic == :part(en.reading.last.id(), :gender) or topic == :part(ett.reading.last.id(), :gender)
+  (is_last_gender or with_en.record(topic) == with_ett.record(topic))
+    and (en.reading.last == ett.reading.last
+      or (en.has_right_article() and ett.has_right_article()))
+}
+
+proof fn marking_ignores_article(a: Draft, b: Draft, glossary: Glossary, question: Question) {
+  require a.typed == b.typed and a.cuts == b.cuts and identical(a.changes, b.changes)
+  claim if a.mark(glossary, question) returns one and b.mark(glossary, question) returns other {
+    differ_only_in_article(one, other)
+  }
+
+  if a.pieces(glossary, question.compound) returns pieces
+      and b.pieces(glossary, question.compound) returns same {
+    prove pieces == same
+    if a.cutting(pieces) returns one and b.cutting(same) returns other {
+      cutting_ignores_article(glossary, question.compound, one, other)
+    }
+  }
 }

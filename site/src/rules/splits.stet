@@ -61,6 +61,12 @@ pub data Lead { before: List<Link>, link: Link }
 // One way to read the last piece.
 pub data Ending { before: List<Link>, noun: Noun }
 
+pub spec fn Ending.reads(self, glossary: Glossary, piece: Str) -> Bool {
+  piece.ends_with(@noun.word)
+    and spells(@before, @noun.word, piece)
+    and can_end_as(glossary, piece, @noun.gender)
+}
+
 pub fn leads(glossary: Glossary, piece: Str) -> List<Lead> {
   claim result.is_empty() == not can_lead(glossary, piece)
   claim every lead in result { spells(lead.before, lead.link.form, piece) }
@@ -98,8 +104,7 @@ fn link_spelled(noun: Noun, front: Str, piece: Str) -> Link? {
 
 pub fn endings(glossary: Glossary, piece: Str) -> List<Ending> {
   claim result.is_empty() == not can_end(glossary, piece)
-  claim every ending in result { piece.ends_with(ending.noun.word) }
-  claim every ending in result { spells(ending.before, ending.noun.word, piece) }
+  claim every ending in result { ending.reads(glossary, piece) }
   claim every article: Gender {
     (any ending in result { ending.noun.gender == article }) == can_end_as(glossary, piece, article)
   }

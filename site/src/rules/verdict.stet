@@ -122,6 +122,13 @@ pub fn Verdict.missed_topics(self) -> List<Topic> {
   topics
 }
 
+// Whether two verdicts have the same findings, and the same last part unless both
+// articles are right.
+pub spec fn differ_only_in_article(a: Verdict, b: Verdict) -> Bool {
+  a.findings == b.findings
+    and (a.reading.last == b.reading.last or (a.has_right_article() and b.has_right_article()))
+}
+
 pub type Mark = right | missed | unmarked
 
 pub fn Verdict.mark(self, skill: Skill) -> Mark {
