@@ -3,7 +3,7 @@ import ./noun { Noun }
 import ./progress { Progress }
 import ./question { Exercise }
 import ./sample { sample_glossary }
-import ./words { drake, egg, glossary_of, join, plain }
+import ./words { drake, egg, glossary_of, join, plain, right_answer }
 
 test "an article that's typed before the word is chosen" {
   var draft = Draft {}
@@ -56,18 +56,7 @@ test "the article given for krigs|lag doesn't decide whose split record moves" {
 test "each word of the sample passes as the glossary has it, built in capitals or cut at its joins" {
   glossary = sample_glossary()
   for compound in glossary.compounds {
-    var draft = Draft {
-      typed: " {unicode.upper(compound.spelling())} ",
-      article: compound.gender(),
-    }
-
-    var letters = 0
-    for link in compound.links {
-      letters += link.form.char_count()
-      draft.toggle_cut(letters)
-      draft.changes[link.form] = link.change()
-    }
-
+    draft = Draft { ..right_answer(compound), typed: " {unicode.upper(compound.spelling())} " }
     for exercise in Exercise.all {
       verdict = draft.mark(glossary, Question { exercise, compound })
       expect verdict.is_right() and verdict.reading == compound

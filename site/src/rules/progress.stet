@@ -181,6 +181,9 @@ pub fn is_due_after(before: Progress, miss: Verdict, later: [Verdict], topic: To
 // habits.
 pub fn Progress.due(self) -> List<Topic> {
   claim every topic: Topic { result.has(topic) == (@record(topic).owed > 0) }
+  claim every later in 0..result.size {
+    every earlier in 0..later { @record(result[earlier]).owed >= @record(result[later]).owed }
+  }
 
   var due = @records.keys().filter(topic => @record(topic).owed > 0)
   due.sort_by(topic => (-@record(topic).owed, topic is :habit(_)))

@@ -1,7 +1,9 @@
 import ./building { mark_building }
+import ./compound { Change }
+import ./draft { Draft }
 import ./noun { Gender }
 import ./sample { sample_glossary }
-import ./words { drake, egg, glossary_of, join, skaft, strid, yxa }
+import ./words { drake, egg, glossary_of, join, right_answer, skaft, strid, yxa }
 
 data Learner {
   glossary: Glossary,
@@ -103,4 +105,58 @@ test "a mixed round takes the exercises in turn, and cuts a long word" {
     expect question.exercise == exercise
     learner.answer(question, question.compound.spelling(), question.compound.gender())
   }
+}
+
+test "in a later round, a miss comes back in another word, even one that's been asked more often" {
+  var learner = Learner { glossary: glossary_of([join([drake, egg]), join([strid, egg])]) }
+  familiar = Question { exercise: :build, compound: join([strid, egg]) }
+  for _ in 0..2 { learner.answer(familiar, "stridsägg", :ett) }
+  learner.answer(Question { ..familiar, compound: join([drake, egg]) }, "drakägg", :en)
+  learner.round = Round { mode: :mixed }
+  expect learner.next().compound == familiar.compound
+}
+
+// An answer that's wrong in any exercise: the nouns as they are, with a cut one letter too early.
+fn wrong_answer(glossary: Glossary, compound: Compound) -> Draft {
+  var draft = Draft {
+    typed: compound.nouns().map(noun => Text(noun.word)).join(" "),
+    cuts: [compound.links[0].form.char_count() - 1],
+    article: if compound.gender() == :en { :ett } else { :en },
+  }
+
+  for piece in draft.pieces(glossary, compound) { draft.changes[piece] = Change.other }
+  draft
+}
+
+fn Learner.play_round(edit self, seed: Int, is_careful: Bool) {
+  @round = Round { mode: :mixed }
+  while @round.next(@glossary, @progress, seed) is some(question) {
+    draft = if is_careful {
+      right_answer(question.compound)
+    } else {
+      wrong_answer(@glossary, question.compound)
+    }
+
+    verdict = draft.mark(@glossary, question)
+    expect verdict.is_right() == is_careful
+    @progress.add(verdict)
+    @round.turns.push(Turn { question, verdict })
+  }
+}
+
+test "after a round of misses, each round of right answers pays off some, until nothing is due" {
+  seed = each(0..4)
+  var learner = Learner { glossary: sample_glossary() }
+  learner.play_round(seed, is_careful: false)
+  var owed = learner.progress.records.values().sum(record => record.owed)
+  expect owed > 0
+  while owed > 0 {
+    learner.play_round(seed, is_careful: true)
+    left = learner.progress.records.values().sum(record => record.owed)
+    follow_ups = learner.round.turns.count(turn => turn.question.follows is not none)
+    expect follow_ups >= 1 and left <= owed - follow_ups
+    owed = left
+  }
+
+  expect learner.progress.due() == []
 }

@@ -1,5 +1,6 @@
 // The nouns and compounds that the rules' tests share.
 import ./compound { Compound, Link }
+import ./draft { Draft }
 import ./glossary { Glossary }
 import ./noun { Noun }
 
@@ -32,4 +33,16 @@ pub fn glossary_of(compounds: [Compound]) -> Glossary {
   }
 
   glossary
+}
+
+// An answer that's right in any exercise.
+pub fn right_answer(compound: Compound) -> Draft {
+  var draft = Draft { typed: compound.spelling(), article: compound.last.gender }, letters = 0
+  for link in compound.links {
+    letters += link.form.char_count()
+    draft.toggle_cut(letters)
+    draft.changes[link.form] = link.change()
+  }
+
+  draft
 }
