@@ -72,3 +72,21 @@ test "a saved glossary isn't loaded if a compound has a form that its noun doesn
   expect json.try_decode<Glossary>(saved) == eggs()
   expect json.try_decode<Glossary>(saved.replace(`"form":"drak"`, `"form":"draks"`)) is none
 }
+
+test "a noun can be corrected wherever it stands, and however often it's in a word" {
+  compounds = [join([strid, strid, yxa]), join([yxa, strid]), join([drake, egg])]
+  var glossary = glossary_of(compounds)
+  war = Noun { gender: :ett, word: "krig", forms: ["krigs"], english: "war" }
+  glossary.change_noun(strid, war)
+  expect names(glossary) == ["en krigskrigsyxa", "ett yxkrig", "ett drakägg"]
+  expect glossary.nouns.values() == [war, yxa, drake, egg]
+  glossary.change_noun(war, war)
+  glossary.change_noun(war, strid)
+  expect glossary == glossary_of(compounds)
+}
+
+test "a correction can't overwrite another noun, or spoil a compound" {
+  var glossary = eggs()
+  expect glossary.change_noun(drake, Noun { ..drake, word: "yxa" }) fails :noun_exists("en yxa")
+  expect glossary.change_noun(yxa, plain("gula", "gul")) fails :triple_consonant("ägggula")
+}

@@ -20,8 +20,16 @@ pub data Problem { line: Int, message: Text }
 // `glossary` has every row that isn't among the `problems`.
 pub data Imported { glossary: Glossary, problems: List<Problem> }
 
+pub spec fn keeps(was: Glossary, now: Glossary) -> Bool {
+  was.compounds.is_prefix_of(now.compounds)
+    and every id, noun in was.nouns { now.nouns.get(id) == noun }
+}
+
 // Adds the sheet's rows to `base`. A row that's already there isn't a problem.
 pub fn read_sheet(text: Str, base: Glossary) -> Imported {
+  // Whatever the file says, no entry of `base` is lost or changed.
+  claim keeps(base, result.glossary)
+
   var rows = read_rows(text) catch problem {
     return Imported { glossary: base, problems: [problem] }
   }
@@ -78,6 +86,8 @@ fn next_cells(edit reader: csv.Reader) -> List<Text>? fails Problem {
 fn Row.is_compound(self) -> Bool { @swedish.has('+') }
 
 fn add_row(edit glossary: Glossary, row: Row) fails BadEntry {
+  claim keeps(old glossary, glossary)
+
   if row.is_compound() {
     compound = row.compound(glossary)
     if glossary.compounds.has(compound) { return }

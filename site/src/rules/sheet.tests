@@ -31,6 +31,7 @@ test "a row may repeat the glossary, but not contradict it" {
   expect problems("drake,en,draks,dragon") == ["2: The glossary already has “en drake”."]
   expect problems("ägg + drake,ett,,x")
     == ["2: “ägg + drake” ends in “en drake”, so it can't take “ett”."]
+  expect problems("drak + ägg,,,x") == ["2: The glossary already has this compound, as “drakägg”."]
   expect problems("+,,,x") == ["2: No noun is spelled “”."]
 }
 
