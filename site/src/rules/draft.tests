@@ -3,7 +3,7 @@ import ./noun { Noun }
 import ./progress { Progress }
 import ./question { Exercise }
 import ./sample { sample_glossary }
-import ./words { drake, egg, glossary_of, join, plain, right_answer }
+import ./words { crowded_glossary, drake, egg, glossary_of, join, plain, right_answer }
 
 test "an article that's typed before the word is chosen" {
   var draft = Draft {}
@@ -60,6 +60,63 @@ test "each word of the sample passes as the glossary has it, built in capitals o
     for exercise in Exercise.all {
       verdict = draft.mark(glossary, Question { exercise, compound })
       expect verdict.is_right() and verdict.reading == compound
+    }
+  }
+}
+
+// A noun or an approved compound, as a plain model of the glossary sees it.
+data Entry { word: Text, gender: Gender, forms: List<Text> }
+
+fn entries_of(glossary: Glossary) -> List<Entry> {
+  nouns = glossary.nouns.values().map(noun => (Text(""), noun))
+  compounds =
+    glossary.compounds.map(it => (it.links.map(link => Text(link.form)).join(""), it.last))
+  (nouns + compounds).map(((front, noun)) => Entry {
+    word: front + noun.word,
+    gender: noun.gender,
+    forms: noun.forms.map(form => front + form),
+  })
+}
+
+// Every way to make one, two or three cuts in a word of this many letters.
+fn ways_to_cut(letters: Int) -> List<List<Int>> {
+  var ways: List<List<Int>> = [[]]
+  for cut in 1..letters {
+    ways += ways.filter(way => way.size < 3).map(way => way + [cut])
+  }
+
+  ways[1..]
+}
+
+test "in a crowded glossary, cuts are marked as a plain model marks them" (seed: Int) {
+  set_time_limit(120s)
+  glossary = crowded_glossary(seed)
+  entries = entries_of(glossary)
+  for compound in glossary.compounds {
+    for cuts in ways_to_cut(compound.spelling().char_count()) {
+      article = Gender.all[seed.floor_mod(2)]
+      var draft = Draft { cuts, article }
+      pieces = draft.pieces(glossary, compound)
+      for piece in pieces { draft.changes[piece] = :stays }
+      verdict = draft.mark(glossary, Question { exercise: :cut, compound })
+
+      lasts = entries.filter(entry => entry.word == pieces[pieces.size - 1])
+      is_supported = not lasts.is_empty()
+        and pieces[..pieces.size - 1].all(piece => entries.any(entry => entry.forms.has(piece)))
+      genders: List<Gender> = if is_supported {
+        lasts.map(entry => entry.gender)
+      } else {
+        [compound.last.gender]
+      }
+
+      expect (verdict.mark(:split) == :right) == is_supported
+      expect (verdict.mark(:gender) == :right) == genders.has(article)
+
+      // Only the glossary's nouns are shown, and only those that are shown are blamed.
+      expect verdict.reading.nouns().all(noun => glossary.nouns.get(noun.id()) == noun)
+      for topic in verdict.missed_topics() {
+        if topic is :part(id, _) { expect verdict.reading.has_noun(id) }
+      }
     }
   }
 }

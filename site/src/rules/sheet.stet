@@ -12,6 +12,7 @@ import ./glossary { Glossary }
 import ./noun { BadEntry, Gender, Noun, read_english, read_noun, tidy }
 
 const headings: List<Text> = ["swedish", "article", "joining forms", "english"]
+const separators: List<csv.Separator> = [',', ';', '\t', '|']
 
 data Row { line: Int, swedish: Text, article: Text, forms: Text, english: Text }
 
@@ -47,8 +48,20 @@ pub fn read_sheet(text: Str, base: Glossary) -> Imported {
   Imported { glossary, problems: problems.sorted_by(problem => problem.line) }
 }
 
+// The headings settle it, since a guess from the rows can be misled by what's in their cells.
+fn find_separator(text: Str) -> csv.Separator {
+  for separator in separators {
+    strict = csv.repair(text, separator)
+    var reader = csv.reader(strict, separator)
+    names = (next_cells(edit reader) catch _ { continue }) else continue
+    if headings.all(heading => names.any(name => tidy(name) == heading)) { return separator }
+  }
+
+  csv.guess_separator(text)
+}
+
 fn read_rows(text: Str) -> List<Row> fails Problem {
-  separator = csv.guess_separator(text)
+  separator = find_separator(text)
   strict = csv.repair(text, separator)
   var reader = csv.reader(strict, separator)
   names = (next_cells(edit reader) else []).map(name => tidy(name))

@@ -1,4 +1,4 @@
-import ./words { drake, egg, glossary_of, join, plain }
+import ./words { crowded_glossary, drake, egg, glossary_of, join, plain }
 
 const header = "swedish,article,joining forms,english\n"
 
@@ -55,4 +55,38 @@ test "nouns that are spelled alike are told apart, and read back" {
 
 test "no row makes the reader panic" (cells: List<Text>) {
   _ = problems(cells.join(each(",", " + ")) + ",,,x")
+}
+
+test "a crowded glossary reads back from its export, and importing that again adds nothing" (
+  seed: Int,
+) {
+  glossary = crowded_glossary(seed)
+  for base in [Glossary(), glossary] {
+    expect read_sheet(write_sheet(glossary), base) == Imported { glossary, problems: [] }
+  }
+}
+
+const awkward: List<Text> = [
+  ",", ";", "\t", "\"", "'", "=", "+", "-", "@", "(", " ", "\n", "å", "1",
+]
+
+test "any English reads back, whatever it means to a spreadsheet" (picks: List<u8>) {
+  typed = picks.map(pick => awkward[Int(pick) % awkward.size]).join("")
+  english = read_english("{typed}x", "drake")
+  glossary = glossary_of([join([Noun { ..drake, english }, egg], english: english)])
+  expect read_sheet(write_sheet(glossary), Glossary()) == Imported { glossary, problems: [] }
+}
+
+test "a long English cell that has other separators doesn't hide the headings" {
+  english = each(",\t\n\t\n\t\n\t\n\tx", "dragon;\nwyrm;\ndrake;\nwyvern;\nserpent;\nworm;\nkite")
+  glossary = glossary_of([join([Noun { ..drake, english }, egg], english: english)])
+  expect read_sheet(write_sheet(glossary), Glossary()) == Imported { glossary, problems: [] }
+}
+
+test "a sheet may have any of the usual separators and line endings" {
+  rows = header + "drake,en,drak,dragon\nägg,ett,ägg äggs,egg\ndrak + ägg,,,item\n"
+  quoted = rows.replace("swedish", each("swedish", `"swedish"`))
+  text = quoted.replace(",", each(",", ";", "\t", "|")).replace("\n", each("\n", "\r\n", "\r"))
+  expect read_sheet(text, Glossary())
+    == Imported { glossary: glossary_of([join([drake, egg])]), problems: [] }
 }

@@ -1,8 +1,9 @@
 // The nouns and compounds that the rules' tests share.
+import random
 import ./compound { Compound, Link }
 import ./draft { Draft }
 import ./glossary { Glossary }
-import ./noun { Noun }
+import ./noun { Gender, Noun, Spelling }
 
 pub const drake = Noun { gender: :en, word: "drake", forms: ["drak"], english: "dragon" }
 pub const egg = Noun { gender: :ett, word: "ägg", forms: ["ägg", "äggs"], english: "egg" }
@@ -45,4 +46,34 @@ pub fn right_answer(compound: Compound) -> Draft {
   }
 
   draft
+}
+
+// A glossary with so few letters that its nouns, forms and compounds are often spelled alike.
+pub fn crowded_glossary(seed: Int) -> Glossary {
+  var rng = random.new(seed), glossary = Glossary()
+  words: List<Spelling> = ["a", "ö", "as", "sa", "ös", "sö", "asa", "ösa"]
+  for _ in 0..7 {
+    word = words[rng.below(words.size)]
+    var forms: List<Spelling> = [word, "{word}s"]
+    other = words[rng.below(words.size)]
+    if not forms.has(other) { forms.push(other) }
+    rng.shuffle(edit forms)
+    forms.truncate(1 + rng.below(2))
+    noun = Noun { gender: Gender.all[rng.below(2)], word, forms, english: "thing" }
+    if not glossary.nouns.has(noun.id()) { glossary.add_noun(noun) }
+  }
+
+  nouns = glossary.nouns.values()
+  for number in 0..5 {
+    var links = List<Link>()
+    for _ in 0..1 + rng.below(2) {
+      noun = nouns[rng.below(nouns.size)]
+      links.push(Link { noun, form: noun.forms[rng.below(noun.forms.size)] })
+    }
+
+    compound = Compound { links, last: nouns[rng.below(nouns.size)], english: "item {number}" }
+    glossary.approve(compound) catch :triple_consonant(_) | :compound_exists(_) { continue }
+  }
+
+  glossary
 }
