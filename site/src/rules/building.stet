@@ -8,6 +8,14 @@ pub fn mark_building(compound: Compound, written: Str) -> List<Finding> {
   // Only the glossary's spelling passes, and it always does.
   claim result.all(finding => finding.is_right()) == (written == compound.spelling())
 
+  // A space or a hyphen costs the split and nothing else, and nothing else costs the split.
+  claim if written != compound.spelling() and without_gaps(written) returns closed {
+    result.any(finding => finding.skill() == :split and not finding.is_right())
+        == (closed != written)
+      and result.all(finding => finding.skill() == :split or finding.is_right())
+        == (closed == compound.spelling())
+  }
+
   letters = if written == compound.spelling() { Text(written) } else { without_gaps(written) }
   pieces = align(letters, compound.pieces())
   var findings = mark_pieces(compound, pieces)
@@ -37,6 +45,7 @@ fn without_gaps(written: Str) -> Text {
 fn mark_pieces(compound: Compound, pieces: [Text]) -> List<Finding> {
   require pieces.size == compound.links.size + 1
   claim result.all(finding => finding.is_right()) == (pieces == compound.pieces())
+  claim every finding in result { finding.skill() != :split }
 
   var findings = List<Finding>()
   for i, link in compound.links {
@@ -54,6 +63,7 @@ fn mark_pieces(compound: Compound, pieces: [Text]) -> List<Finding> {
 // A slip in the stem says nothing about whether the learner knows how the noun joins.
 fn mark_link(link: Link, written: Str) -> List<Finding> {
   claim result.all(finding => finding.is_right()) == (written == link.form)
+  claim every finding in result { finding.skill() != :split }
 
   if written == link.form { return [:spelled(link.noun), :linked(link)] }
   if written.starts_with(link.stem()) { return [:spelled(link.noun), :mislinked(link, written)] }

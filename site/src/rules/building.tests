@@ -1,4 +1,5 @@
-import ./topic { Skill }
+import ./sample { sample_glossary }
+import ./topic { Skill, Topic }
 import ./verdict { Mark, Verdict }
 import ./words { drake, egg, join, skaft, strid, yxa }
 
@@ -38,4 +39,25 @@ test "a miss is traced to the part that it's in" {
 
 test "anything can be marked" (written: Text) {
   expect marks(written).has(:missed) == (written != "drakägg")
+}
+
+test "in each word of the sample, a noun that's left unchanged is the only part that's blamed" {
+  gap = each("", " ")
+  for reading in sample_glossary().compounds {
+    for i, link in reading.links {
+      if link.form == link.noun.word { continue }
+      var pieces = reading.pieces()
+      pieces[i] = link.noun.word
+      written = pieces.join(gap)
+      verdict = Verdict {
+        reading,
+        findings: mark_building(reading, written),
+        article: reading.gender(),
+      }
+
+      blamed: List<Topic> = [:part(link.noun.id(), :link)]
+      expect (written, verdict.missed_topics().filter(topic => topic is :part(_, _)))
+        == (written, blamed)
+    }
+  }
 }

@@ -36,6 +36,11 @@ pub fn Finding.topics(self) -> List<Topic> {
   claim not result.is_empty()
   claim every topic in result { not topic.is_gender() }
 
+  // A part's record moves in the same skill as the mark that's shown.
+  claim every topic in result {
+    if topic is :part(_, skill) { skill == @skill() }
+  }
+
   match self {
     :one_word => [:habit(:spaces), :habit(:hyphens)]
     :spaced => [:habit(:spaces)]
