@@ -5,7 +5,15 @@ import widgets/toasts
 import ./drill/drill { Drill }
 import ./editor/editor { Editor }
 import ./records/records { Records }
+import ./rules/draft { Draft }
 import ./saved
+
+// The records take no verdict but one that `Draft.mark` has just given.
+claim before saved.record(verdict) { Draft.mark returned verdict }
+
+// Erasing the records, and starting the glossary over, wait for a yes.
+claim before saved.erase_progress() { dialog.confirm returned true }
+claim before saved.set_glossary(_) { dialog.confirm returned true }
 
 type Screen = drill | records | glossary
 

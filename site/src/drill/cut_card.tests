@@ -1,4 +1,4 @@
-import test_tabs { BrowserTab, css }
+import test_tabs { BrowserTab, css, open_tab }
 import ../visits { marked, open_with }
 
 with test_tabs
@@ -53,4 +53,36 @@ test "a word with no cut gets a hint" {
   tab = start_cutting("strids + yxa", "battle axe")
   click_all(tab, ["Cut after strid", "Cut after strid", "Check"])
   expect tab.is_visible("Make a cut first, by pressing between two letters.")
+}
+
+// Its own split may no longer be supported, and then no part could be blamed for the miss.
+test "a half-cut word is replaced when another tab corrects its joining form" {
+  tab = start_cutting("drak + ägg", "dragon egg")
+  click_all(tab, ["Cut after drak", "Loses a vowel", "ett"])
+  editor = open_tab("/?screen=glossary")
+  editor.click("Edit en drake")
+  editor.click(css(".chip-remove"))
+  editor.type("Joining forms", "draks")
+  editor.click("Save")
+  tab.click("Check")
+  expect tab.is_visible("Make a cut first, by pressing between two letters.")
+  click_all(tab, ["Cut after draks", "Adds an s", "ett", "Check"])
+  expect marked(tab, "right") == ["Split", "Linking letter", "Gender"]
+}
+
+test "a miscut part comes back in another word, and in the next round until it's right twice" {
+  tab = open_with([
+    ("drak + ägg", "dragon egg"), ("örn + ägg", "eagle egg"), ("drak + yxa", "dragon axe"),
+  ])
+  click_all(tab, ["Cut", "Cut after dr", "Stays the same", "ett", "Check"])
+  expect tab.texts(css(".traced li")) == ["The edges of drake"]
+  for buttons in [["Next"].list(), ["End round", "Cut"].list()] {
+    click_all(tab, buttons)
+    expect tab.attribute(css(".cuttable"), "aria-label") == "drakyxa"
+    expect tab.is_visible("Another try at something that you missed")
+    click_all(tab, ["Cut after drak", "Loses a vowel", "en", "Check"])
+  }
+
+  tab.click("Next")
+  expect tab.count(css(".cuttable")) == 1 and tab.count(css(".follow-up")) == 0
 }

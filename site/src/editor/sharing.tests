@@ -84,3 +84,14 @@ test "a saved glossary that can't be read is reported" {
   tab.reload()
   expect tab.has_text(css(".unreadable"), "couldn't be read")
 }
+
+test "an import keeps what another tab changed while its preview was open" {
+  first = open_with([("drak + ägg", "dragon egg")])
+  choose_file(first, team_file.bytes)
+  second = open_tab("/?screen=glossary")
+  second.click("Remove en topp")
+  first.click("Import")
+  for tab in [first, second] {
+    expect counts(tab) == ["Nouns (8)", "Approved compounds (2)"]
+  }
+}
