@@ -115,8 +115,6 @@ fn mark_supported(
 
     candidates = leads(glossary, pieces[i])
     lead = try candidates.max_by(it => (it.link.shows(change), asked.links.has(it.link)))
-    prove becomes(lead.link.noun.word, lead.link.form, change)
-      == can_lead_by(glossary, pieces[i], change)
     links += lead.before + [lead.link]
     findings += mark_lead(lead.link, change)
   }

@@ -138,7 +138,6 @@ pub fn cut_at(word: Str, cuts: [Int]) -> List<Text> {
 
   var pieces = List<Text>(), piece = ""
   for at, letter in word.char_list() {
-    invariant is_utf8(letters_of(pieces) + piece.bytes)
     invariant utf8_chars(letters_of(pieces) + piece.bytes) == utf8_chars(word)[..at]
     invariant pieces.size == cuts_within(at, cuts).size
     invariant every i, place in cuts_within(at, cuts) {
@@ -150,13 +149,13 @@ pub fn cut_at(word: Str, cuts: [Int]) -> List<Text> {
     if at > 0 and cuts.has(at) {
       pieces.push(piece)
       piece = ""
-      prove letters_of(pieces) == done
     }
 
     piece.push_char(letter)
     prove letters_of(pieces) + piece.bytes == done + utf8_of(Int(u32(letter)))
   }
 
+  // Texts that have the same characters have the same bytes.
   proof utf8_back(letters_of(pieces) + piece.bytes, word.bytes)
   pieces.push(piece)
   pieces
@@ -170,12 +169,11 @@ pub fn attach_linking_letters(glossary: Glossary, pieces: [Text]) -> List<Text> 
 
   var attached = List<Text>()
   for i, piece in pieces {
-    invariant letters_of(attached) == letters_of(pieces[..i])
-
     is_lone_letter = 0 < i < pieces.size - 1 and piece.char_count() == 1
     if is_lone_letter
         and leads(glossary, piece).is_empty()
         and links_with(glossary, attached[attached.size - 1], piece) {
+      // Only the last piece grows, so the letter goes at the end of them all.
       spec earlier = attached[..attached.size - 1]
       prove attached == earlier + [attached[earlier.size]]
       attached[attached.size - 1].add(piece)

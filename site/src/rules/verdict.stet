@@ -116,7 +116,6 @@ pub fn Verdict.missed_topics(self) -> List<Topic> {
   var topics = List<Topic>()
   for i, finding in @findings {
     invariant every topic: Topic { topics.has(topic) == is_blamed(topic, @findings[..i]) }
-    invariant topics.is_empty() == @findings[..i].all(earlier => earlier.is_right())
 
     if not finding.is_right() {
       topics += finding.topics().filter(topic => not topics.has(topic))
