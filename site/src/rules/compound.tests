@@ -27,3 +27,9 @@ test "three of one consonant are noticed, but two aren't" {
   expect join([plain("troll", "troll"), plain("lykta", "lykt")]).has_triple_consonant()
   expect not join([plain("troll", "trol"), plain("lykta", "lykt")]).has_triple_consonant()
 }
+
+test "a triple is noticed at either end of a word, unless it's of a vowel" {
+  expect join([plain("s", "s"), plain("ssa", "ssa")]).has_triple_consonant()
+  expect join([plain("ess", "ess"), plain("s", "s")]).has_triple_consonant()
+  expect not join([plain("zoo", "zoo"), plain("orm", "orm")]).has_triple_consonant()
+}

@@ -85,3 +85,14 @@ test "a piece that's a form of two nouns is read as the one that the learner des
   expect mark_in(glossary, "drak|yxa", [each(Change.stays, Change.loses_vowel)], :en).is_right()
   expect mark_in(glossary, "drak|yxa", [:adds_s], :en).reading == join([drake, yxa])
 }
+
+test "each of a long word's linking letters may be cut out" {
+  expect mark("stad|s|port|s|nyckel", [:adds_s, :adds_s], :en).is_right()
+}
+
+test "of two nouns that join alike, the one that was asked gets the credit" {
+  (law, team) = (plain("lag", "lag"), Noun { ..plain("lag", "lag"), gender: :ett })
+  glossary = glossary_of([join([law, drake]), join([team, yxa])])
+  expect mark_in(glossary, "lag|drake", [:stays], :en).findings.has(:cut_out(law))
+  expect mark_in(glossary, "lag|yxa", [:stays], :en).findings.has(:cut_out(team))
+}

@@ -94,4 +94,5 @@ test "only a vowel is taken off the end of a word" {
   expect without_last_vowel("drake") == "drak"
   expect without_last_vowel("trä") == "tr"
   expect without_last_vowel(each("strid", "")) is none
+  expect without_last_vowel(each("bi", "bo", "bu", "by", "bå", "bö", "bé")) == "b"
 }

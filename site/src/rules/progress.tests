@@ -1,4 +1,4 @@
-import ./words { drake, egg, join, skaft, strid, yxa }
+import ./words { drake, egg, join, plain, skaft, strid, yxa }
 
 fn after(verdicts: [Verdict]) -> Progress {
   var progress = Progress()
@@ -74,4 +74,10 @@ test "each kind of miss is cleared by getting that same thing right twice, and n
     expect after([right, wrong, other, right, other]).due().size == wrong.missed_topics().size
     expect after([wrong, right, other, right]).due() == []
   }
+}
+
+test "a noun that's left unchanged is traced to a kept vowel only if its vowel should go" {
+  (word, form, is_kept) = each(("arbete", "arbets", true), ("kung", "kunga", false))
+  link = join([plain(word, form), skaft]).links[0]
+  expect Finding.mislinked(link, word).topics().has(:habit(:kept_vowel)) == is_kept
 }

@@ -3,7 +3,7 @@ import ./compound { Change }
 import ./draft { Draft }
 import ./noun { Gender }
 import ./sample { sample_glossary }
-import ./words { drake, egg, glossary_of, join, right_answer, skaft, strid, yxa }
+import ./words { crowded_glossary, drake, egg, glossary_of, join, right_answer, skaft, strid, yxa }
 
 data Learner {
   glossary: Glossary,
@@ -159,4 +159,16 @@ test "after a round of misses, each round of right answers pays off some, until 
   }
 
   expect learner.progress.due() == []
+}
+
+test "a round is as long as it said it would be, even if compounds are spelled alike" {
+  for glossary in List.filled_by(100, seed => crowded_glossary(seed)) + [sample_glossary()] {
+    var learner = Learner { glossary }
+    promised = learner.round.length(glossary)
+    while learner.round.next(glossary, learner.progress, 0) is some(question) {
+      learner.answer(question, "x y", :en)
+    }
+
+    expect learner.round.turns.size == promised and learner.round.length(glossary) == promised
+  }
 }
