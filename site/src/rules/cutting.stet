@@ -44,7 +44,7 @@ pub fn mark_cutting(glossary: Glossary, asked: Compound, cutting: Cutting) -> Ve
     result.reading.letters() == letters_of(cutting.pieces)
   }
 
-  // The findings don't depend on the article, and nor does the reading, unless both are right.
+  // The findings don't depend on the article, and nor does the last noun, unless both are right.
   claim match mark_supported(glossary, asked, cutting.pieces, cutting.changes) {
     some(split) => result.findings == split.findings
       and (result.reading.last == split.ending.noun

@@ -62,6 +62,9 @@ pub fn Draft.mark(self, glossary: Glossary, question: Question) -> Verdict fails
     succeeds == (not written.is_empty() and @article is not none)
       and if succeeds {
         result.is_right() == (written.bytes == question.compound.letters() and has_its_article)
+          and if mark_building(question.compound, written) returns found {
+            result.findings == found
+          }
       }
   }
 
@@ -80,6 +83,19 @@ pub fn Draft.mark(self, glossary: Glossary, question: Question) -> Verdict fails
         result.mark(:split) == (if supports(glossary, pieces) { :right } else { :missed })
           and result.is_right() == (supports(glossary, pieces) and @describes(glossary, pieces))
       }
+  }
+
+  // A cut word's article goes by the learner's last piece, or by the team's if the split is wrong.
+  claim if succeeds
+      and question.exercise == :cut
+      and @pieces(glossary, question.compound) returns pieces {
+    last = pieces[pieces.size - 1]
+    if supports(glossary, pieces) {
+      last.ends_with(result.reading.last.word)
+        and result.has_right_article() == can_end_as(glossary, last, result.article)
+    } else {
+      result.reading == question.compound
+    }
   }
 
   asked = question.compound
