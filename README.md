@@ -31,35 +31,73 @@ first compound in the file.
 
 ## The rules, and what's proved
 
-The rules are in site/src/rules, which has no vars or views. `stet prove` checks their claims.
+The rules are in site/src/rules, which has no vars or views. `stet prove` checks their claims. A
+proof is about calls that return, so it's only tested that nothing panics.
 
-**Every expected spelling comes from the glossary's joining forms.** It's proved that a compound is
-spelled as forms that its nouns list and then its last noun, with nothing added or dropped, and that
-after any edit its nouns are still exactly the glossary's. It's proved that only approved compounds
-are dealt, and that a built word passes if and only if it has that spelling. Tidying what was typed
-(capitals, outer spaces and invisible characters) is only tested.
+**Every expected spelling comes from the glossary's joining forms.**
 
-**Every split that the glossary supports is accepted.** It's proved that a list of pieces passes if
-and only if each is a joining form, and the last is a noun. An approved compound counts as a noun,
-and joins as its last part does. So *bergs|topp* and *berg|stopp* both pass. Turning presses into
-that list of pieces is only tested.
+- Proved: a compound is spelled as forms that its nouns list and then its last noun, with nothing
+  added or dropped. A built answer passes if and only if it has that spelling and that noun's
+  article. A gap costs the split, and if the letters are right, nothing else. In every exercise, an
+  answer is marked if and only if it's finished, and its reading spells the word that was asked.
+- Only tested: tidying what was typed (capitals, outer spaces, invisible characters and a typed
+  article), and which characters count as a gap.
 
-**A wrong article counts against the last part alone.** It's proved that when a marked answer is
-recorded, a wrong article adds one miss to the last part's gender, and that every other record, of a
-part or a habit, ends up the same whichever article was chosen. Which noun is taken for the last
-part of a cut word, when several end its last piece, is only tested.
+**Every split that the glossary supports is accepted.**
 
-**A miss is traced, and comes back.** It's proved that every wrong answer is traced to something, and
-no right one is. It's proved that, of the compounds on offer, a follow-up picks one that has the
-missed part, and picks the word that was missed only if no other will do. Which part or habit gets
-the blame, which compounds are on offer, and when a follow-up comes are only tested.
+- Proved: the word is cut just where the learner cut it, and the pieces spell it. Their split passes
+  if and only if each is a joining form, and the last is a noun, so the team's own always does. An
+  approved compound counts as a noun, and joins as its last part does. Both *bergs|topp* and
+  *berg|stopp* pass. The whole answer passes if and only if the glossary also bears out each change
+  that was named, and the article.
+- Only tested: when a lone linking letter is put back on its noun, though it's proved that this
+  never alters a supported split; which letters are vowels; and which noun gets the credit when a
+  piece could be several.
 
-Everything else is only tested: the CSV file, the effects of an edit, saving, and all that's drawn.
+**A wrong article counts against the last part alone.**
+
+- Proved, from the learner's answer to the records: a wrong article adds one miss to the last part's
+  gender, and every other record, of a part or a habit, ends up as it would with the right one. If
+  both articles are right, they differ only in whose gender is credited. An *en or ett* question
+  moves no other record at all.
+- Only tested: which noun is taken for the last part of a cut word, when several end its last piece.
+
+**A miss is traced, and comes back.**
+
+- Proved: every wrong answer is traced to something, and no right one is. Each part or habit that's
+  listed for "Traced to" gets one miss in its record, and no other does. It's then due until it has
+  been right twice in a row.
+- Proved: a round deals only approved compounds, never repeats a word, and ends only after ten or
+  when none is left. Unless the last two questions were follow-ups, the next is one whenever a word
+  that's left practices something that's due, in one of the round's exercises. It's about what's
+  owed most of those, and is the word that was missed only if no other that's left will do.
+- Only tested: which part or habit gets the blame or the credit, which words practice a habit, that
+  a right answer to a follow-up counts for the miss, and the order of new words.
+
+**An edit changes only what it's meant to.**
+
+- Proved: adding, changing or removing an entry does just that, and keeps every other entry. A
+  refused edit changes nothing. A corrected noun is replaced in each of its compounds, which keep
+  their places, and their forms unless exactly one form was swapped for another. A compound's nouns
+  are always exactly the glossary's. A file that's added to a glossary loses or changes none of its
+  entries.
+- Only tested: that a valid correction to a noun is accepted, what counts as a triple consonant or a
+  repeated compound, and what a CSV file adds or holds.
+
+On the page, it's proved that only a verdict from marking an answer is recorded, and that *Erase my
+records* and starting the glossary over wait for a yes. Those claims rely on Stet's experimental
+model of a page. Everything else is only tested: that each answer is recorded once, that the page
+gives the rules the current glossary and records, saving, several tabs at once, and all that's
+drawn. Cutting is also compared with a plain model, and exports are read back, on generated
+glossaries in which many words are spelled alike.
 
 ## Where the brief was silent
 
 - An answer with a wrong article still counts for what else it shows. In *en drakägg*, *drake* gets
   the same credit for its joining form as it would have with *ett*.
+- A word that's being cut shows no English, so with both *en lag* and *ett lag* in the glossary,
+  *krigs|lag* takes either article. That noun's gender is credited, but the cut counts for the noun
+  in the team's compound.
 - A noun may have several joining forms, and each compound names its own. With none, it can only
   come last. Swapping one form for another respells the compounds that used it.
 - A compound with three of one consonant in a row is refused. The team lists the shorter form, as in
