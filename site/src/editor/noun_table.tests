@@ -11,6 +11,14 @@ fn open_glossary() -> BrowserTab {
 
 fn problem(tab: BrowserTab) -> Text { tab.texts(css("dialog .danger")).join("") }
 
+// Fills in all of a new noun but its forms.
+fn start_noun(tab: BrowserTab, word: Str) {
+  tab.click("Add a noun")
+  tab.type("Swedish", word)
+  tab.click("en")
+  tab.type("In English", "thing")
+}
+
 test "nouns are listed with their forms, and how many compounds use them" {
   tab = open_glossary()
   expect table_row(tab, "ett berg") == "ett berg | berg-, bergs- | mountain | 0"
@@ -41,6 +49,15 @@ test "a form that's typed and left in its field is saved too" {
   tab.type("Joining forms", "Topp-")
   tab.click("Save")
   expect table_row(tab, "en topp") == "en topp | topp- | peak | 0"
+}
+
+test "a form that has lost its vowel doesn't get it back from Enter" {
+  tab = open_glossary()
+  start_noun(tab, "kista")
+  tab.type("Joining forms", "kist")
+  tab.press("enter")
+  tab.click("Save")
+  expect table_row(tab, "en kista") == "en kista | kist- | thing | 0"
 }
 
 test "a corrected form is previewed, and changes the answer to the open question" {
