@@ -60,6 +60,30 @@ test "a form that has lost its vowel doesn't get it back from Enter" {
   expect table_row(tab, "en kista") == "en kista | kist- | thing | 0"
 }
 
+test "the form that's saved is the one that was typed, however it's ended and however often" {
+  form = "gatas".first_chars(each(2..=5))
+  ending = each("enter", "tab", ",")
+  tab = open_glossary()
+  start_noun(tab, "gata")
+  for _ in 0..2 {
+    tab.type("Joining forms", form)
+    tab.press(ending)
+  }
+
+  tab.press_in("In English", "enter")
+  expect table_row(tab, "en gata") == "en gata | {form}- | thing | 0"
+}
+
+test "a suggestion is saved if it's picked" {
+  form = each("gata", "gatas", "gat")
+  tab = open_glossary()
+  start_noun(tab, "gata")
+  tab.click("Joining forms")
+  tab.click(css("[role=option]", text: form))
+  tab.click("Save")
+  expect table_row(tab, "en gata") == "en gata | {form}- | thing | 0"
+}
+
 test "a corrected form is previewed, and changes the answer to the open question" {
   tab = open_with([("drak + ägg", "dragon egg")])
   tab.click("Build")
