@@ -92,13 +92,14 @@ pub view NounDialog(before: Noun?, on.close) {
 
 fn option(form: Str) -> Option { Option { value: form, label: form } }
 
-// These only save typing. None of them is used unless someone picks it.
+// These only save typing, and none is used unless someone picks it. They go once a form is being
+// typed, since Enter would take the first of them, and turn "kist" back into "kista".
 fn usual_forms(typed_word: Str, search: Str) -> List<Option> {
   word = tidy(typed_word)
-  if word.is_empty() { return [] }
+  if word.is_empty() or not search.is_blank() { return [] }
   var forms: List<Text> = [word, "{word}s"]
   if without_last_vowel(word) is some(stem) and not stem.is_empty() { forms.push(stem) }
-  forms.filter(form => form.starts_with(tidy(search))).map(form => option(form))
+  forms.map(form => option(form))
 }
 
 fn respellings(glossary: Glossary, before: Noun, after: Noun) -> List<Text> {
