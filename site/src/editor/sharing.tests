@@ -1,5 +1,5 @@
 import test_tabs { BrowserTab, css, open_tab }
-import ../visits { answer, open_with }
+import ../visits { answer, open_with, table_row }
 
 with test_tabs
 
@@ -94,4 +94,16 @@ test "an import keeps what another tab changed while its preview was open" {
   for tab in [first, second] {
     expect counts(tab) == ["Nouns (8)", "Approved compounds (2)"]
   }
+}
+
+test "a file that was to replace the sample doesn't wipe a noun that's been entered since" {
+  first = open_tab("/")
+  choose_file(first, team_file.bytes)
+  second = open_tab("/?screen=glossary")
+  second.click("Add a noun")
+  second.type("Swedish", "apa")
+  second.type("In English", "monkey")
+  for button in ["en", "Save"] { second.click(button) }
+  first.click("Import")
+  expect table_row(first, "en apa") == "en apa | last part only | monkey | 0"
 }
