@@ -1,4 +1,6 @@
+import json
 import test_tabs { BrowserTab, css, open_tab }
+import ../rules/words { glossary_of, join, plain }
 import ../visits { answer, open_with, table_row }
 
 with test_tabs
@@ -106,4 +108,28 @@ test "a file that was to replace the sample doesn't wipe a noun that's been ente
   for button in ["en", "Save"] { second.click(button) }
   first.click("Import")
   expect table_row(first, "en apa") == "en apa | last part only | monkey | 0"
+}
+
+test "a team's entries go only if someone ticked Replace, whenever they were saved" {
+  own = glossary_of([join([plain("apa", "ap"), plain("bur", "bur")])])
+  (is_early, is_heard, is_ticked) = (each(false, true), each(false, true), each(false, true))
+  tab = open_tab("/")
+  if is_early {
+    tab.store(:unsent, "glossary", json.encode(own), is_heard: is_heard)
+  }
+
+  choose_file(tab, team_file.bytes)
+  if not is_early {
+    tab.store(:unsent, "glossary", json.encode(own), is_heard: is_heard)
+  }
+
+  box = "Replace all the entries that are here now"
+  if is_ticked {
+    if tab.is_checked(box) { tab.click(box) }
+    tab.click(box)
+  }
+
+  if is_heard { expect tab.is_checked(box) == is_ticked }
+  tab.click("Import")
+  expect counts(tab)[0] == if is_ticked { "Nouns (2)" } else { "Nouns (4)" }
 }
