@@ -45,11 +45,13 @@ pub fn save_compound(before: Compound?, compound: Compound) fails Refusal {
 
 pub fn remove_compound(compound: Compound) { @glossary_slot.change(it => it.withdraw(compound)) }
 
-// The sheet is read again here, so that it's added to the newest glossary.
-pub fn import_sheet(text: Str, replaces: Bool) {
-  @glossary_slot.change(
-    it => it = read_sheet(text, if replaces { Glossary() } else { it }).glossary
-  )
+// The sheet is read again here, so that it's added to the newest glossary. `replaces` is none if
+// nobody has said, and then only the sample is replaced.
+pub fn import_sheet(text: Str, replaces: Bool?) {
+  @glossary_slot.change(it => {
+    if replaces else (it == sample_glossary()) { it = Glossary() }
+    it = read_sheet(text, it).glossary
+  })
 }
 
 pub fn set_glossary(replacement: Glossary) { @glossary_slot.set(replacement) }

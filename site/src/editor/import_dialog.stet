@@ -7,7 +7,8 @@ import ../saved
 pub view ImportDialog(text: Str, on.close) {
   // A team's first file is meant to take the sample's place, but its own work is kept unless it
   // says so.
-  var replaces = saved.is_sample
+  var choice: Bool? = none
+  live replaces = @choice else saved.is_sample
   live imported = read_sheet(text, if @replaces { Glossary() } else { saved.glossary })
   live nouns = @imported.glossary.nouns.size
   live compounds = @imported.glossary.compounds.size
@@ -15,13 +16,14 @@ pub view ImportDialog(text: Str, on.close) {
   <dialog.AlertDialog aria-label="Import a glossary" on.close={on.close()}>
     <form
       on.submit={
-        saved.import_sheet(text, @replaces)
+        saved.import_sheet(text, @choice)
         on.close()
       }
     >
       <h2>"Import a glossary"</h2>
       <label>
-        <input type="checkbox" checked={edit @replaces}/>"Replace all the entries that are here now"
+        <input type="checkbox" checked={@replaces} on.change={@choice = checked}/>
+        "Replace all the entries that are here now"
       </label>
       <p class="outcome">
         "The glossary will have {@nouns.with_noun("noun", "nouns")} and {@compounds.with_noun("compound", "compounds")}."
