@@ -35,6 +35,12 @@ test "a row may repeat the glossary, but not contradict it" {
   expect problems("+,,,x") == ["2: No noun is spelled “”."]
 }
 
+test "a row that a comma has made too long is reported, and not cut short" {
+  expect problems("kung,en,kunga, kungs,king")
+    == ["2: “king” has no heading. A cell with a separator in it needs quotation marks."]
+  expect problems("kung,en,kunga kungs,king, ,") == []
+}
+
 test "a noun with no joining form isn't given one" {
   expect problems("eld,en,,fire\neld + drake,,,x") == ["3: No noun joins as “eld”."]
 }
