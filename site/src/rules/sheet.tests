@@ -83,6 +83,19 @@ test "any English reads back, whatever it means to a spreadsheet" (picks: List<u
   expect read_sheet(write_sheet(glossary), Glossary()) == Imported { glossary, problems: [] }
 }
 
+test "English that's written in by hand is read whole, or its line is reported" (picks: List<u8>) {
+  marks: List<Text> = [",", ";", "\t", "|", " ", "å"]
+  english = "x{picks.map(pick => marks[Int(pick) % marks.size]).join("")}x"
+  separator = each(",", ";", "\t", "|")
+  text = "{header}drake,en,drak,".replace(",", separator) + english
+  imported = read_sheet(text, Glossary())
+  if english.contains(separator) {
+    expect imported.glossary == Glossary() and imported.problems.map(it => it.line) == [2]
+  } else {
+    expect imported.glossary.nouns.values() == [Noun { ..drake, english }]
+  }
+}
+
 test "a long English cell that has other separators doesn't hide the headings" {
   english = each(",\t\n\t\n\t\n\t\n\tx", "dragon;\nwyrm;\ndrake;\nwyvern;\nserpent;\nworm;\nkite")
   glossary = glossary_of([join([Noun { ..drake, english }, egg], english: english)])
