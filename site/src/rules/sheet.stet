@@ -14,7 +14,8 @@ import ./noun { BadEntry, Gender, Noun, read_english, read_noun, tidy }
 const headings: List<Text> = ["swedish", "article", "joining forms", "english"]
 const separators: List<csv.Separator> = [',', ';', '\t', '|']
 
-data Row { line: Int, swedish: Text, article: Text, forms: Text, english: Text }
+// `surplus` is whatever the row has beyond the last heading.
+data Row { line: Int, swedish: Text, article: Text, forms: Text, english: Text, surplus: Text }
 
 pub data Problem { line: Int, message: Text }
 
@@ -82,6 +83,7 @@ fn read_rows(text: Str) -> List<Row> fails Problem {
       article: tidy(article),
       forms,
       english: csv.unescape_formula(english),
+      surplus: unicode.trim(cells[min(names.size, cells.size)..].join(" ")),
     })
   }
 
@@ -100,6 +102,12 @@ fn Row.is_compound(self) -> Bool { @swedish.has('+') }
 
 fn add_row(edit glossary: Glossary, row: Row) fails BadEntry {
   claim keeps(old glossary, glossary)
+
+  if not row.surplus.is_empty() {
+    fail BadEntry {
+      message: "“{row.surplus}” has no heading. A cell with a separator in it needs quotation marks.",
+    }
+  }
 
   if row.is_compound() {
     compound = row.compound(glossary)
