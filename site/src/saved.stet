@@ -49,8 +49,8 @@ pub fn remove_compound(compound: Compound) { @glossary_slot.change(it => it.with
 // nobody has said, and then only the sample is replaced.
 pub fn import_sheet(text: Str, replaces: Bool?) {
   @glossary_slot.change(it => {
-    if replaces else (it == sample_glossary()) { it = Glossary() }
-    it = read_sheet(text, it).glossary
+    starts_over = replaces else (it == sample_glossary())
+    it = read_sheet(text, if starts_over { Glossary() } else { it }).glossary
   })
 }
 
