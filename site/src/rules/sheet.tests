@@ -59,6 +59,15 @@ test "nouns that are spelled alike are told apart, and read back" {
     == "More than one noun is spelled “lag”. Say which, as in “lag (en lag)”."
 }
 
+test "a compound isn't given another noun in place of one whose row was left out" {
+  expect problems("lag,en,lag,law\nlag,et,lag,team\ndrak + lag,,,dragon team")
+    == ["3: “lag” needs en or ett.", "4: “lag” may be the noun on line 3, which was left out."]
+
+  // Here the row that's left out is the glossary's own noun, so there's no doubt.
+  expect problems("drake,en,drak,wyrm\ndrak + drake,,,x")
+    == ["2: The glossary already has “en drake”."]
+}
+
 test "no row makes the reader panic" (cells: List<Text>) {
   _ = problems(cells.join(each(",", " + ")) + ",,,x")
 }
