@@ -68,6 +68,24 @@ test "a compound isn't given another noun in place of one whose row was left out
     == ["2: The glossary already has “en drake”."]
 }
 
+test "a slip in a noun's row costs that noun and its compounds, and changes no other" (seed: Int) {
+  glossary = crowded_glossary(seed)
+  nouns = glossary.nouns.values()
+  names_nouns = each(false, true)
+  compounds = glossary.compounds.map(it => {
+    pieces = if names_nouns { write_pieces(glossary, it) } else { it.pieces().join(" + ") }
+    "{pieces},,,{it.english}"
+  })
+
+  var rows = nouns.map(it => "{it.word},{it.gender.name},{it.forms.join(" ")},thing") + compounds
+  intact = read_sheet(header + rows.join("\n"), Glossary()).glossary
+  at = seed.floor_mod(nouns.size)
+  (right, wrong) = each((",e", ",de"), ("thing", ""), ("thing", "thing,too"))
+  rows[at] = rows[at].replace(right, wrong)
+  expect read_sheet(header + rows.join("\n"), Glossary()).glossary.compounds
+    == intact.compounds.filter(it => not it.has_noun(nouns[at].id()))
+}
+
 test "no row makes the reader panic" (cells: List<Text>) {
   _ = problems(cells.join(each(",", " + ")) + ",,,x")
 }
