@@ -40,7 +40,7 @@ fn read_word(typed: Str) -> Spelling? {
 }
 
 // Dictionaries write a joining form with a hyphen at its end, so that's allowed.
-fn read_form(typed: Str) -> Spelling? { read_word(tidy(typed).trim_suffix("-")) }
+pub fn read_form(typed: Str) -> Spelling? { read_word(tidy(typed).trim_suffix("-")) }
 
 pub data BadEntry { message: Text }
 

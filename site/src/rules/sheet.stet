@@ -9,13 +9,20 @@ import csv
 import unicode
 import ./compound { Compound, Link }
 import ./glossary { Glossary }
-import ./noun { BadEntry, Gender, Noun, read_english, read_noun, tidy }
+import ./noun { BadEntry, Gender, Noun, read_english, read_form, read_noun, tidy }
 
 const headings: List<Text> = ["swedish", "article", "joining forms", "english"]
 const separators: List<csv.Separator> = [',', ';', '\t', '|']
 
 // `surplus` is whatever the row has beyond the last heading.
-data Row { line: Int, swedish: Text, article: Text, forms: Text, english: Text, surplus: Text }
+data Row {
+  line: Int,
+  swedish: Text,
+  article: Text,
+  forms: List<Text>,
+  english: Text,
+  surplus: Text,
+}
 
 pub data Problem { line: Int, message: Text }
 
@@ -36,12 +43,13 @@ pub fn read_sheet(text: Str, base: Glossary) -> Imported {
     return Imported { glossary: base, problems: [problem] }
   }
 
-  var glossary = base, problems = List<Problem>()
+  var glossary = base, problems = List<Problem>(), left_out = List<Row>()
 
   // Nouns go first, since a compound may be listed before its parts.
   rows.sort_by(row => row.is_compound())
   for row in rows {
-    add_row(edit glossary, row) catch bad {
+    add_row(edit glossary, row, left_out) catch bad {
+      if not row.is_compound() { left_out.push(row) }
       problems.push(Problem { line: row.line, message: bad.message })
     }
   }
@@ -81,7 +89,7 @@ fn read_rows(text: Str) -> List<Row> fails Problem {
       line: reader.line,
       swedish,
       article: tidy(article),
-      forms,
+      forms: unicode.words(forms.replace(",", " ").replace("/", " ")).map(form => Text(form)),
       english: csv.unescape_formula(english),
       surplus: unicode.trim(cells[min(names.size, cells.size)..].join(" ")),
     })
@@ -100,7 +108,10 @@ fn next_cells(edit reader: csv.Reader) -> List<Text>? fails Problem {
 
 fn Row.is_compound(self) -> Bool { @swedish.has('+') }
 
-fn add_row(edit glossary: Glossary, row: Row) fails BadEntry {
+fn Row.lists(self, form: Str) -> Bool { @forms.any(typed => read_form(typed) == form) }
+
+// `left_out` are the rows of nouns that were refused.
+fn add_row(edit glossary: Glossary, row: Row, left_out: [Row]) fails BadEntry {
   claim keeps(old glossary, glossary)
 
   if not row.surplus.is_empty() {
@@ -110,7 +121,7 @@ fn add_row(edit glossary: Glossary, row: Row) fails BadEntry {
   }
 
   if row.is_compound() {
-    compound = row.compound(glossary)
+    compound = row.compound(glossary, left_out)
     if glossary.compounds.has(compound) { return }
     glossary.approve(compound) catch refusal { fail BadEntry { message: refusal.message() } }
   } else {
@@ -121,14 +132,14 @@ fn add_row(edit glossary: Glossary, row: Row) fails BadEntry {
 }
 
 fn Row.noun(self) -> Noun fails BadEntry {
-  forms = unicode.words(@forms.replace(",", " ").replace("/", " ")).map(form => Text(form))
-  read_noun(@swedish, Gender.from_name(@article), forms, @english)
+  read_noun(@swedish, Gender.from_name(@article), @forms, @english)
 }
 
-fn Row.compound(self, glossary: Glossary) -> Compound fails BadEntry {
+fn Row.compound(self, glossary: Glossary, left_out: [Row]) -> Compound fails BadEntry {
   var pieces = @swedish.split('+').list().map(read_piece)
   ending = pieces.pop() else panic("a split has at least one part")
   last = ending.choose(nouns_spelled(glossary, ending.spelling), "is spelled")
+  ending.rule_out(left_out.filter(row => tidy(row.swedish) == ending.spelling), last)
   if not @article.is_empty() and @article != last.gender.name {
     fail BadEntry {
       message: "“{@swedish}” ends in “{last.name()}”, so it can't take “{@article}”.",
@@ -137,6 +148,7 @@ fn Row.compound(self, glossary: Glossary) -> Compound fails BadEntry {
 
   links = pieces.map(piece => {
     noun = piece.choose(nouns_joining_as(glossary, piece.spelling), "joins as")
+    piece.rule_out(left_out.filter(row => row.lists(piece.spelling)), noun)
     Link { noun, form: piece.spelling }
   })
 
@@ -160,6 +172,15 @@ fn Piece.choose(self, nouns: [Noun], verb: Str) -> Noun fails BadEntry {
     [first, ..] => fail BadEntry {
       message: "More than one noun {verb} “{@spelling}”. Say which, as in “{@spelling} ({first.name()})”.",
     }
+  }
+}
+
+// Fails if the piece could as well have meant the noun in one of these rows.
+fn Piece.rule_out(self, rows: [Row], chosen: Noun) fails BadEntry {
+  if @noun_name is not none { return }
+  rival = rows.first_where(row => "{row.article} {tidy(row.swedish)}" != chosen.name()) else return
+  fail BadEntry {
+    message: "“{@spelling}” may be the noun on line {rival.line}, which was left out.",
   }
 }
 
