@@ -65,3 +65,17 @@ test "a removed compound leaves the drill at once, and can be put back" {
   tab.click("Undo")
   expect tab.texts(css(".count, h1")) == ["Word 1 of 2", "battle axe"]
 }
+
+test "Undo brings a compound back after one of its nouns was edited" {
+  tab = open_compounds()
+  for button in ["Remove drakägg", "Nouns (8)", "Edit en drake"] { tab.click(button) }
+  tab.type("In English", "wyrm")
+  for button in ["Save", "Undo"] { tab.click(button) }
+  expect tab.texts(css("[role=tab]")) == ["Nouns (8)", "Approved compounds (2)"]
+}
+
+test "after Undo, newcomers still start with the same word" {
+  tab = open_compounds()
+  for button in ["Remove drakägg", "Undo", "Drill", "End round", "Build"] { tab.click(button) }
+  expect tab.texts(css("h1")) == ["dragon egg"]
+}
