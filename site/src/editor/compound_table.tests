@@ -79,3 +79,25 @@ test "after Undo, newcomers still start with the same word" {
   for button in ["Remove drakägg", "Undo", "Drill", "End round", "Build"] { tab.click(button) }
   expect tab.texts(css("h1")) == ["dragon egg"]
 }
+
+test "a removal that's undone leaves the glossary as if it had never been made" {
+  set_time_limit(120s)
+  word = each("drakägg", "stridsyxa")
+  (field, typed) =
+    each(("In English", "dragon"), ("In English", "wyrm"), ("Joining forms", "draks"))
+  tab = open_compounds()
+  start = tab.stored(:unsent, "glossary")
+  var outcomes = List<Text?>()
+  for is_removed in [false, true] {
+    tab.store(:unsent, "glossary", start)
+    tab.click("Approved compounds (2)")
+    if is_removed { tab.click("Remove {word}") }
+    for button in ["Nouns (8)", "Edit en drake"] { tab.click(button) }
+    tab.type(field, typed)
+    tab.press_in("Swedish", "enter")
+    if is_removed { tab.click("Undo") }
+    outcomes.push(tab.stored(:unsent, "glossary"))
+  }
+
+  expect outcomes[1] == outcomes[0]
+}
