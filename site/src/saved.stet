@@ -45,6 +45,10 @@ pub fn save_compound(before: Compound?, compound: Compound) fails Refusal {
 
 pub fn remove_compound(compound: Compound) { @glossary_slot.change(it => it.withdraw(compound)) }
 
+pub fn restore_compound(compound: Compound, place: Size) fails Refusal {
+  @glossary_slot.change(it => it.restore(compound, place))
+}
+
 // The sheet is read again here, so that it's added to the newest glossary. `replaces` is none if
 // nobody has said, and then only the sample is replaced.
 pub fn import_sheet(text: Str, replaces: Bool?) {

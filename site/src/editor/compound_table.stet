@@ -60,9 +60,10 @@ pub view CompoundTable() {
 action remove(compound: Compound) {
   overlap if running
 
+  place = saved.glossary.compounds.find(compound) else return
   saved.remove_compound(compound)
   if await toasts.show_with_button("Removed “{compound.spelling()}”.", "Undo") {
-    saved.save_compound(none, compound) catch refusal {
+    saved.restore_compound(compound, place) catch refusal {
       toasts.show(refusal.message(), kind: :warning)
     }
   }

@@ -87,17 +87,22 @@ spec fn fits(compound: Compound, nouns: Map<NounId, Noun>, earlier: [Compound]) 
     and every other in earlier { not is_same_entry(other, compound) }
 }
 
-pub fn Glossary.approve(edit self, compound: Compound) fails Refusal {
-  claim if fails { identical(self, old self) } else { @compounds == old @compounds + [compound] }
-  claim succeeds == fits(compound, @nouns, old @compounds)
-  claim identical(@nouns, old @nouns)
+fn Glossary.check_fit(self, compound: Compound) fails Refusal {
+  claim succeeds == fits(compound, @nouns, @compounds)
 
   if not is_made_from(compound, @nouns) { fail Refusal.out_of_date }
   if compound.has_triple_consonant() { fail Refusal.triple_consonant(compound.spelling()) }
   if @compounds.first_where(other => is_same_entry(other, compound)) is some(twin) {
     fail Refusal.compound_exists(twin.spelling())
   }
+}
 
+pub fn Glossary.approve(edit self, compound: Compound) fails Refusal {
+  claim if fails { identical(self, old self) } else { @compounds == old @compounds + [compound] }
+  claim succeeds == fits(compound, @nouns, old @compounds)
+  claim identical(@nouns, old @nouns)
+
+  @check_fit(compound)
   @compounds.push(compound)
 }
 
@@ -106,6 +111,28 @@ pub fn Glossary.withdraw(edit self, compound: Compound) {
   claim identical(@nouns, old @nouns)
 
   @compounds.retain(other => other != compound)
+}
+
+// Puts a withdrawn compound back, with its nouns as they are now.
+pub fn Glossary.restore(edit self, compound: Compound, place: Size) fails Refusal {
+  spec was = old @compounds
+  spec at = min(place, was.size)
+  claim if fails {
+    identical(self, old self)
+  } else {
+    @compounds.size == was.size + 1 and @compounds == was[..at] + [@compounds[at]] + was[at..]
+  }
+
+  claim identical(@nouns, old @nouns)
+
+  var current = copy compound
+  for before in compound.nouns() {
+    after = @nouns.get(before.id()) else fail Refusal.out_of_date
+    current = corrected(current, before, after) catch _ { fail Refusal.out_of_date }
+  }
+
+  @check_fit(current)
+  @compounds.insert(min(place, @compounds.size), current)
 }
 
 pub fn Glossary.change_compound(edit self, before: Compound, after: Compound) fails Refusal {

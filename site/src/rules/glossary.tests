@@ -1,4 +1,4 @@
-import ./words { drake, egg, glossary_of, join, plain, strid, yxa }
+import ./words { crowded_glossary, drake, egg, glossary_of, join, plain, strid, yxa }
 
 fn names(glossary: Glossary) -> List<Text> { glossary.compounds.map(compound => compound.name()) }
 
@@ -89,4 +89,31 @@ test "a correction can't overwrite another noun, or spoil a compound" {
   var glossary = eggs()
   expect glossary.change_noun(drake, Noun { ..drake, word: "yxa" }) fails :noun_exists("en yxa")
   expect glossary.change_noun(yxa, plain("gula", "gul")) fails :triple_consonant("ägggula")
+}
+
+test "a compound that's put back has followed its noun, as if it had stayed" (seed: Int) {
+  start = crowded_glossary(seed)
+  for place, compound in start.compounds {
+    for before in compound.nouns() {
+      var after = Noun { ..before, english: "other" }, kept = copy start, undone = copy start
+      after.forms[0] = "ny"
+      kept.change_noun(before, after)
+      undone.withdraw(compound)
+      undone.change_noun(before, after)
+      undone.restore(compound, place)
+      expect undone == kept
+    }
+  }
+}
+
+test "a compound isn't put back twice, or without its noun, or with a guess at its form" {
+  var glossary = eggs()
+  expect glossary.restore(join([egg, yxa]), 1) fails :compound_exists("äggyxa")
+  for compound in eggs().compounds { glossary.withdraw(compound) }
+  glossary.restore(join([egg, yxa]), 1)
+  glossary.change_noun(drake, Noun { ..drake, forms: ["a", "b"] })
+  expect glossary.restore(join([drake, egg]), 0) fails :out_of_date
+  glossary.remove_noun(drake.id())
+  expect glossary.restore(join([drake, egg]), 0) fails :out_of_date
+  expect names(glossary) == ["en äggyxa"]
 }
