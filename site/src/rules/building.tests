@@ -1,7 +1,7 @@
 import ./sample { sample_glossary }
 import ./topic { Skill, Topic }
 import ./verdict { Mark, Verdict }
-import ./words { drake, egg, join, skaft, strid, yxa }
+import ./words { drake, egg, join, plain, skaft, strid, yxa }
 
 // The marks for the split, the linking letter and the spelling of "drakägg".
 fn marks(written: Str) -> List<Mark> {
@@ -35,6 +35,18 @@ test "a miss is traced to the part that it's in" {
   expect misses(handle, "stridsyxskafft") == [:misspelled(skaft, "skafft")]
   expect misses(handle, "stridsyx skaft") == [:spaced]
   expect misses(handle, "stridsyx-skaft") == [:hyphenated]
+}
+
+test "the learner's own space says which part a slip is in" {
+  (treasure, chest) = (plain("skatt", "skatt"), plain("kista", "kist"))
+  expect misses(join([treasure, chest]), "skatt chista") == [:misspelled(chest, "chista"), :spaced]
+  handle = join([yxa, skaft])
+  expect misses(handle, "yxa kaft")
+    == [:mislinked(handle.links[0], "yxa"), :misspelled(skaft, "kaft"), :spaced]
+}
+
+test "a part that's left out takes no letters from the one before it" {
+  expect misses(join([strid, skaft]), "strids") == [:misspelled(skaft, "")]
 }
 
 test "anything can be marked" (written: Text) {
