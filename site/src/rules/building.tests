@@ -73,3 +73,48 @@ test "in each word of the sample, a noun that's left unchanged is the only part 
     }
   }
 }
+
+// The piece with any one of its letters dropped, doubled or changed.
+fn slips_in(piece: Str) -> List<Text> {
+  var slips = List<Text>()
+  for at, letter in piece.char_list() {
+    start = piece.first_chars(at)
+    rest = piece.trim_prefix(piece.first_chars(at + 1))
+    slips += ["{start}{rest}", "{start}{letter}{letter}{rest}", "{start}q{rest}"]
+  }
+
+  slips
+}
+
+fn parts_blamed(reading: Compound, written: Str) -> List<Text> {
+  verdict = Verdict {
+    reading,
+    findings: mark_building(reading, written),
+    article: reading.gender(),
+  }
+
+  verdict.missed_topics().filter_map(topic => if topic is :part(id, _) { id.word } else { none })
+}
+
+test "in each word of the sample, written apart, a slip is blamed on the part that it's in" {
+  gap = each(" ", "-")
+  for reading in sample_glossary().compounds {
+    for i, noun in reading.nouns() {
+      for slip in slips_in(reading.pieces()[i]) {
+        var pieces = reading.pieces()
+        pieces[i] = slip
+        expect (pieces, parts_blamed(reading, pieces.join(gap)).join(" ")) == (pieces, noun.word)
+      }
+    }
+  }
+}
+
+test "in each word of the sample, a part that's left out is the only one that's blamed" {
+  for reading in sample_glossary().compounds {
+    for i, noun in reading.nouns() {
+      var pieces = reading.pieces()
+      pieces[i] = ""
+      expect misses(reading, pieces.join("")) == [:misspelled(noun, "")]
+    }
+  }
+}
