@@ -128,7 +128,7 @@ pub fn Glossary.restore(edit self, compound: Compound, place: Size) fails Refusa
   var current = copy compound
   for before in compound.nouns() {
     after = @nouns.get(before.id()) else fail Refusal.out_of_date
-    current = corrected(current, before, after) catch _ { fail Refusal.out_of_date }
+    current = corrected(copy current, before, after) catch _ { fail Refusal.out_of_date }
   }
 
   @check_fit(current)
