@@ -1,8 +1,34 @@
 // Shares out the letters that a learner wrote among the parts that they were meant to be. This only
 // decides which part a miss is traced to, and never whether an answer is right.
-import ./compound { joined }
+import ./compound { joined, letters_of }
 
-pub fn align(written: Str, expected: [Text]) -> List<Text> {
+// `words` are what was written between gaps. If there's one for each part, they say where the parts
+// meet. But if all the letters are right, a gap in the wrong place is no part's fault.
+pub fn align_words(words: [Text], expected: [Text]) -> List<Text> {
+  require expected.size >= 1
+  claim result.size == expected.size
+  claim letters_of(result) == letters_of(words)
+  claim if letters_of(words) == letters_of(expected) { result == expected }
+
+  written = joined(words)
+  if written != joined(expected) and resemble(words, expected) { return words }
+  align(written, expected)
+}
+
+// Whether there's a word for each part, and at least half of it is right.
+fn resemble(words: [Text], expected: [Text]) -> Bool {
+  claim if result { words.size == expected.size }
+
+  if words.size != expected.size { return false }
+  for i, word in words {
+    longest = max(word.char_count(), expected[i].char_count())
+    if edit_distance(word, expected[i]) > longest / 2 { return false }
+  }
+
+  true
+}
+
+fn align(written: Str, expected: [Text]) -> List<Text> {
   require expected.size >= 1
   claim result.size == expected.size
   claim result.flat_map(piece => piece.bytes) == written.bytes
@@ -10,6 +36,14 @@ pub fn align(written: Str, expected: [Text]) -> List<Text> {
 
   if written == joined(expected) { return expected }
   if expected.size == 1 { return [written] }
+
+  // A part that was left out takes no letters from its neighbors.
+  for i in 0..expected.size {
+    var others = expected.list()
+    others[i] = ""
+    if written == joined(others) { return others }
+  }
+
   earlier = expected[..expected.size - 1]
   (start, ending) = best_cut(written, joined(earlier), expected[expected.size - 1])
   var pieces = align(start, earlier)

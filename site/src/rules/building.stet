@@ -1,6 +1,6 @@
 // Marks a compound that a learner has written out.
-import ./aligning { align }
-import ./compound { Compound, Link }
+import ./aligning { align_words }
+import ./compound { Compound, Link, joined, letters_of }
 import ./verdict { Finding }
 
 // `written` has been tidied, so it's in lower case and has no spaces around it.
@@ -9,17 +9,22 @@ pub fn mark_building(compound: Compound, written: Str) -> List<Finding> {
   claim result.all(finding => finding.is_right()) == (written == compound.spelling())
 
   // A space or a hyphen costs the split and nothing else, and nothing else costs the split.
-  claim if written != compound.spelling() and without_gaps(written) returns closed {
+  claim if written != compound.spelling() and split_at_gaps(written) returns words {
     result.any(finding => finding.skill() == :split and not finding.is_right())
-        == (closed != written)
+        == (letters_of(words) != written.bytes)
       and result.all(finding => finding.skill() == :split or finding.is_right())
-        == (closed == compound.spelling())
+        == (letters_of(words) == compound.letters())
   }
 
-  letters = if written == compound.spelling() { Text(written) } else { without_gaps(written) }
-  pieces = align(letters, compound.pieces())
+  words: List<Text> = if written == compound.spelling() {
+    [written]
+  } else {
+    split_at_gaps(written)
+  }
+
+  pieces = align_words(words, compound.pieces())
   var findings = mark_pieces(compound, pieces)
-  if letters != written {
+  if joined(words) != written {
     findings.push(
       if written.char_list().any(letter => letter.is_space()) { :spaced } else { :hyphenated }
     )
@@ -31,15 +36,17 @@ pub fn mark_building(compound: Compound, written: Str) -> List<Finding> {
   findings
 }
 
-fn without_gaps(written: Str) -> Text {
-  var letters = ""
+fn split_at_gaps(written: Str) -> List<Text> {
+  var words: List<Text> = [""]
   for letter in written.chars {
-    if not letter.is_space() and letter is not '-' | '\u{2010}'..='\u{2015}' {
-      letters.push_char(letter)
+    if letter.is_space() or letter is '-' | '\u{2010}'..='\u{2015}' {
+      words.push("")
+    } else {
+      words[words.size - 1].push_char(letter)
     }
   }
 
-  letters
+  words.filter(word => not word.is_empty())
 }
 
 fn mark_pieces(compound: Compound, pieces: [Text]) -> List<Finding> {

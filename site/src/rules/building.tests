@@ -45,6 +45,11 @@ test "the learner's own space says which part a slip is in" {
     == [:mislinked(handle.links[0], "yxa"), :misspelled(skaft, "kaft"), :spaced]
 }
 
+test "a gap that isn't at a join doesn't move the blame" {
+  expect misses(join([strid, yxa]), "strid syxa") == [:spaced]
+  expect misses(join([drake, egg]), "et drakägg") == [:misspelled(drake, "etdrak"), :spaced]
+}
+
 test "a part that's left out takes no letters from the one before it" {
   expect misses(join([strid, skaft]), "strids") == [:misspelled(skaft, "")]
 }
