@@ -3,7 +3,9 @@ import ./compound { Change }
 import ./draft { Draft }
 import ./noun { Gender }
 import ./sample { sample_glossary }
-import ./words { crowded_glossary, drake, egg, glossary_of, join, right_answer, skaft, strid, yxa }
+import ./words {
+  crowded_glossary, drake, egg, glossary_of, join, plain, right_answer, skaft, strid, yxa,
+}
 
 data Learner {
   glossary: Glossary,
@@ -50,6 +52,15 @@ test "a missed gender comes back at the end of another compound" (seed: Int) {
     compound: join([strid, egg]),
     follows: :part(egg.id(), :gender),
   }
+}
+
+test "a habit comes back, and is cleared, in words that join as the missed one does" {
+  work = plain("arbete", "arbets")
+  var learner = Learner { glossary: glossary_of([join([work, yxa]), join([work, skaft])]) }
+  learner.answer(learner.next(), each("arbetyxa", "arbeteyxa"), :en)
+  expect learner.progress.due().size == 2
+  learner.play_round(0, is_careful: true)
+  expect learner.progress.due() == []
 }
 
 test "a follow-up keeps to the exercise that was chosen" {
