@@ -1,5 +1,8 @@
+import ./draft { Draft }
 import ./topic { Habit, Skill }
-import ./words { drake, egg, glossary_of, join, plain, right_answer, skaft, strid, yxa }
+import ./words {
+  crowded_glossary, drake, egg, glossary_of, join, plain, right_answer, skaft, strid, yxa,
+}
 
 // Otherwise a miss could be followed up for ever, in words that can't clear it.
 test "a word and an exercise are offered for a topic just when a right answer counts for it" {
@@ -19,6 +22,24 @@ test "a word and an exercise are offered for a topic just when a right answer co
       offered =
         topics.filter(topic => practices(compound, topic) and exercises_for(topic).has(exercise))
       expect offered == topics.filter(topic => progress.record(topic).right == 1)
+    }
+  }
+}
+
+test "whatever a word can be blamed for, that word can bring back and clear" (seed: Int) {
+  glossary = crowded_glossary(seed)
+  for compound in glossary.compounds {
+    (question, right) = (Question { exercise: :build, compound }, right_answer(compound))
+    link = compound.links[0]
+    rest = compound.pieces()[1..].join("")
+    for start in [link.noun.word[..], link.form[..], link.stem()] {
+      for between in ["", "s", "a", " ", "-"] {
+        var progress = Progress()
+        progress.add(Draft { ..right, typed: "{start}{between}{rest}" }.mark(glossary, question))
+        expect progress.due().filter(topic => not practices(compound, topic)) == []
+        for _ in 0..2 { progress.add(right.mark(glossary, question)) }
+        expect progress.due() == []
+      }
     }
   }
 }
