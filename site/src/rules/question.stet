@@ -2,7 +2,7 @@
 import ./compound { Compound }
 import ./progress { Progress }
 import ./topic { Topic }
-import ./verdict { tempting_habit }
+import ./verdict { tempting_habits }
 
 pub type Exercise = build | cut | article
 
@@ -50,7 +50,7 @@ pub fn practices(compound: Compound, topic: Topic) -> Bool {
     :part(id, _) => compound.has_noun(id)
     :habit(:spaces | :hyphens) => true
     :habit(:stray_s) => compound.links.any(link => link.shows(:adds_s))
-    :habit(habit) => compound.links.any(link => tempting_habit(link) == habit)
+    :habit(habit) => compound.links.any(link => tempting_habits(link).has(habit))
   }
 }
 

@@ -48,25 +48,23 @@ pub fn Finding.topics(self) -> List<Topic> {
     :s_kept | :s_strayed(_) => [:habit(:stray_s)]
     :spelled(noun) | :misspelled(noun, _) => [:part(noun.id(), :spelling)]
     :cut_out(noun) | :miscut(noun) => [:part(noun.id(), :split)]
-    :change_named(link) | :change_misnamed(link) => link_topics(link, none)
-    :linked(link) => link_topics(link, tempting_habit(link))
-    :mislinked(link, written) => link_topics(link, habit_behind(link, written))
+    :change_named(link) | :change_misnamed(link) => link_topics(link, [])
+    :linked(link) => link_topics(link, tempting_habits(link))
+    :mislinked(link, written) =>
+      link_topics(link, tempting_habits(link).filter(it => habit_behind(link, written) == it))
   }
 }
 
-fn link_topics(link: Link, habit: Habit?) -> List<Topic> {
-  part = Topic.part(link.noun.id(), :link)
-  if habit is some(known) { [part, :habit(known)] } else { [part] }
+fn link_topics(link: Link, habits: [Habit]) -> List<Topic> {
+  [Topic.part(link.noun.id(), :link)] + habits.map(habit => Topic.habit(habit))
 }
 
-// The habit that someone has to resist to write this link.
-pub fn tempting_habit(link: Link) -> Habit? {
-  match link.change() {
-    :stays => :extra_s
-    :adds_s => :missing_s
-    :loses_vowel => :kept_vowel
-    :other => none
-  }
+// The habits that someone has to resist to write this link. No other is blamed for missing it,
+// since getting it right wouldn't clear that one.
+pub fn tempting_habits(link: Link) -> List<Habit> {
+  has_linking_s = link.form.ends_with("s") and link.form != link.stem()
+  about_s = if has_linking_s { Habit.missing_s } else { Habit.extra_s }
+  if link.shows(:loses_vowel) { [about_s, :kept_vowel] } else { [about_s] }
 }
 
 fn habit_behind(link: Link, written: Str) -> Habit? {
