@@ -96,3 +96,8 @@ test "of two nouns that join alike, the one that was asked gets the credit" {
   expect mark_in(glossary, "lag|drake", [:stays], :en).findings.has(:cut_out(law))
   expect mark_in(glossary, "lag|yxa", [:stays], :en).findings.has(:cut_out(team))
 }
+
+test "a cut that's left out isn't blamed on an approved compound that was left whole" {
+  glossary = glossary_of([join([drake, strid, yxa, skaft]), join([drake, strid])])
+  expect misses(mark_in(glossary, "drakstrids|yxskaft", [:adds_s], :ett)) == [:miscut(yxa)]
+}
