@@ -101,3 +101,27 @@ test "a cut that's left out isn't blamed on an approved compound that was left w
   glossary = glossary_of([join([drake, strid, yxa, skaft]), join([drake, strid])])
   expect misses(mark_in(glossary, "drakstrids|yxskaft", [:adds_s], :ett)) == [:miscut(yxa)]
 }
+
+test "a cut that's left out is blamed on a noun in a piece that needed it" (runs: List<(u8, u8)>) {
+  nouns = [drake, strid, yxa, plain("örn", "örn"), skaft]
+  asked = join(nouns)
+  approved = Set.of(runs.map(((from, to)) => (Int(from) % 5, Int(to) % 6)))
+  var glossary = glossary_of([asked])
+  for (from, to) in approved {
+    if 2 <= to - from < 5 { glossary.approve(join(nouns[from..to])) }
+  }
+
+  for bits in 1..16 {
+    var pieces = List<Text>(), stuck = List<Noun>(), from = 0
+    for to in 1..=5 {
+      if to < 5 and (bits >> (to - 1)) % 2 == 0 { continue }
+      pieces.push(joined(asked.pieces()[from..to]))
+      if to - from > 1 and not approved.has((from, to)) { stuck += nouns[from..to] }
+      from = to
+    }
+
+    changes = List.filled(pieces.size - 1, Change.stays)
+    blamed = misses(mark_cutting(glossary, asked, Cutting { pieces, changes, article: :ett }))
+    if not stuck.is_empty() { expect blamed is [:miscut(noun)] and stuck.has(noun) }
+  }
+}
