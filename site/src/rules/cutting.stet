@@ -49,12 +49,15 @@ pub fn mark_cutting(glossary: Glossary, asked: Compound, cutting: Cutting) -> Ve
     some(split) => result.findings == split.findings
       and (result.reading.last == split.ending.noun
         or takes_either_article(glossary, cutting.pieces[cutting.changes.size]))
-    none => result.findings == trace_miscuts(asked, cutting.pieces)
+    none => result.findings == trace_miscuts(glossary, asked, cutting.pieces)
   }
 
   article = cutting.article
-  split = mark_supported(glossary, asked, cutting.pieces, cutting.changes)
-    else return Verdict { reading: asked, findings: trace_miscuts(asked, cutting.pieces), article }
+  split = mark_supported(glossary, asked, cutting.pieces, cutting.changes) else return Verdict {
+    reading: asked,
+    findings: trace_miscuts(glossary, asked, cutting.pieces),
+    article,
+  }
 
   ending = match split.other_gender {
     some(other) if other.noun.gender == article => other
@@ -136,8 +139,9 @@ fn mark_lead(link: Link, change: Change) -> List<Finding> {
   findings
 }
 
-// The parts that were cut through are to blame. If there are none, a cut was left out.
-fn trace_miscuts(asked: Compound, pieces: [Text]) -> List<Finding> {
+// The parts that were cut through are to blame. If there are none, a cut was left out, in a piece
+// that the glossary can't read.
+fn trace_miscuts(glossary: Glossary, asked: Compound, pieces: [Text]) -> List<Finding> {
   claim not result.is_empty()
   claim every finding in result { finding.skill() == :split and not finding.is_right() }
 
@@ -153,8 +157,9 @@ fn trace_miscuts(asked: Compound, pieces: [Text]) -> List<Finding> {
   }
 
   if not findings.is_empty() { return findings }
-  uncut = edges.find_where(edge => not cuts.has(edge)) else panic("the approved split is supported")
-  [:miscut(nouns[uncut - 1])]
+  last = pieces.size - 1
+  uncut = pieces[..last].find_where(piece => leads(glossary, piece).is_empty()) else last
+  [:miscut(nouns[edges.find(cuts[uncut]) else panic("every cut is at a join")])]
 }
 
 // Where each piece starts, in bytes, and then where the last one ends.
