@@ -19,6 +19,12 @@ test "a first part that's spelled like an article isn't taken for one" {
   expect draft == Draft { typed: "en ägg" }
 }
 
+test "an article can be typed before a word that begins with the same letters" {
+  var draft = Draft {}
+  draft.write("en enbuske", join([plain("en", "en"), plain("buske", "busk")]))
+  expect draft == Draft { typed: "enbuske", article: :en }
+}
+
 test "a cut word isn't marked until it has a cut, a change for each piece and an article" {
   question = Question { exercise: :cut, compound: join([drake, egg]) }
   glossary = glossary_of([question.compound])
