@@ -25,6 +25,18 @@ test "an article can be typed before a word that begins with the same letters" {
   expect draft == Draft { typed: "enbuske", article: :en }
 }
 
+test "a typed article is taken off, and no part is, however the word begins" {
+  first = each(drake, plain("en", "en"), plain("en", "ene"), plain("etta", "ett"))
+  asked = join([first, each(egg, plain("energi", "energi"))])
+  word = each(asked.spelling(), asked.pieces().join(" "), "{first.word} {asked.last.word}")
+  start = each("", "en ", "Ett ", "ett\u{a0}")
+  var pasted = Draft {}, keyed = Draft {}
+  pasted.write(start + word, asked)
+  for letter in (start + word).char_list() { keyed.write("{keyed.typed}{letter}", asked) }
+  wanted = Draft { typed: word, article: Gender.from_name(tidy(start)) }
+  expect pasted == wanted and keyed == wanted
+}
+
 test "a cut word isn't marked until it has a cut, a change for each piece and an article" {
   question = Question { exercise: :cut, compound: join([drake, egg]) }
   glossary = glossary_of([question.compound])
