@@ -20,15 +20,23 @@ pub data Draft {
 
 pub data Unfinished { hint: Text }
 
-// Typing "ett " chooses that article, so that a whole answer can be given from the keyboard. But
-// "en" is also a noun, so "en bär" for "enbär" has to stay as it was written.
+// Typing "ett " chooses that article, so that a whole answer can be given from the keyboard.
 pub fn Draft.write(edit self, typed: Str, asked: Compound) {
   @typed = typed
-  (first_word, some(rest)) = typed.trim_start().cut(' ') else return
+  spaced = typed.replace("\u{a0}", " ")
+  (first_word, some(rest)) = spaced.trim_start().cut(' ') else return
   article = Gender.from_name(tidy(first_word)) else return
-  if asked.links[0].form == article.name { return }
+  if may_be_first_part(article.name, tidy(rest), asked) { return }
   @article = article
   @typed = rest
+}
+
+// "en" is also a noun, so "en bär" for "enbär" has to stay as it was written. It's only known to be
+// the article once the noun has been begun again, as in "en enbuske".
+fn may_be_first_part(word: Str, rest: Str, asked: Compound) -> Bool {
+  first = asked.links[0]
+  begins_again = rest.starts_with(word) and not asked.pieces()[1..].join("").starts_with(rest)
+  (first.form == word or first.noun.word == word) and not begins_again
 }
 
 pub fn Draft.toggle_cut(edit self, cut: Int) {
