@@ -27,6 +27,12 @@ test "the same nouns join in a second way only for a second meaning" {
   expect names(glossary) == ["ett drakägg", "en äggyxa", "en äggsyxa"]
 }
 
+test "capitals don't make a second meaning" {
+  var glossary = eggs()
+  with_s = Compound { links: [Link { noun: egg, form: "äggs" }], last: yxa, english: "Item" }
+  expect glossary.approve(with_s) fails :compound_exists("äggyxa")
+}
+
 test "a noun can be removed once no compound uses it" {
   var glossary = eggs()
   expect glossary.remove_noun(drake.id()) fails :noun_in_use("drakägg")
