@@ -1,5 +1,6 @@
 // The team's nouns, and the compounds of them that it has approved.
 import json { Json }
+import unicode
 import ./compound { Compound, Link }
 import ./noun { Noun, NounId }
 
@@ -77,7 +78,9 @@ pub fn Glossary.remove_noun(edit self, id: NounId) fails Refusal {
 // The same nouns may join in two ways only if that gives two meanings, as in "landman" and
 // "landsman". Otherwise a question would have two right answers.
 fn is_same_entry(a: Compound, b: Compound) -> Bool {
-  a.last == b.last and a.nouns() == b.nouns() and (a.links == b.links or a.english == b.english)
+  a.last == b.last
+    and a.nouns() == b.nouns()
+    and (a.links == b.links or unicode.name_key(a.english) == unicode.name_key(b.english))
 }
 
 // Whether a compound may be listed after the `earlier` ones.
