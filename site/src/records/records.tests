@@ -85,3 +85,11 @@ test "half an answer is still there after a look at the records" {
   tab.back()
   expect tab.value("Swedish name") == "drak" and tab.texts(css("[aria-pressed=true]")) == ["ett"]
 }
+
+test "parts are sorted in Swedish alphabetical order" {
+  tab = open_with([("örn + drak + yx + ägg", "odd egg")])
+  tab.click("Build")
+  answer(tab, "ett örndrakyxägg")
+  for button in ["Records", "Part"] { tab.click(button) }
+  expect tab.texts(css(".noun-tag")) == ["en drake", "en yxa", "ett ägg", "en örn"]
+}
