@@ -2,18 +2,18 @@
 import fields
 import extra/data_table
 import ../parts/tiles { NounTag }
-import ../rules/noun { Gender, NounId }
+import ../rules/noun { Gender, NounId, swedish_order }
 import ../rules/progress { Record }
 import ../rules/report { misses_of, nouns_met }
 import ../rules/topic { Skill }
 import ../saved
 
-data PartRow { word: Text, gender: Gender, english: Text, misses: Int }
+data PartRow { word: Text, order: Text, gender: Gender, english: Text, misses: Int }
 pub PartRow is fields.Fields
 
 fn columns() -> List<data_table.Column> {
   var all: List<data_table.Column> = [
-    data_table.column("word", "Part"), data_table.column("english", "English"),
+    data_table.column("order", "Part"), data_table.column("english", "English"),
   ]
   for skill in Skill.all {
     all.push(data_table.column(skill.name, skill.label, has_data: false))
@@ -26,6 +26,7 @@ fn columns() -> List<data_table.Column> {
 pub view PartsTable() {
   live rows = nouns_met(saved.glossary, saved.progress).map(noun => PartRow {
     word: noun.word,
+    order: swedish_order(noun.word),
     gender: noun.gender,
     english: noun.english,
     misses: misses_of(noun, saved.progress),
@@ -52,7 +53,7 @@ pub view PartsTable() {
               :part(NounId { gender: row.gender, word: row.word }, skill)
             )}
           />
-        } else if field == "word" {
+        } else if field == "order" {
           <NounTag gender={row.gender} word={row.word}/>
         } else {
           "{@table.cell_text(row, field)}"
