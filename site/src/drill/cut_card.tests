@@ -1,4 +1,7 @@
+import json
 import test_tabs { BrowserTab, css, open_tab }
+import ../rules/noun { Noun }
+import ../rules/words { glossary_of, join, plain }
 import ../visits { marked, open_with }
 
 with test_tabs
@@ -34,6 +37,16 @@ test "a split that the team didn't have in mind is accepted, with its own articl
   expect tab.is_visible(
     "You found another reading, mountain + stop. The team's is bergs + topp (mountain peak)."
   )
+}
+
+test "someone whose reading has another article is told the team's" {
+  tab = open_tab("/")
+  var glossary = glossary_of([join([plain("krig", "krigs"), plain("lag", "lag")], english: "law")])
+  glossary.add_noun(Noun { gender: :ett, word: "lag", forms: [], english: "team" })
+  tab.store(:unsent, "glossary", json.encode(glossary))
+  click_all(tab, ["Cut", "Cut after krigs", "Adds an s", "ett", "Check"])
+  expect tab.texts(css(".meaning"))
+    == ["You found another reading, krig + team. The team's is “en krigslag”, krigs + lag (law)."]
 }
 
 test "cutting before the s is traced to that habit, and leaves the link unmarked" {
