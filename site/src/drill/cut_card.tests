@@ -35,7 +35,8 @@ test "a split that the team didn't have in mind is accepted, with its own articl
   expect marked(tab, "right") == ["Split", "Linking letter", "Gender"]
   expect tab.texts(css(".joined > span")) == ["ett", "berg", "stopp"]
   expect tab.is_visible(
-    "You found another reading, mountain + stop. The team's is bergs + topp (mountain peak)."
+    "You found another reading, mountain + stop. "
+      + "The team's is “en bergstopp”, bergs + topp (mountain peak)."
   )
 }
 

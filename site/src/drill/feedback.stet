@@ -67,5 +67,5 @@ fn meaning(turn: Turn) -> Text {
   (asked, reading) = (turn.question.compound, turn.verdict.reading)
   if reading == asked { return asked.english }
   "You found another reading, {reading.nouns().map(noun => noun.english).join(" + ")}. "
-    + "The team's is {asked.pieces().join(" + ")} ({asked.english})."
+    + "The team's is “{asked.name()}”, {asked.pieces().join(" + ")} ({asked.english})."
 }
