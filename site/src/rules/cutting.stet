@@ -2,7 +2,7 @@
 import ./compound { Change, Compound, Link, becomes, letters_of }
 import ./glossary { Glossary }
 import ./noun { Gender }
-import ./splits { Ending, can_end_as, can_lead_by, endings, leads, supports }
+import ./splits { Ending, can_end_as, can_lead_by, endings, has_last_part, leads, supports }
 import ./verdict { Finding, Verdict, differ_only_in_article }
 
 // `changes` has what the learner says happened to each piece but the last.
@@ -28,7 +28,7 @@ pub fn mark_cutting(glossary: Glossary, asked: Compound, cutting: Cutting) -> Ve
   // The article is judged by the last part of the learner's own split, if that's accepted.
   claim result.article == cutting.article
   claim if supports(glossary, cutting.pieces) {
-    cutting.pieces[cutting.changes.size].ends_with(result.reading.last.word)
+    has_last_part(glossary, cutting.pieces[cutting.changes.size], result.reading.last)
   } else {
     result.reading == asked
   }

@@ -6,7 +6,7 @@ import ./glossary { Glossary }
 import ./noun { Gender, tidy }
 import ./progress { Progress }
 import ./question { Question }
-import ./splits { attach_linking_letters, can_end_as, can_lead_by, cut_at, supports }
+import ./splits { attach_linking_letters, can_end_as, can_lead_by, cut_at, has_last_part, supports }
 import ./topic { Topic }
 import ./verdict { Verdict, differ_only_in_article }
 
@@ -99,7 +99,7 @@ pub fn Draft.mark(self, glossary: Glossary, question: Question) -> Verdict fails
       and @pieces(glossary, question.compound) returns pieces {
     last = pieces[pieces.size - 1]
     if supports(glossary, pieces) {
-      last.ends_with(result.reading.last.word)
+      has_last_part(glossary, last, result.reading.last)
         and result.has_right_article() == can_end_as(glossary, last, result.article)
     } else {
       result.reading == question.compound

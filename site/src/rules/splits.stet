@@ -44,6 +44,15 @@ pub spec fn can_end_as(glossary: Glossary, piece: Str, article: Gender) -> Bool 
     }
 }
 
+// Whether the piece is this noun, or an approved compound that ends in it. "skål" ends in the
+// letters of "kål", but that isn't its last part.
+pub spec fn has_last_part(glossary: Glossary, piece: Str, last: Noun) -> Bool {
+  (any _, noun in glossary.nouns { noun == last and noun.word == piece })
+    or any compound in glossary.compounds {
+      compound.last == last and spells(compound.links, last.word, piece)
+    }
+}
+
 pub spec fn spells(links: [Link], ending: Str, piece: Str) -> Bool {
   links.flat_map(link => link.form.bytes) + ending.bytes == piece.bytes
 }
@@ -62,7 +71,7 @@ pub data Lead { before: List<Link>, link: Link }
 pub data Ending { before: List<Link>, noun: Noun }
 
 pub spec fn Ending.reads(self, glossary: Glossary, piece: Str) -> Bool {
-  piece.ends_with(@noun.word)
+  has_last_part(glossary, piece, @noun)
     and spells(@before, @noun.word, piece)
     and can_end_as(glossary, piece, @noun.gender)
 }
