@@ -24,6 +24,9 @@ data Row {
   surplus: Text,
 }
 
+// What can be made out of a noun whose row was refused.
+data LeftOut { line: Int, name: Text, word: Text, forms: List<Text> }
+
 pub data Problem { line: Int, message: Text }
 
 // `glossary` has every row that isn't among the `problems`.
@@ -43,13 +46,13 @@ pub fn read_sheet(text: Str, base: Glossary) -> Imported {
     return Imported { glossary: base, problems: [problem] }
   }
 
-  var glossary = base, problems = List<Problem>(), left_out = List<Row>()
+  var glossary = base, problems = List<Problem>(), left_out = List<LeftOut>()
 
   // Nouns go first, since a compound may be listed before its parts.
   rows.sort_by(row => row.is_compound())
   for row in rows {
     add_row(edit glossary, row, left_out) catch bad {
-      if not row.is_compound() { left_out.push(row) }
+      if not row.is_compound() { left_out.push(row.left_out()) }
       problems.push(Problem { line: row.line, message: bad.message })
     }
   }
@@ -108,10 +111,13 @@ fn next_cells(edit reader: csv.Reader) -> List<Text>? fails Problem {
 
 fn Row.is_compound(self) -> Bool { @swedish.has('+') }
 
-fn Row.lists(self, form: Str) -> Bool { @forms.any(typed => read_form(typed) == form) }
+fn Row.left_out(self) -> LeftOut {
+  word = tidy(@swedish)
+  forms = @forms.filter_map(typed => read_form(typed)).map(form => Text(form))
+  LeftOut { line: @line, name: "{@article} {word}", word, forms }
+}
 
-// `left_out` are the rows of nouns that were refused.
-fn add_row(edit glossary: Glossary, row: Row, left_out: [Row]) fails BadEntry {
+fn add_row(edit glossary: Glossary, row: Row, left_out: [LeftOut]) fails BadEntry {
   claim keeps(old glossary, glossary)
 
   if not row.surplus.is_empty() {
@@ -135,11 +141,11 @@ fn Row.noun(self) -> Noun fails BadEntry {
   read_noun(@swedish, Gender.from_name(@article), @forms, @english)
 }
 
-fn Row.compound(self, glossary: Glossary, left_out: [Row]) -> Compound fails BadEntry {
+fn Row.compound(self, glossary: Glossary, left_out: [LeftOut]) -> Compound fails BadEntry {
   var pieces = @swedish.split('+').list().map(read_piece)
   ending = pieces.pop() else panic("a split has at least one part")
   last = ending.choose(nouns_spelled(glossary, ending.spelling), "is spelled")
-  ending.rule_out(left_out.filter(row => tidy(row.swedish) == ending.spelling), last)
+  ending.rule_out(left_out.filter(it => it.word == ending.spelling), last)
   if not @article.is_empty() and @article != last.gender.name {
     fail BadEntry {
       message: "“{@swedish}” ends in “{last.name()}”, so it can't take “{@article}”.",
@@ -148,7 +154,7 @@ fn Row.compound(self, glossary: Glossary, left_out: [Row]) -> Compound fails Bad
 
   links = pieces.map(piece => {
     noun = piece.choose(nouns_joining_as(glossary, piece.spelling), "joins as")
-    piece.rule_out(left_out.filter(row => row.lists(piece.spelling)), noun)
+    piece.rule_out(left_out.filter(it => it.forms.has(piece.spelling)), noun)
     Link { noun, form: piece.spelling }
   })
 
@@ -175,10 +181,10 @@ fn Piece.choose(self, nouns: [Noun], verb: Str) -> Noun fails BadEntry {
   }
 }
 
-// Fails if the piece could as well have meant the noun in one of these rows.
-fn Piece.rule_out(self, rows: [Row], chosen: Noun) fails BadEntry {
+// Fails if the piece could as well have meant one of the `rivals`.
+fn Piece.rule_out(self, rivals: [LeftOut], chosen: Noun) fails BadEntry {
   if @noun_name is not none { return }
-  rival = rows.first_where(row => "{row.article} {tidy(row.swedish)}" != chosen.name()) else return
+  rival = rivals.first_where(it => it.name != chosen.name()) else return
   fail BadEntry {
     message: "“{@spelling}” may be the noun on line {rival.line}, which was left out.",
   }
