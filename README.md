@@ -9,6 +9,24 @@ letter** and the **gender** separately. It runs in the browser, with no server.
 
 It's written in Stet, whose pages are experimental. It has been tried only in Chromium.
 
+## Questions for the owner
+
+1. **Should a cut word have to take the team's article when its last noun has both?** A word that's
+   being cut shows no English, so with *en lag* and *ett lag* in the glossary, *krigs|lag* passes
+   with either. The team's word is shown afterward, and the cut counts for the team's noun. But the
+   noun that was named gets credit for its gender, so guesses can clear a miss. The alternative is
+   to show the English for such words, and accept one article.
+2. **Should any right cut count for the miss that it follows up?** Now it counts only for the parts
+   that the learner cut out. So *berg|stopp* does nothing for *topp*, nor *drakfjälls|rustning* for
+   *drake*, and the miss keeps coming back. The alternative clears a miss that wasn't put right.
+3. **Should an answer with a wrong article count for what else it shows?** Now it does: in *en
+   drakägg*, *drake* gets the same credit for its joining form as it would with *ett*. Read
+   strictly, "leaves the other parts' records unchanged" would give it none.
+4. **Should the article be marked when the split is wrong?** Now it goes by the team's last part, so
+   *ett be|rg|stopp* counts against the gender of *topp*. It could be left unmarked.
+5. **Should cutting be more lenient about rare joins?** *strid|s|yxa* passes, but *dryck|es|horn*
+   doesn't. And *grot-*, from *grotta*, is "Another change", and not "Loses a vowel".
+
 ## Using it
 
 - **Drill.** A round has up to ten words. You *build* a compound from its nouns, *cut* one apart, or
@@ -27,7 +45,8 @@ answers in the records. To share a glossary, export it as CSV, and have the othe
     kungs + örn,,,golden eagle
 
 If a piece could be two nouns, say which, as in `lag (ett lag) + kapten`. Newcomers start with the
-first compound in the file.
+first compound in the file. The preview lists each line that will be left out. Those include a row
+with text beyond the last heading, and a compound that may mean a noun whose row was left out.
 
 ## The rules, and what's proved
 
@@ -41,7 +60,8 @@ proof is about calls that return, so it's only tested that nothing panics.
   article. A gap costs the split, and if the letters are right, nothing else. In every exercise, an
   answer is marked if and only if it's finished, and its reading spells the word that was asked.
 - Only tested: tidying what was typed (capitals, outer spaces, invisible characters and a typed
-  article), and which characters count as a gap.
+  article), which characters count as a gap, and that the form which the team types is the one
+  that's saved.
 
 **Every split that the glossary supports is accepted.**
 
@@ -59,8 +79,9 @@ proof is about calls that return, so it's only tested that nothing panics.
 - Proved, from the learner's answer to the records: a wrong article adds one miss to the last part's
   gender, and every other record, of a part or a habit, ends up as it would with the right one. If
   both articles are right, they differ only in whose gender is credited. An *en or ett* question
-  moves no other record at all.
-- Only tested: which noun is taken for the last part of a cut word, when several end its last piece.
+  moves no other record at all. In an accepted split, the last part is the glossary's noun that the
+  last piece spells, or the last noun of an approved compound that it spells.
+- Only tested: which of those is taken, when the piece spells several.
 
 **A miss is traced, and comes back.**
 
@@ -72,7 +93,7 @@ proof is about calls that return, so it's only tested that nothing panics.
   that's left practices something that's due, in one of the round's exercises. It's about what's
   owed most of those, and is the word that was missed only if no other that's left will do.
 - Only tested: which part or habit gets the blame or the credit, which words practice a habit, that
-  a right answer to a follow-up counts for the miss, and the order of new words.
+  the team's own answer to a follow-up counts for the miss, and the order of new words.
 
 **An edit changes only what it's meant to.**
 
@@ -81,23 +102,20 @@ proof is about calls that return, so it's only tested that nothing panics.
   their places, and their forms unless exactly one form was swapped for another. A compound's nouns
   are always exactly the glossary's. A file that's added to a glossary loses or changes none of its
   entries.
-- Only tested: that a valid correction to a noun is accepted, what counts as a triple consonant or a
-  repeated compound, and what a CSV file adds or holds.
+- Only tested: that a valid correction to a noun is accepted, that Undo brings back what was
+  removed, what counts as a triple consonant or a repeated compound, and what a CSV file adds or
+  holds.
 
 On the page, it's proved that only a verdict from marking an answer is recorded, and that *Erase my
-records* and starting the glossary over wait for a yes. Those claims rely on Stet's experimental
-model of a page. Everything else is only tested: that each answer is recorded once, that the page
-gives the rules the current glossary and records, saving, several tabs at once, and all that's
-drawn. Cutting is also compared with a plain model, and exports are read back, on generated
-glossaries in which many words are spelled alike.
+records*, *Start from nothing* and *Restore the sample* wait for a yes. Those claims are about the
+calls to site/src/saved.stet, and rely on Stet's experimental model of a page. Everything else is
+only tested: that each answer is recorded once, that an import replaces a team's entries only if
+it's told to, that the page gives the rules the current glossary and records, saving, several tabs
+at once, and all that's drawn. Cutting is also compared with a plain model, and exports are read
+back, on generated glossaries in which many words are spelled alike.
 
 ## Where the brief was silent
 
-- An answer with a wrong article still counts for what else it shows. In *en drakägg*, *drake* gets
-  the same credit for its joining form as it would have with *ett*.
-- A word that's being cut shows no English, so with both *en lag* and *ett lag* in the glossary,
-  *krigs|lag* takes either article. That noun's gender is credited, but the cut counts for the noun
-  in the team's compound.
 - A noun may have several joining forms, and each compound names its own. With none, it can only
   come last. Swapping one form for another respells the compounds that used it.
 - A compound with three of one consonant in a row is refused. The team lists the shorter form, as in
@@ -105,6 +123,11 @@ glossaries in which many words are spelled alike.
 - Entries are letters only, so there are no hyphenated compounds such as *tv-spel*.
 - A linking letter may be cut out by itself, as in *strid|s|yxa*.
 - A slip in a noun's stem gets a fourth mark, for spelling, so that it isn't blamed on the link.
+- If a misspelled answer is written apart, its gaps say which part the slip is in, so long as each
+  part is at least half right.
+- The same nouns may join in two ways only if the English differs by more than its capitals.
+- Undo puts a compound back in its place, with its nouns as they are now. It's refused if one has
+  since been removed, or given another word or gender, or if its form could only be guessed.
 - A round never repeats a word, and has at most two follow-ups in a row. A part that's in no other
   compound comes back in a later round.
 - Records go by a noun's word and gender, so they outlast an import. Correcting either one starts
