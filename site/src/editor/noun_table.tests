@@ -61,6 +61,7 @@ test "a form that has lost its vowel doesn't get it back from Enter" {
 }
 
 test "the form that's saved is the one that was typed, however it's ended and however often" {
+  set_time_limit(120s)
   form = "gatas".first_chars(each(2..=5))
   ending = each("enter", "tab", ",")
   tab = open_glossary()

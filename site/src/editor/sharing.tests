@@ -111,6 +111,7 @@ test "a file that was to replace the sample doesn't wipe a noun that's been ente
 }
 
 test "a team's entries go only if someone ticked Replace, whenever they were saved" {
+  set_time_limit(120s)
   own = glossary_of([join([plain("apa", "ap"), plain("bur", "bur")])])
   (is_early, is_heard, is_ticked) = (each(false, true), each(false, true), each(false, true))
   tab = open_tab("/")

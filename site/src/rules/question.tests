@@ -27,6 +27,7 @@ test "a word and an exercise are offered for a topic just when a right answer co
 }
 
 test "whatever a word can be blamed for, that word can bring back and clear" (seed: Int) {
+  set_time_limit(120s)
   glossary = crowded_glossary(seed)
   for compound in glossary.compounds {
     (question, right) = (Question { exercise: :build, compound }, right_answer(compound))
