@@ -9,24 +9,6 @@ letter** and the **gender** separately. It runs in the browser, with no server.
 
 It's written in Stet, whose pages are experimental. It has been tried only in Chromium.
 
-## Questions for the owner
-
-1. **Should a cut word have to take the team's article when its last noun has both?** A word that's
-   being cut shows no English, so with *en lag* and *ett lag* in the glossary, *krigs|lag* passes
-   with either. The team's word is shown afterward, and the cut counts for the team's noun. But the
-   noun that was named gets credit for its gender, so guesses can clear a miss. The alternative is
-   to show the English for such words, and accept one article.
-2. **Should any right cut count for the miss that it follows up?** Now it counts only for the parts
-   that the learner cut out. So *berg|stopp* does nothing for *topp*, nor *drakfjälls|rustning* for
-   *drake*, and the miss keeps coming back. The alternative clears a miss that wasn't put right.
-3. **Should an answer with a wrong article count for what else it shows?** Now it does: in *en
-   drakägg*, *drake* gets the same credit for its joining form as it would with *ett*. Read
-   strictly, "leaves the other parts' records unchanged" would give it none.
-4. **Should the article be marked when the split is wrong?** Now it goes by the team's last part, so
-   *ett be|rg|stopp* counts against the gender of *topp*. It could be left unmarked.
-5. **Should cutting be more lenient about rare joins?** *strid|s|yxa* passes, but *dryck|es|horn*
-   doesn't. And *grot-*, from *grotta*, is "Another change", and not "Loses a vowel".
-
 ## Using it
 
 - **Drill.** A round has up to ten words. You *build* a compound from its nouns, *cut* one apart, or
@@ -122,6 +104,15 @@ back, on generated glossaries in which many words are spelled alike.
   *grot* + *troll*, since the page won't drop a letter by itself.
 - Entries are letters only, so there are no hyphenated compounds such as *tv-spel*.
 - A linking letter may be cut out by itself, as in *strid|s|yxa*.
+- A word that's being cut shows no English, so with *en lag* and *ett lag* in the glossary,
+  *krigs|lag* takes either article. The team's word is shown afterward. The cut counts for the
+  team's noun, and the gender for the noun that was named.
+- A right cut counts only for the parts that the learner cut out. So *berg|stopp* does nothing for
+  *topp*, nor *drakfjälls|rustning* for *drake*, and such a miss keeps coming back.
+- "Leaves the other parts' records unchanged" means that the article makes no difference to them.
+  So *en drakägg* still credits *drake* for its joining form.
+- When the split is wrong, the article goes by the team's last part. So *ett be|rg|stopp* counts
+  against the gender of *topp*.
 - A slip in a noun's stem gets a fourth mark, for spelling, so that it isn't blamed on the link.
 - If a misspelled answer is written apart, its gaps say which part the slip is in, so long as each
   part is at least half right.
