@@ -125,3 +125,24 @@ test "a cut that's left out is blamed on a noun in a piece that needed it" (runs
     if not stuck.is_empty() { expect blamed is [:miscut(noun)] and stuck.has(noun) }
   }
 }
+
+// The changes that make a cut wholly right. Each of the others must cost just the linking letter.
+fn right_changes(split: Str, article: Gender) -> List<Change> {
+  for change in Change.all {
+    expect misses(mark(split, [change], article)) is [] | [:change_misnamed(_)]
+  }
+
+  Change.all.filter(change => mark(split, [change], article).is_right())
+}
+
+test "a noun that drops its vowel and half of a doubled consonant loses a vowel" {
+  expect right_changes(each("tim|glas", "grot|troll"), :ett) == [:loses_vowel, :other]
+}
+
+test "a noun that adds a vowel and an s adds an s" {
+  expect right_changes("dryckes|horn", :ett) == [:adds_s, :other]
+}
+
+test "a noun that swaps its vowel for another doesn't lose one" {
+  expect right_changes("gatu|lykta", :en) == [:other]
+}
