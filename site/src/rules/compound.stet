@@ -26,8 +26,18 @@ pub spec fn becomes(word: Str, form: Str, change: Change) -> Bool {
 
   if form == word { return change == :stays }
   if form.bytes == word.bytes + "s".bytes { return change == :adds_s }
+  if any vowel: Char { is_vowel(vowel) and form == "{word}{vowel}s" } {
+    return change is :adds_s | :other
+  }
+
   stem = without_last_vowel(word) else return change == :other
   if form == stem { return change == :loses_vowel }
+  if any last: Char {
+    not is_vowel(last) and form.ends_with("{last}") and stem == "{form}{last}"
+  } {
+    return change is :loses_vowel | :other
+  }
+
   if form.bytes == stem.bytes + "s".bytes { change != :stays } else { change == :other }
 }
 
