@@ -103,6 +103,12 @@ back, on generated glossaries in which many words are spelled alike.
 - A compound with three of one consonant in a row is refused. The team lists the shorter form, as in
   *grot* + *troll*, since the page won't drop a letter by itself.
 - Entries are letters only, so there are no hyphenated compounds such as *tv-spel*.
+- A join may have more than one right name, and "Another change" is then among them. "Loses a vowel"
+  also covers dropping half of a doubled consonant with it (*tim-*, from *timme*). "Adds an s" also
+  covers the whole noun, one vowel and an s (*dryckes-*). Both cover swapping a vowel for an s
+  (*arbets-*).
+- Those names don't make *tim-* count for the habit of keeping a vowel, nor *dryckes-* for that of
+  cutting before the s. So *timmeglas* and *drycke|shorn* are traced to the noun alone.
 - A linking letter may be cut out by itself, as in *strid|s|yxa*.
 - A word that's being cut shows no English, so with *en lag* and *ett lag* in the glossary,
   *krigs|lag* takes either article. The team's word is shown afterward. The cut counts for the

@@ -37,6 +37,14 @@ test "a miss is traced to the part that it's in" {
   expect misses(handle, "stridsyx-skaft") == [:hyphenated]
 }
 
+test "a join that has two names still has one spelling, and its miss is the noun's alone" {
+  (english, written) =
+    each(("hourglass", "timmglas"), ("hourglass", "timmeglas"), ("drinking horn", "dryckshorn"))
+  reading = sample_glossary().compounds.filter(it => it.english == english)[0]
+  verdict = Verdict { reading, findings: mark_building(reading, written), article: :ett }
+  expect verdict.missed_topics() == [:part(reading.links[0].noun.id(), :link)]
+}
+
 test "the learner's own space says which part a slip is in" {
   (treasure, chest) = (plain("skatt", "skatt"), plain("kista", "kist"))
   expect misses(join([treasure, chest]), "skatt chista") == [:misspelled(chest, "chista"), :spaced]

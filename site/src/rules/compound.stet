@@ -43,10 +43,29 @@ pub spec fn becomes(word: Str, form: Str, change: Change) -> Bool {
 
 // "arbete" becomes "arbets", so it's as fair to say that it loses a vowel as that it adds an s.
 pub fn Link.shows(self, change: Change) -> Bool {
-  claim result == becomes(@noun.word, @form, change)
-
   swaps_vowel_for_s = without_last_vowel(@noun.word) is some(stem) and @form == "{stem}s"
   change == @change() or (swaps_vowel_for_s and change != :stays)
+}
+
+// Whether a learner may give the join this name. That's wider than `shows`, which the habits go by.
+pub fn Link.accepts(self, change: Change) -> Bool {
+  claim result == becomes(@noun.word, @form, change)
+
+  @shows(change)
+    or (change == :adds_s and @adds_vowel_and_s())
+    or (change == :loses_vowel and @loses_vowel_and_double())
+}
+
+// As "dryck" becomes "dryckes".
+fn Link.adds_vowel_and_s(self) -> Bool {
+  @form.strip_suffix("s") is some(rest) and without_last_vowel(rest) == @noun.word
+}
+
+// As "timme" becomes "tim".
+fn Link.loses_vowel_and_double(self) -> Bool {
+  var rest = without_last_vowel(@noun.word) else return false
+  dropped = rest.next_back() else return false
+  rest == @form and not is_vowel(dropped) and rest.next_back() == dropped
 }
 
 // The letters that the noun and its form both begin with.

@@ -23,6 +23,24 @@ test "a form that swaps its vowel for an s shows both changes" {
   expect Change.all.filter(change => link("strid", "strids").shows(change)) == [:adds_s]
 }
 
+fn names(word: Str, form: Str) -> List<Change> {
+  Change.all.filter(change => link(word, form).accepts(change))
+}
+
+test "a vowel and an s are an added s only if there's one vowel, after the whole noun" {
+  expect names("dryck", each("dryckes", "dryckås")) == [:adds_s, :other]
+  expect names("sjö", "sjöes") == [:adds_s, :other]
+  expect names("dryck", each("drycke", "dryckens", "dryckees", "dryckts", "dryces")) == [:other]
+}
+
+test "a vowel and a consonant are a lost vowel only if the consonant was doubled" {
+  expect names(each("timme", "timmå"), "tim") == [:loses_vowel, :other]
+  expect names("kassa", "kas") == [:loses_vowel, :other]
+  expect names(each("timpe", "timm", "timmer", "tomme"), "tim") == [:other]
+  expect names("timme", each("ti", "tims")) == [:other]
+  expect names("zooa", "zo") == [:other]
+}
+
 test "three of one consonant are noticed, but two aren't" {
   expect join([plain("troll", "troll"), plain("lykta", "lykt")]).has_triple_consonant()
   expect not join([plain("troll", "trol"), plain("lykta", "lykt")]).has_triple_consonant()

@@ -117,7 +117,7 @@ fn mark_supported(
       == every done in 0..i { can_lead_by(glossary, pieces[done], changes[done]) }
 
     candidates = leads(glossary, pieces[i])
-    lead = try candidates.max_by(it => (it.link.shows(change), asked.links.has(it.link)))
+    lead = try candidates.max_by(it => (it.link.accepts(change), asked.links.has(it.link)))
     links += lead.before + [lead.link]
     findings += mark_lead(lead.link, change)
   }
@@ -134,7 +134,7 @@ fn mark_lead(link: Link, change: Change) -> List<Finding> {
   claim result.all(finding => finding.is_right()) == becomes(link.noun.word, link.form, change)
 
   var findings: List<Finding> = [:cut_out(link.noun)]
-  findings.push(if link.shows(change) { :change_named(link) } else { :change_misnamed(link) })
+  findings.push(if link.accepts(change) { :change_named(link) } else { :change_misnamed(link) })
   if link.shows(:adds_s) { findings.push(:s_kept) }
   findings
 }

@@ -146,3 +146,16 @@ test "a noun that adds a vowel and an s adds an s" {
 test "a noun that swaps its vowel for another doesn't lose one" {
   expect right_changes("gatu|lykta", :en) == [:other]
 }
+
+test "a join's second name counts for the noun that it's true of" {
+  (hour, other) = (plain("timme", "tim"), plain("tim", "tim"))
+  var glossary = glossary_of([join([other, yxa])])
+  glossary.add_noun(hour)
+  verdict = mark_in(glossary, "tim|yxa", [:loses_vowel], :en)
+  expect verdict.is_right() and verdict.findings.has(:cut_out(hour))
+}
+
+test "a cut before the s of dryckes is traced to the noun, and not to a habit" {
+  expect mark("drycke|shorn", [:adds_s], :ett).missed_topics()
+    == [:part(plain("dryck", "dryckes").id(), :split)]
+}
