@@ -63,6 +63,26 @@ test "an s that's cut out by itself stays with its noun" {
   expect tab.texts(css(".piece b")) == ["strids-", "yxa"]
 }
 
+// Cuts "dryckeshorn" in a browser of its own, and returns the records that are saved.
+fn records_after_cutting(browser: Str, cuts: [Str]) -> Text {
+  horn = Noun { ..plain("horn", "horn"), gender: :ett }
+  tab = open_tab("/", browser: browser)
+  tab.store(:unsent, "glossary", json.encode(glossary_of([
+    join([plain("dryck", "dryckes"), horn]),
+  ])))
+  tab.click("Cut")
+  click_all(tab, cuts)
+  expect tab.texts(css(".piece b")) == ["dryckes-", "horn"]
+  click_all(tab, ["Adds an s", "ett", "Check"])
+  expect marked(tab, "right") == ["Split", "Linking letter", "Gender"]
+  tab.stored(:local, "progress") else panic("nothing was recorded")
+}
+
+test "dryck|es|horn is asked about, marked and recorded as dryckes|horn is" {
+  expect records_after_cutting("laptop", ["Cut after dryck", "Cut after dryckes"])
+    == records_after_cutting("phone", ["Cut after dryckes"])
+}
+
 test "a word with no cut gets a hint" {
   tab = start_cutting("strids + yxa", "battle axe")
   click_all(tab, ["Cut after strid", "Cut after strid", "Check"])

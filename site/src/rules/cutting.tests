@@ -159,3 +159,42 @@ test "a cut before the s of dryckes is traced to the noun, and not to a habit" {
   expect mark("drycke|shorn", [:adds_s], :ett).missed_topics()
     == [:part(plain("dryck", "dryckes").id(), :split)]
 }
+
+test "linking letters may be cut out together, after a noun or an approved compound" {
+  expect mark("dryck|es|horn", [:adds_s], :ett).is_right()
+  drink = plain("dryck", "dryckes")
+  glossary = glossary_of([join([strid, drink]), join([strid, drink, yxa])])
+  expect mark_in(glossary, "stridsdryck|es|yxa", [:adds_s], :en).is_right()
+  expect mark_in(glossary, "strid|s|dryck|es|yxa", [:adds_s, :other], :en).is_right()
+}
+
+test "linking letters that take some of their noun with them miss its edges" {
+  (split, article, word) =
+    each(("dryc|kes|horn", Gender.ett, "dryck"), ("stri|ds|yxa", Gender.en, "strid"))
+  expect misses(mark(split, [:stays, :stays], article)) is [:miscut(noun)] and noun.word == word
+}
+
+// The sample, and made-up ett words that join as they are.
+fn sample_with(words: [Str]) -> Glossary {
+  var glossary = sample_glossary()
+  for word in words {
+    glossary.add_noun(Noun { ..plain(word, word), gender: :ett })
+  }
+
+  glossary
+}
+
+test "linking letters that are also a noun stay a piece only if that split is supported" {
+  verdict = mark_in(sample_with(["es", "dryck"]), "dryck|es|horn", [:stays, :stays], :ett)
+  expect verdict.is_right() and verdict.reading.pieces() == ["dryck", "es", "horn"]
+  expect mark_in(sample_with([each("es", "dryck")]), "dryck|es|horn", [:adds_s], :ett)
+    == mark("dryckes|horn", [:adds_s], :ett)
+}
+
+test "a split that only needs its lone letter put back keeps its other pieces" {
+  (drink, ace) =
+    (Noun { ..plain("dryck", "dryck"), forms: ["dryck", "dryckes"] }, plain("es", "ess"))
+  asked = join([drink, ace, yxa])
+  verdict = mark_in(glossary_of([asked]), "dryck|es|s|yxa", [:stays, :adds_s], :en)
+  expect verdict.is_right() and verdict.reading == asked
+}
