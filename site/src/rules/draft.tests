@@ -138,3 +138,30 @@ test "in a crowded glossary, cuts are marked as a plain model marks them" (seed:
     }
   }
 }
+
+// A part's form adds `length` letters to its noun. If there are several, they may be a noun too.
+data DrawnPart { length: u8, letters: u8, is_noun: Bool, is_cut_out: Bool }
+
+fn DrawnPart.added(self) -> Text {
+  List.filled_by(@length % 5, i => ["s", "e", "n", "å"][(Int(@letters) >> (2 * i)) % 4]).join("")
+}
+
+test "cutting out what a form adds to its noun makes no difference" (parts: [DrawnPart; 3]) {
+  words = ["dryck", "örn", "trä"]
+  nouns = List.filled_by(3, i => plain(words[i], words[i] + parts[i].added()))
+  question = Question { exercise: :cut, compound: join(nouns + [egg]) }
+  if question.compound.has_triple_consonant() { return }  // The glossary refuses it.
+  right = right_answer(question.compound)
+  var glossary = glossary_of([question.compound]), draft = copy right
+  for i, part in parts {
+    length = part.added().char_count()
+    if part.is_cut_out and length > 0 { draft.toggle_cut(right.cuts[i] - length) }
+    if part.is_noun and length > 1 {
+      noun = plain(part.added(), part.added())
+      if not glossary.nouns.has(noun.id()) { glossary.add_noun(noun) }
+    }
+  }
+
+  expect draft.pieces(glossary, question.compound) == question.compound.pieces()
+  expect draft.mark(glossary, question) == right.mark(glossary, question)
+}
