@@ -52,7 +52,7 @@ proof is about calls that return, so it's only tested that nothing panics.
   approved compound counts as a noun, and joins as its last part does. Both *bergs|topp* and
   *berg|stopp* pass. The whole answer passes if and only if the glossary also bears out each change
   that was named, and the article.
-- Only tested: when a lone linking letter is put back on its noun, though it's proved that this
+- Only tested: when linking letters are put back on their noun, though it's proved that this
   never alters a supported split; which letters are vowels; and which noun gets the credit when a
   piece could be several.
 
@@ -109,7 +109,10 @@ back, on generated glossaries in which many words are spelled alike.
   (*arbets-*).
 - Those names don't make *tim-* count for the habit of keeping a vowel, nor *dryckes-* for that of
   cutting before the s. So *timmeglas* and *drycke|shorn* are traced to the noun alone.
-- A linking letter may be cut out by itself, as in *strid|s|yxa*.
+- A linking letter may be cut out by itself, as in *strid|s|yxa*, unless it's a part in its own
+  right. It's put back on its noun. If the split still isn't supported, so is each longer piece
+  that's all that a form adds to its whole noun, from left to right. So *dryck|es|horn* is marked and
+  recorded as *dryckes|horn*, and *dryc|kes|horn* is a miss.
 - A word that's being cut shows no English, so with *en lag* and *ett lag* in the glossary,
   *krigs|lag* takes either article. The team's word is shown afterward. The cut counts for the
   team's noun, and the gender for the noun that was named.

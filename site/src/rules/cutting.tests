@@ -198,3 +198,18 @@ test "a split that only needs its lone letter put back keeps its other pieces" {
   verdict = mark_in(glossary_of([asked]), "dryck|es|s|yxa", [:stays, :adds_s], :en)
   expect verdict.is_right() and verdict.reading == asked
 }
+
+test "a lone letter joins a piece that was put back together as it would one that wasn't cut" {
+  var glossary = glossary_of([join([plain("dryckes", "dryckess"), yxa])])
+  glossary.add_noun(plain("dryck", "dryckes"))
+  expect mark_in(glossary, each("dryckes|s|yxa", "dryck|es|s|yxa"), [:adds_s], :en).is_right()
+}
+
+test "several letters are only put back if they're all that's added, and the noun is whole" {
+  (eye, rose) = (plain("öga", "ögon"), plain("ros", "rosens"))
+  glossary = glossary_of([join([eye, yxa]), join([rose, yxa])])
+  expect misses(mark_in(glossary, "ög|on|yxa", [:stays, :stays], :en)) == [:miscut(eye)]
+  expect misses(mark_in(glossary, each("ros|en|syxa", "rose|ns|yxa"), [:stays, :stays], :en))
+    == [:miscut(rose)]
+  expect mark("dryck|e|s|horn", [:stays, :stays, :stays], :ett).mark(:split) == :missed
+}

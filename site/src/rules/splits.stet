@@ -170,19 +170,36 @@ pub fn cut_at(word: Str, cuts: [Int]) -> List<Text> {
   pieces
 }
 
-// Someone who cuts "strid|s|yxa" has found the linking letter, so it's put back on its noun. A
-// letter that's a part in its own right, such as "ö", is left alone.
+// Someone who cuts "strid|s|yxa" or "dryck|es|horn" has found the linking letters, so they're put
+// back on their noun. Lone letters go first, since a longer piece may be a noun that one belongs to.
 pub fn attach_linking_letters(glossary: Glossary, pieces: [Text]) -> List<Text> {
   claim if supports(glossary, pieces) { result == pieces }
   claim letters_of(result) == letters_of(pieces)
 
+  if is_supported(glossary, pieces) { return pieces }
+  attached = attach_where(pieces, (before, piece) => is_lone_link(glossary, before, piece))
+  if is_supported(glossary, attached) { return attached }
+  attach_where(attached, (before, piece) => {
+    is_longer_link(glossary, before, piece) or is_lone_link(glossary, before, piece)
+  })
+}
+
+fn is_supported(glossary: Glossary, pieces: [Text]) -> Bool {
+  claim result == supports(glossary, pieces)
+
+  pieces.size >= 2
+    and not endings(glossary, pieces[pieces.size - 1]).is_empty()
+    and pieces[..pieces.size - 1].all(piece => not leads(glossary, piece).is_empty())
+}
+
+// The last piece is never attached, since it has nothing to link to.
+fn attach_where(pieces: [Text], belongs: fn(Str, Str) -> Bool) -> List<Text> {
+  claim letters_of(result) == letters_of(pieces)
+
   var attached = List<Text>()
   for i, piece in pieces {
-    is_lone_letter = 0 < i < pieces.size - 1 and piece.char_count() == 1
-    if is_lone_letter
-        and leads(glossary, piece).is_empty()
-        and links_with(glossary, attached[attached.size - 1], piece) {
-      // Only the last piece grows, so the letter goes at the end of them all.
+    if 0 < i < pieces.size - 1 and belongs(attached[attached.size - 1], piece) {
+      // Only the last piece grows, so the letters go at the end of them all.
       spec earlier = attached[..attached.size - 1]
       prove attached == earlier + [attached[earlier.size]]
       attached[attached.size - 1].add(piece)
@@ -195,6 +212,14 @@ pub fn attach_linking_letters(glossary: Glossary, pieces: [Text]) -> List<Text> 
   attached
 }
 
-fn links_with(glossary: Glossary, stem: Str, letter: Str) -> Bool {
-  leads(glossary, stem + letter).any(lead => lead.link.stem() + letter == lead.link.form)
+// A letter that's a part in its own right, such as "ö", is left alone.
+fn is_lone_link(glossary: Glossary, stem: Str, piece: Str) -> Bool {
+  piece.char_count() == 1
+    and leads(glossary, piece).is_empty()
+    and leads(glossary, stem + piece).any(lead => lead.link.stem() + piece == lead.link.form)
+}
+
+fn is_longer_link(glossary: Glossary, word: Str, piece: Str) -> Bool {
+  piece.char_count() > 1
+    and leads(glossary, word + piece).any(lead => lead.link.noun.word + piece == lead.link.form)
 }
