@@ -213,3 +213,8 @@ test "several letters are only put back if they're all that's added, and the nou
     == [:miscut(rose)]
   expect mark("dryck|e|s|horn", [:stays, :stays, :stays], :ett).mark(:split) == :missed
 }
+
+test "two nouns of one word that join alike each get the credit for their own piece" {
+  asked = join([plain("lag", "lag"), Noun { ..plain("lag", "lag"), gender: :ett }, yxa])
+  expect mark_in(glossary_of([asked]), "lag|lag|yxa", [:stays, :stays], :en).reading == asked
+}
