@@ -165,3 +165,48 @@ test "cutting out what a form adds to its noun makes no difference" (parts: [Dra
   expect draft.pieces(glossary, question.compound) == question.compound.pieces()
   expect draft.mark(glossary, question) == right.mark(glossary, question)
 }
+
+// The verdicts for these cuts, with either article and every choice of changes that's marked.
+fn verdicts_for(glossary: Glossary, compound: Compound, cuts: [Int]) -> List<Verdict> {
+  question = Question { exercise: :cut, compound }
+  var first = Draft { cuts, article: :en }
+  pieces = first.pieces(glossary, compound)
+  for piece in pieces[..pieces.size - 1] { first.changes[piece] = :stays }
+  var drafts = Gender.all.map(article => Draft { ..first, article })
+  if first.mark(glossary, question).mark(:split) == :right {
+    for piece, _ in first.changes {
+      drafts = drafts.flat_map(draft => Change.all.map(change => {
+        var changed = copy draft
+        changed.changes[piece] = change
+        changed
+      }))
+    }
+  }
+
+  drafts.map(draft => draft.mark(glossary, question))
+}
+
+// What some cut of the word is blamed for, and no right one counts for.
+fn never_cleared(glossary: Glossary, compound: Compound) -> List<Topic> {
+  var blamed = Set<Topic>(), credited = Progress()
+  for cuts in ways_to_cut(compound.spelling().char_count()) {
+    for verdict in verdicts_for(glossary, compound, cuts) {
+      if verdict.is_right() { credited.add(verdict) }
+      for topic in verdict.missed_topics() { blamed.add(topic) }
+    }
+  }
+
+  blamed.keys().filter(topic => credited.record(topic).right == 0)
+}
+
+test "whatever a cut of an unusual join is blamed for, a right cut can clear" {
+  noun = each(plain("timme", "tim"), plain("dryck", "dryckes"), plain("arbete", "arbets"))
+  compound = join([noun, egg])
+  expect never_cleared(glossary_of([compound]), compound) == []
+}
+
+test "in a crowded glossary, a right cut can clear whatever a cut is blamed for" (seed: Int) {
+  set_time_limit(120s)
+  glossary = crowded_glossary(seed)
+  for compound in glossary.compounds { expect never_cleared(glossary, compound) == [] }
+}
