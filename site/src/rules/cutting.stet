@@ -83,7 +83,7 @@ pub proof fn cutting_ignores_article(glossary: Glossary, asked: Compound, a: Cut
 data Split { links: List<Link>, ending: Ending, other_gender: Ending?, findings: List<Finding> }
 
 // Where a piece could be several nouns, it's taken to be one that joins as the learner says, and
-// then one of the compound that was asked. This isn't told the article.
+// then one of the compound that was asked, in that place if it can be. This isn't told the article.
 fn mark_supported(
   glossary: Glossary,
   asked: Compound,
@@ -117,7 +117,10 @@ fn mark_supported(
       == every done in 0..i { can_lead_by(glossary, pieces[done], changes[done]) }
 
     candidates = leads(glossary, pieces[i])
-    lead = try candidates.max_by(it => (it.link.accepts(change), asked.links.has(it.link)))
+    here: read Link? = asked.links.get(links.size)
+    lead = try candidates.max_by(
+      it => (it.link.accepts(change), asked.links.has(it.link), here == it.link)
+    )
     links += lead.before + [lead.link]
     findings += mark_lead(lead.link, change)
   }
