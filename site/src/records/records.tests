@@ -93,3 +93,44 @@ test "parts are sorted in Swedish alphabetical order" {
   for button in ["Records", "Part"] { tab.click(button) }
   expect tab.texts(css(".noun-tag")) == ["en drake", "en yxa", "ett ägg", "en örn"]
 }
+
+const lost_records = "Your saved records couldn't be read, so they start afresh."
+
+// Visits each screen, and ends on the drill.
+fn expect_warnings(tab: BrowserTab, warnings: [Text]) {
+  for screen in ["Records", "Glossary", "Drill"] {
+    tab.click(screen)
+    expect tab.texts(css(".unreadable")) == warnings
+  }
+}
+
+test "damaged records are reported until an answer is recorded, and the glossary is kept" {
+  tab = open_tab("/?screen=glossary")
+  sheet = "swedish,article,joining forms,english\nis,en,is,ice\nyxa,en,yx,axe\nis + yxa,,,ice axe"
+  tab.add_file("words.csv", "text/csv", sheet.bytes)
+  tab.type("Import CSV", "words.csv")
+  for button in ["Import", "Drill", "En or ett", "ett"] { tab.click(button) }
+  whole = tab.stored(:local, "progress") else panic("nothing was recorded")
+  tab.store(:local, "progress", whole.first_bytes(whole.size - 5))
+  tab.reload()
+  expect_warnings(tab, [lost_records])
+  tab.click("Glossary")
+  expect tab.texts(css(".noun-tag")) == ["en is", "en yxa"]
+
+  for button in ["Drill", "En or ett", "en"] { tab.click(button) }
+  expect_warnings(tab, [])
+  tab.reload()
+  expect_warnings(tab, [])
+  tab.click("Records")
+  expect tab.count(css("tbody tr")) == 1
+  expect row(tab, 1) == "en yxa | axe | – | – | 1 of 1 right | – | 0"
+}
+
+test "neither a first visit nor erased records get a warning" {
+  expect_warnings(open_tab("/"), [])
+  tab = records_after("ett drakägg")
+  for button in ["Erase my records", "Erase"] { tab.click(button) }
+  expect_warnings(tab, [])
+  tab.reload()
+  expect_warnings(tab, [])
+}
