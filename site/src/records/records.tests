@@ -134,3 +134,33 @@ test "neither a first visit nor erased records get a warning" {
   tab.reload()
   expect_warnings(tab, [])
 }
+
+test "whatever is saved and can't be read gets its own warning, and costs nothing else" {
+  tab = records_after("ett drakägg")
+  (hits_glossary, hits_records) = each((true, false), (false, true), (true, true))
+  damaged = each("", "null", `{"nouns":3,"records":3}`, `{"records":[`)
+  (glossary, records) = (tab.stored(:unsent, "glossary"), tab.stored(:local, "progress"))
+  var warnings = List<Text>()
+  if hits_glossary {
+    tab.store(:unsent, "glossary", damaged)
+    warnings.push(
+      "The saved glossary couldn't be read, so this is the sample. Import your team's file again."
+    )
+  }
+
+  if hits_records {
+    tab.store(:local, "progress", damaged)
+    warnings.push(lost_records)
+  }
+
+  // One tab was open when the damage was done, and the other wasn't.
+  other = open_tab("/")
+  for open in [tab, other] { expect_warnings(open, warnings) }
+  expect hits_records or tab.stored(:local, "progress") == records
+  for button in ["En or ett", "en"] { other.click(button) }
+  for open in [tab, other] {
+    expect_warnings(open, warnings.filter(it => it != lost_records))
+  }
+
+  expect hits_glossary or tab.stored(:unsent, "glossary") == glossary
+}
