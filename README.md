@@ -92,9 +92,10 @@ On the page, it's proved that only a verdict from marking an answer is recorded,
 records*, *Start from nothing* and *Restore the sample* wait for a yes. Those claims are about the
 calls to site/src/saved.stet, and rely on Stet's experimental model of a page. Everything else is
 only tested: that each answer is recorded once, that an import replaces a team's entries only if
-it's told to, that the page gives the rules the current glossary and records, saving, several tabs
-at once, and all that's drawn. Cutting is also compared with a plain model, and exports are read
-back, on generated glossaries in which many words are spelled alike.
+it's told to, that the page gives the rules the current glossary and records, saving, what happens
+when something saved can't be read, several tabs at once, and all that's drawn. Cutting is also
+compared with a plain model, and exports are read back, on generated glossaries in which many words
+are spelled alike.
 
 ## Where the brief was silent
 
@@ -132,6 +133,8 @@ back, on generated glossaries in which many words are spelled alike.
   compound comes back in a later round.
 - Records go by a noun's word and gender, so they outlast an import. Correcting either one starts
   that noun's record afresh.
+- If the saved records can't be read, they start afresh, and every screen says so until an answer has
+  been recorded. The glossary is saved separately, so it isn't lost with them.
 
 ## Stet's parts
 

@@ -34,9 +34,14 @@ view Home(screen: Screen = :drill) at "/" {
         </a>
       </nav>
     </header>
-    if saved.is_unreadable {
+    if saved.is_glossary_unreadable {
       <p class="alert warning unreadable">
         "The saved glossary couldn't be read, so this is the sample. Import your team's file again."
+      </p>
+    }
+    if saved.is_progress_unreadable {
+      <p class="alert warning unreadable">
+        "Your saved records couldn't be read, so they start afresh."
       </p>
     }
     match screen {

@@ -13,9 +13,10 @@ live progress_slot = storage.slot("progress", Progress())
 
 pub live glossary = @glossary_slot.value
 pub live is_sample = @glossary == sample_glossary()
-pub live is_unreadable = @glossary_slot.is_unreadable
+pub live is_glossary_unreadable = @glossary_slot.is_unreadable
 pub live has_save_failed = @glossary_slot.has_failed
 pub live progress = @progress_slot.value
+pub live is_progress_unreadable = @progress_slot.is_unreadable
 
 pub fn record(verdict: Verdict) { @progress_slot.change(it => it.add(verdict)) }
 
