@@ -75,7 +75,8 @@ proof is about calls that return, so it's only tested that nothing panics.
   that's left practices something that's due, in one of the round's exercises. It's about what's
   owed most of those, and is the word that was missed only if no other that's left will do.
 - Only tested: which part or habit gets the blame or the credit, which words practice a habit, that
-  the team's own answer to a follow-up counts for the miss, and the order of new words.
+  the team's own answer to a follow-up counts for the miss, that right answers to a word can clear
+  whatever it can be blamed for, and the order of new words.
 
 **An edit changes only what it's meant to.**
 
