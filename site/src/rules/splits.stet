@@ -171,17 +171,17 @@ pub fn cut_at(word: Str, cuts: [Int]) -> List<Text> {
 }
 
 // Someone who cuts "strid|s|yxa" or "dryck|es|horn" has found the linking letters, so they're put
-// back on their noun. Lone letters go first, since a longer piece may be a noun that one belongs to.
+// back on their noun. Lone letters go first, since a longer piece may be such a letter's noun.
 pub fn attach_linking_letters(glossary: Glossary, pieces: [Text]) -> List<Text> {
   claim if supports(glossary, pieces) { result == pieces }
   claim letters_of(result) == letters_of(pieces)
 
-  if is_supported(glossary, pieces) { return pieces }
   attached = attach_where(pieces, (before, piece) => is_lone_link(glossary, before, piece))
-  if is_supported(glossary, attached) { return attached }
-  attach_where(attached, (before, piece) => {
+  with_longer = attach_where(attached, (before, piece) => {
     is_longer_link(glossary, before, piece) or is_lone_link(glossary, before, piece)
   })
+
+  if with_longer == attached or is_supported(glossary, attached) { attached } else { with_longer }
 }
 
 fn is_supported(glossary: Glossary, pieces: [Text]) -> Bool {
