@@ -30,6 +30,30 @@ If a piece could be two nouns, say which, as in `lag (ett lag) + kapten`. Newcom
 first compound in the file. The preview lists each line that will be left out. Those include a row
 with text beyond the last heading, and a compound that may mean a noun whose row was left out.
 
+## Approving from a term list
+
+*Import a term list*, on Glossary, takes the game's item names as whole words. The file is read and
+tidied as a glossary file is. It needs the headings *swedish* and *english*, and may have *article*.
+
+    english,swedish,article
+    Dragon Shield,Draksköld,
+    Iceberg Peak,Isbergstopp,en
+
+- A term is **known** if an approved compound has its spelling and English, or if it has no reading
+  and a noun has its spelling. Otherwise it's a **repeat** if a waiting term has its spelling and
+  English. Capitals don't count. The rest go under **Waiting**, in the file's order.
+- A **reading** spells the term as joining forms and then a noun. The file's article rules out those
+  whose last noun takes the other one. Ten are shown at most, with the fewest parts first.
+- A term is **Stuck** if no reading is left that the glossary would accept, **Ready** if just one is
+  left and it would be accepted, and otherwise **Choose**.
+- Approving a reading adds an ordinary compound. *Approve all ready* goes through the ready terms in
+  order, and any that's refused stays. Undo reverses either of those, or a dismissal.
+- A term with no reading shows its **leftovers**: the noun that's left after the longest beginning
+  that joining forms spell, and the form that's left before the longest ending that a noun spells,
+  alone or after joining forms. Neither that beginning nor that ending is empty or the whole term.
+- Waiting terms outlast a reload and a replaced glossary, and aren't exported. Until it's approved,
+  a term changes no entry, question, mark or record.
+
 ## The rules, and what's proved
 
 The rules are in site/src/rules, which has no vars or views. `stet prove` checks their claims. A
@@ -135,7 +159,21 @@ are spelled alike.
 - Records go by a noun's word and gender, so they outlast an import. Correcting either one starts
   that noun's record afresh.
 - If the saved records can't be read, they start afresh, and every screen says so until an answer has
-  been recorded. The glossary is saved separately, so it isn't lost with them.
+  been recorded. The glossary is saved separately, so it isn't lost with them. The same goes for
+  waiting terms, whose warning stays until a term list has been imported.
+- A saved glossary or records that are damaged but still valid JSON, such as `{}`, may read as empty,
+  with no warning.
+- A term whose readings are all ruled out by its article still *has* readings. So it shows no
+  leftovers, and a noun that's spelled like it doesn't make it known.
+- A repeat's article is ignored. To correct one, dismiss the term and import it again.
+- A term that becomes known has left for good, even if the entry that made it known is removed.
+- A reading that the glossary would refuse counts among the ten that are shown. *Approve all ready*
+  takes the ready terms on every page of the table, whatever it's filtered by.
+- Undoing an approval removes the compound with its nouns as they are now. If the compound has since
+  been edited, or a noun of it given another word or gender, it stays, and the page says so. Its
+  term comes back unless it's known, or has been imported again.
+- Only a leftover form can be given to a noun. A new noun that's started from one has that form and
+  no word. The noun's dialog makes its usual suggestions, and uses none unless it's picked.
 
 ## Stet's parts
 
