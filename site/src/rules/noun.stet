@@ -33,7 +33,7 @@ pub fn tidy(typed: Str) -> Text {
 }
 
 // Returns none unless the text is a single word.
-fn read_word(typed: Str) -> Spelling? {
+pub fn read_word(typed: Str) -> Spelling? {
   word = tidy(typed)
   if not word.char_list().all(unicode.is_letter) { return none }
   Spelling.of(word)

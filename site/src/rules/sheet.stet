@@ -15,7 +15,7 @@ const headings: List<Text> = ["swedish", "article", "joining forms", "english"]
 const separators: List<csv.Separator> = [',', ';', '\t', '|']
 
 // `surplus` is whatever the row has beyond the last heading.
-data Row {
+pub data Row {
   line: Int,
   swedish: Text,
   article: Text,
@@ -42,7 +42,7 @@ pub fn read_sheet(text: Str, base: Glossary) -> Imported {
   // Whatever the file says, no entry of `base` is lost or changed.
   claim keeps(base, result.glossary)
 
-  var rows = read_rows(text) catch problem {
+  var rows = read_rows(text, headings) catch problem {
     return Imported { glossary: base, problems: [problem] }
   }
 
@@ -61,31 +61,40 @@ pub fn read_sheet(text: Str, base: Glossary) -> Imported {
 }
 
 // The headings settle it, since a guess from the rows can be misled by what's in their cells.
-fn find_separator(text: Str) -> csv.Separator {
+fn find_separator(text: Str, needed: [Text]) -> csv.Separator {
   for separator in separators {
     strict = csv.repair(text, separator)
     var reader = csv.reader(strict, separator)
     names = (next_cells(edit reader) catch _ { continue }) else continue
-    if headings.all(heading => names.any(name => tidy(name) == heading)) { return separator }
+    if needed.all(heading => names.any(name => tidy(name) == heading)) { return separator }
   }
 
   csv.guess_separator(text)
 }
 
-fn read_rows(text: Str) -> List<Row> fails Problem {
-  separator = find_separator(text)
+// Only the `needed` and `optional` columns are read, and a row's other fields are empty.
+pub fn read_rows(text: Str, needed: [Text], optional: [Text] = []) -> List<Row> fails Problem {
+  separator = find_separator(text, needed)
   strict = csv.repair(text, separator)
   var reader = csv.reader(strict, separator)
   names = (next_cells(edit reader) else []).map(name => tidy(name))
-  columns = headings.filter_map(heading => names.find(heading))
-  if columns.size < headings.size {
-    fail Problem { line: 1, message: "The first row needs these headings: {headings.join(", ")}." }
+  if not needed.all(heading => names.has(heading)) {
+    fail Problem { line: 1, message: "The first row needs these headings: {needed.join(", ")}." }
   }
+
+  columns = headings.map(heading => {
+    if needed.has(heading) or optional.has(heading) { names.find(heading) } else { none }
+  })
 
   var rows = List<Row>()
   while next_cells(edit reader) is some(cells) {
     // A spreadsheet may leave off the empty cells at the end of a row.
-    wanted = columns.map(column => unicode.trim(cells.get(column) else ""))
+    wanted = columns.map(column => if column is some(at) {
+      unicode.trim(cells.get(at) else "")
+    } else {
+      ""
+    })
+
     if wanted.all(cell => cell.is_empty()) { continue }
     [swedish, article, forms, english] = wanted else panic("there are four headings")
     rows.push(Row {
@@ -109,6 +118,14 @@ fn next_cells(edit reader: csv.Reader) -> List<Text>? fails Problem {
   if has_row { reader.row } else { none }
 }
 
+pub fn Row.check_length(self) fails BadEntry {
+  if not @surplus.is_empty() {
+    fail BadEntry {
+      message: "“{@surplus}” has no heading. A cell with a separator in it needs quotation marks.",
+    }
+  }
+}
+
 fn Row.is_compound(self) -> Bool { @swedish.has('+') }
 
 fn Row.left_out(self) -> LeftOut {
@@ -120,12 +137,7 @@ fn Row.left_out(self) -> LeftOut {
 fn add_row(edit glossary: Glossary, row: Row, left_out: [LeftOut]) fails BadEntry {
   claim keeps(old glossary, glossary)
 
-  if not row.surplus.is_empty() {
-    fail BadEntry {
-      message: "“{row.surplus}” has no heading. A cell with a separator in it needs quotation marks.",
-    }
-  }
-
+  row.check_length()
   if row.is_compound() {
     compound = row.compound(glossary, left_out)
     if glossary.compounds.has(compound) { return }
