@@ -100,6 +100,12 @@ fn Glossary.check_fit(self, compound: Compound) fails Refusal {
   }
 }
 
+// Why `approve` would refuse the compound, if it would.
+pub fn Glossary.refusal_of(self, compound: Compound) -> Refusal? {
+  @check_fit(compound) catch refusal { return refusal }
+  none
+}
+
 pub fn Glossary.approve(edit self, compound: Compound) fails Refusal {
   claim if fails { identical(self, old self) } else { @compounds == old @compounds + [compound] }
   claim succeeds == fits(compound, @nouns, old @compounds)

@@ -49,3 +49,8 @@ pub fn all_readings(glossary: Glossary, wanted: Term) -> List<Compound> {
 
   found
 }
+
+pub fn is_accepted(take glossary: Glossary, reading: Compound) -> Bool {
+  glossary.approve(reading) catch _ { return false }
+  true
+}
