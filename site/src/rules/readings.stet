@@ -26,6 +26,8 @@ fn Lexicon.add(edit self, noun: Noun) {
   }
 }
 
+pub fn Lexicon.has_word(self, word: [u8]) -> Bool { @nouns.has(word) }
+
 // The term's readings that its article leaves, with the fewest parts first. There can be millions,
 // so only the first `limit` are found.
 pub fn Lexicon.readings(self, term: Term, limit: Size) -> List<Compound> {
@@ -43,6 +45,11 @@ pub fn Lexicon.readings(self, term: Term, limit: Size) -> List<Compound> {
   found.sort_by(reading => reading.links.size)
   found.truncate(limit)
   found
+}
+
+// This one may be a reading that the term's article rules out.
+pub fn Lexicon.shortest_reading(self, term: Term) -> Compound? {
+  @readings(Term { ..term, article: none }, 1).first()
 }
 
 // The joining forms that spell a beginning of a word.

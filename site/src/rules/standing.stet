@@ -40,8 +40,6 @@ pub fn standing_of(term: Term, glossary: Glossary, lexicon: Lexicon) -> Standing
 }
 
 fn why_none_is_left(term: Term, lexicon: Lexicon) -> Obstacle {
-  match lexicon.readings(Term { ..term, article: none }, 1) {
-    [] => :no_reading
-    [ruled_out, ..] => :other_article(ruled_out.last)
-  }
+  ruled_out = lexicon.shortest_reading(term) else return :no_reading
+  :other_article(ruled_out.last)
 }

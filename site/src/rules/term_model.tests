@@ -54,3 +54,13 @@ pub fn is_accepted(take glossary: Glossary, reading: Compound) -> Bool {
   glossary.approve(reading) catch _ { return false }
   true
 }
+
+pub fn is_repeat(earlier: [Term], wanted: Term) -> Bool {
+  earlier.any(it => it.spelling == wanted.spelling and it.english.lower_ascii() == wanted.english.lower_ascii())
+}
+
+pub fn is_known(glossary: Glossary, wanted: Term) -> Bool {
+  is_repeat(glossary.compounds.map(it => term(it.spelling(), it.english)), wanted)
+    or (all_readings(glossary, term(wanted.spelling)).is_empty()
+      and glossary.nouns.any((_, noun) => noun.word == wanted.spelling))
+}

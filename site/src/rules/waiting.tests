@@ -1,0 +1,51 @@
+import ./noun { Gender }
+import ./sample { sample_glossary }
+import ./term_model { crowded_terms, is_known, is_repeat, term }
+import ./words { crowded_glossary, plain }
+
+fn tally_of(terms: [Term], glossary: Glossary) -> Tally {
+  var list = WaitingList()
+  list.add(terms, glossary)
+}
+
+test "a compound makes a term known only if it has its English too" {
+  expect tally_of([term("drakägg", "DRAGON Egg")], sample_glossary()) == Tally { known: 1 }
+  expect tally_of([term("drakägg", "Wyrm Egg")], sample_glossary()) == Tally { waiting: 1 }
+}
+
+test "a noun makes a term known only if that has no reading, not even one that's ruled out" {
+  var glossary = sample_glossary()
+  glossary.add_noun(plain("draksköld", "draksköld"))
+  article = each(none, some(Gender.en), some(Gender.ett))
+  expect tally_of([term("sköld", "Buckler", article)], glossary) == Tally { known: 1 }
+  expect tally_of([term("draksköld", "draksköld", article)], glossary) == Tally { waiting: 1 }
+}
+
+test "a repeat may differ in its capitals and its article" {
+  terms = [term("issvärd", "Ice Épée"), term("issvärd", "ice épée", Gender.ett), term("issvärd")]
+  expect tally_of(terms, sample_glossary()) == Tally { waiting: 2, repeats: 1 }
+}
+
+test "the terms that wait are those that a plain model keeps, in the files' order" (seed: Int) {
+  glossary = crowded_glossary(seed)
+  terms = crowded_terms(glossary, seed)
+  var list = WaitingList(), model = List<Term>()
+  for file in [terms[..8], terms[5..]] {
+    var tally = Tally {}
+    for wanted in file {
+      if is_known(glossary, wanted) {
+        tally.known += 1
+      } else if is_repeat(model, wanted) {
+        tally.repeats += 1
+      } else {
+        tally.waiting += 1
+        model.push(wanted)
+      }
+    }
+
+    expect list.add(file, glossary) == tally and list.terms() == model
+  }
+
+  other = crowded_glossary(seed ^ 2)
+  expect list.without_known(other).terms() == model.filter(it => not is_known(other, it))
+}
