@@ -44,6 +44,11 @@ view Home(screen: Screen = :drill) at "/" {
         "Your saved records couldn't be read, so they start afresh."
       </p>
     }
+    if saved.are_terms_unreadable {
+      <p class="alert warning unreadable">
+        "The saved waiting terms couldn't be read. Import your term list again."
+      </p>
+    }
     match screen {
       :drill => <Drill/>
       :records => <Records/>

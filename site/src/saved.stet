@@ -1,22 +1,29 @@
-// The glossary and the learner's records, which are kept in the browser and shared by its tabs.
+// The glossary, its waiting terms and the learner's records, which are kept in the browser and shared by its tabs.
 import storage
 import ./rules/compound { Compound }
 import ./rules/glossary { Glossary, Refusal }
 import ./rules/noun { Noun }
 import ./rules/progress { Progress }
+import ./rules/readings { Lexicon }
 import ./rules/sample { sample_glossary }
 import ./rules/sheet { read_sheet }
+import ./rules/term { Term }
 import ./rules/verdict { Verdict }
+import ./rules/waiting { WaitingList }
 
 live glossary_slot = storage.slot("glossary", sample_glossary(), area: :unsent)
 live progress_slot = storage.slot("progress", Progress())
+live terms_slot = storage.slot("terms", WaitingList(), area: :unsent)
 
 pub live glossary = @glossary_slot.value
+pub live lexicon = Lexicon(@glossary)
 pub live is_sample = @glossary == sample_glossary()
 pub live is_glossary_unreadable = @glossary_slot.is_unreadable
 pub live has_save_failed = @glossary_slot.has_failed
 pub live progress = @progress_slot.value
 pub live is_progress_unreadable = @progress_slot.is_unreadable
+pub live waiting_list = @terms_slot.value.without_known(@glossary)
+pub live are_terms_unreadable = @terms_slot.is_unreadable
 
 pub fn record(verdict: Verdict) { @progress_slot.change(it => it.add(verdict)) }
 
@@ -24,7 +31,7 @@ pub fn erase_progress() { @progress_slot.set(Progress()) }
 
 // `before` is none for a new noun.
 pub fn save_noun(before: Noun?, noun: Noun) fails Refusal {
-  @glossary_slot.change(it => if before is some(earlier) {
+  change_glossary(it => if before is some(earlier) {
     it.change_noun(earlier, noun)
   } else {
     it.add_noun(noun)
@@ -32,31 +39,52 @@ pub fn save_noun(before: Noun?, noun: Noun) fails Refusal {
 }
 
 pub fn remove_noun(noun: Noun) fails Refusal {
-  @glossary_slot.change(it => it.remove_noun(noun.id()))
+  change_glossary(it => it.remove_noun(noun.id()))
 }
 
 // `before` is none for a new compound.
 pub fn save_compound(before: Compound?, compound: Compound) fails Refusal {
-  @glossary_slot.change(it => if before is some(earlier) {
+  change_glossary(it => if before is some(earlier) {
     it.change_compound(earlier, compound)
   } else {
     it.approve(compound)
   })
 }
 
-pub fn remove_compound(compound: Compound) { @glossary_slot.change(it => it.withdraw(compound)) }
+pub fn remove_compound(compound: Compound) { change_glossary(it => it.withdraw(compound)) }
 
 pub fn restore_compound(compound: Compound, place: Size) fails Refusal {
-  @glossary_slot.change(it => it.restore(compound, place))
+  change_glossary(it => it.restore(compound, place))
 }
 
 // The sheet is read again here, so that it's added to the newest glossary. `replaces` is none if
 // nobody has said, and then only the sample is replaced.
 pub fn import_sheet(text: Str, replaces: Bool?) {
-  @glossary_slot.change(it => {
+  change_glossary(it => {
     starts_over = replaces else (it == sample_glossary())
     it = read_sheet(text, if starts_over { Glossary() } else { it }).glossary
   })
 }
 
-pub fn set_glossary(replacement: Glossary) { @glossary_slot.set(replacement) }
+pub fn set_glossary(replacement: Glossary) {
+  @glossary_slot.set(replacement)
+  forget_known_terms()
+}
+
+fn change_glossary<R: Owned, E>(make_change: pure fn(edit Glossary) -> R fails E) -> R fails E {
+  outcome = @glossary_slot.change(make_change)
+  forget_known_terms()
+  outcome
+}
+
+// Until the glossary has been saved, a known term is only hidden, or a reload would lose both.
+fn forget_known_terms() {
+  if @glossary_slot.has_failed or @waiting_list == @terms_slot.value { return }
+  latest = @glossary
+  @terms_slot.change(it => it = it.without_known(latest))
+}
+
+pub fn import_terms(terms: [Term]) {
+  latest = @glossary
+  _ = @terms_slot.change(it => it.add(terms, latest))
+}

@@ -36,7 +36,7 @@ test "a compound is approved once its parts, form and English are given" {
   tab.type("In English", "mountain eagle")
   expect approve(tab) == ""
   expect table_row(tab, "en bergsörn") == "en bergsörn | ett berg + en örn | mountain eagle"
-  expect tab.texts(css("[role=tab]")) == ["Nouns (8)", "Approved compounds (3)"]
+  expect tab.texts(css("[role=tab]")) == ["Nouns (8)", "Approved compounds (3)", "Waiting (0)"]
 }
 
 test "a noun with no form can't lead, and a compound can't be approved twice" {
@@ -71,7 +71,7 @@ test "Undo brings a compound back after one of its nouns was edited" {
   for button in ["Remove drakägg", "Nouns (8)", "Edit en drake"] { tab.click(button) }
   tab.type("In English", "wyrm")
   for button in ["Save", "Undo"] { tab.click(button) }
-  expect tab.texts(css("[role=tab]")) == ["Nouns (8)", "Approved compounds (2)"]
+  expect tab.texts(css("[role=tab]")) == ["Nouns (8)", "Approved compounds (2)", "Waiting (0)"]
 }
 
 test "after Undo, newcomers still start with the same word" {

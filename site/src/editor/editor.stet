@@ -4,8 +4,9 @@ import ../saved
 import ./compound_table { CompoundTable }
 import ./noun_table { NounTable }
 import ./sharing { Sharing }
+import ./waiting_table { WaitingTable }
 
-type Section = nouns | compounds
+type Section = nouns | compounds | waiting
 
 pub view Editor() {
   var section = Section.nouns
@@ -16,7 +17,7 @@ pub view Editor() {
         <h1>"Your team's glossary"</h1>
         <p>"Every spelling that the drill expects comes from here."</p>
       </hgroup>
-      <Sharing/>
+      <Sharing on.terms_imported={@section = :waiting}/>
     </header>
     if saved.is_sample {
       <p class="alert sample-note">
@@ -35,6 +36,7 @@ pub view Editor() {
           match tab {
             :nouns => "Nouns ({saved.glossary.nouns.size})"
             :compounds => "Approved compounds ({saved.glossary.compounds.size})"
+            :waiting => "Waiting ({saved.waiting_list.entries.size})"
           }
         }
       </tabs.Tabs>
@@ -42,6 +44,7 @@ pub view Editor() {
         match @section {
           :nouns => <NounTable/>
           :compounds => <CompoundTable/>
+          :waiting => <WaitingTable/>
         }
       </tabs.Panel>
     </div>

@@ -1,7 +1,7 @@
 // Shows what a file would do to the glossary, before anything is changed.
 import widgets/dialog
 import ../rules/glossary { Glossary }
-import ../rules/sheet { read_sheet }
+import ../rules/sheet { Problem, read_sheet }
 import ../saved
 
 pub view ImportDialog(text: Str, on.close) {
@@ -28,20 +28,24 @@ pub view ImportDialog(text: Str, on.close) {
       <p class="outcome">
         "The glossary will have {@nouns.with_noun("noun", "nouns")} and {@compounds.with_noun("compound", "compounds")}."
       </p>
-      if not @imported.problems.is_empty() {
-        <div>
-          <b>"These lines will be left out:"</b>
-          <ul class="problems">
-            for i, problem in @imported.problems key i {
-              <li>"Line {problem.line}: {problem.message}"</li>
-            }
-          </ul>
-        </div>
-      }
+      <LeftOutLines problems={@imported.problems}/>
       <footer>
         <button type="button" on.click={on.close()}>"Cancel"</button>
         <button class="primary" disabled={@nouns == 0}>"Import"</button>
       </footer>
     </form>
   </dialog.AlertDialog>
+}
+
+pub view LeftOutLines(problems: [Problem]) {
+  if not problems.is_empty() {
+    <div>
+      <b>"These lines will be left out:"</b>
+      <ul class="problems">
+        for i, problem in problems key i {
+          <li>"Line {problem.line}: {problem.message}"</li>
+        }
+      </ul>
+    </div>
+  }
 }

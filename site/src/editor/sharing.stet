@@ -10,27 +10,15 @@ import ../rules/sample { sample_glossary }
 import ../rules/sheet { write_sheet }
 import ../saved
 import ./import_dialog { ImportDialog }
+import ./terms_dialog { TermsDialog }
 
-pub view Sharing() {
-  var opened: Text? = none
-
-  action open(file: File) {
-    restart if running
-
-    @opened = await Files.read_text(file)
-    if @opened is none {
-      toasts.show("That file couldn't be read. Save it as “CSV UTF-8”.", kind: :error)
-    }
-  }
+pub view Sharing(on.terms_imported) {
+  var glossary_file: Text? = none
+  var term_file: Text? = none
 
   <div class="row">
-    <uploads.FileButton
-      accept=".csv,.tsv,.txt"
-      multiple={false}
-      on.files={for file in value { open(file) }}
-    >
-      <Icon name={icons.upload}/>"Import CSV"
-    </uploads.FileButton>
+    <ImportButton label="Import CSV" on.read={@glossary_file = value}/>
+    <ImportButton label="Import a term list" on.read={@term_file = value}/>
     <button on.click={Files.download(File([write_sheet(saved.glossary)], "glossary.csv"))}>
       <Icon name={icons.download}/>"Export CSV"
     </button>
@@ -43,8 +31,33 @@ pub view Sharing() {
         "Restore the sample"
       </menus.MenuItem>
     </menus.Menu>
-    if @opened is some(text) { <ImportDialog text={text} on.close={@opened = none}/> }
+    if @glossary_file is some(text) {
+      <ImportDialog text={text} on.close={@glossary_file = none}/>
+    }
+    if @term_file is some(text) {
+      <TermsDialog text={text} on.imported={on.terms_imported()} on.close={@term_file = none}/>
+    }
   </div>
+}
+
+view ImportButton(label: Str, on.read: Text) {
+  action open(file: File) {
+    restart if running
+
+    if await Files.read_text(file) is some(text) {
+      await on.read(text)
+    } else {
+      toasts.show("That file couldn't be read. Save it as “CSV UTF-8”.", kind: :error)
+    }
+  }
+
+  <uploads.FileButton
+    accept=".csv,.tsv,.txt"
+    multiple={false}
+    on.files={for file in value { open(file) }}
+  >
+    <Icon name={icons.upload}/>{label}
+  </uploads.FileButton>
 }
 
 action start_over(question: Text, replacement: Glossary) {

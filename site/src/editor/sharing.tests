@@ -28,7 +28,7 @@ test "a team's file takes the sample's place, after a look at what's wrong in it
   expect tab.texts(css(".outcome, .problems li"))
     == ["The glossary will have 2 nouns and 1 compound.", "Line 5: No noun joins as “yxa”."]
   tab.click("Import")
-  expect counts(tab) == ["Nouns (2)", "Approved compounds (1)"]
+  expect counts(tab) == ["Nouns (2)", "Approved compounds (1)", "Waiting (0)"]
     and tab.count(css(".sample-note")) == 0
 }
 
@@ -36,11 +36,11 @@ test "a file is added to a team's own glossary" {
   tab = open_with([("drak + ägg", "dragon egg")])
   choose_file(tab, team_file.bytes)
   tab.click("Cancel")
-  expect counts(tab) == ["Nouns (8)", "Approved compounds (1)"]
+  expect counts(tab) == ["Nouns (8)", "Approved compounds (1)", "Waiting (0)"]
   choose_file(tab, team_file.bytes)
   expect tab.is_visible("The glossary will have 9 nouns and 2 compounds.")
   tab.click("Import")
-  expect counts(tab) == ["Nouns (9)", "Approved compounds (2)"]
+  expect counts(tab) == ["Nouns (9)", "Approved compounds (2)", "Waiting (0)"]
 }
 
 test "the wrong kind of file can't wipe the glossary" {
@@ -94,7 +94,7 @@ test "an import keeps what another tab changed while its preview was open" {
   second.click("Remove en topp")
   first.click("Import")
   for tab in [first, second] {
-    expect counts(tab) == ["Nouns (8)", "Approved compounds (2)"]
+    expect counts(tab) == ["Nouns (8)", "Approved compounds (2)", "Waiting (0)"]
   }
 }
 

@@ -1,0 +1,89 @@
+// The waiting terms, each with the readings that the page proposes for it.
+import fields
+import extra/data_table { DataTable, column }
+import ../parts/tiles { NounTag }
+import ../rules/compound { Compound }
+import ../rules/standing { Standing, standing_of }
+import ../rules/term { Term }
+import ../saved
+
+const most_readings = 10
+
+table Status | label: Str | tone: Literal {
+  ready      | "Ready"    | "success"
+  choose     | "Choose"   | "primary"
+  stuck      | "Stuck"    | "warning"
+}
+
+// `reason` is empty unless the term is stuck.
+data TermRow { term: Term, status: Status, reason: Text = "" }
+pub TermRow is fields.Fields
+
+fn term_row(term: Term, standing: Standing) -> TermRow {
+  match standing {
+    :ready(_) => TermRow { term, status: :ready }
+    :choose => TermRow { term, status: :choose }
+    :stuck(obstacle) => TermRow { term, status: :stuck, reason: obstacle.message() }
+  }
+}
+
+fn title(term: Term) -> Text { "{term.spelling} ({term.english})" }
+
+pub view WaitingTable() {
+  live columns = [
+    column("term.spelling", "Term", sortable: false, cell_class: "wrap"),
+    column("term.english", "English", sortable: false, cell_class: "wrap"),
+    column("status", "Status", sortable: false, filter: true),
+    column("readings", "Readings", cell_class: "wrap", has_data: false),
+  ]
+  live rows = saved.waiting_list.terms()
+    .map(term => term_row(term, standing_of(term, saved.glossary, saved.lexicon)))
+  live table = data_table.table(@rows, row => title(row.term), @columns)
+
+  <DataTable
+    table={@table}
+    label="Waiting terms"
+    empty="Nothing is waiting. Import a term list with the headings swedish and english."
+  >
+    view cell(row, field) {
+      match field {
+        "term.spelling" => <span class="swedish term" lang="sv">
+          if row.term.article is some(article) { <i>"{article.name} "</i> }
+          {row.term.spelling}
+        </span>
+        "status" => <span class="badge {row.status.tone}">{row.status.label}</span>
+        "readings" => <Readings row={row}/>
+        else => "{@table.cell_text(row, field)}"
+      }
+    }
+  </DataTable>
+}
+
+view Readings(row: TermRow) {
+  // The extra one only tells whether there are more.
+  live found = saved.lexicon.readings(row.term, most_readings + 1)
+
+  <div class="readings">
+    for i, reading in @found[..min(@found.size, most_readings)] key i {
+      <div class="reading">
+        <Parts reading={reading}/>
+        if row.status == :choose and saved.glossary.refusal_of(reading) is some(refusal) {
+          <p class="reason">{refusal.message()}</p>
+        }
+      </div>
+    }
+    if @found.size > most_readings { <p class="more">"There are more readings than these."</p> }
+    if row.status == :stuck { <p class="reason">{row.reason}</p> }
+  </div>
+}
+
+view Parts(reading: Compound) {
+  <div>
+    <span class="swedish pieces" lang="sv">{reading.pieces().join(" + ")}</span>
+    <div class="nouns">
+      for i, noun in reading.nouns() key i {
+        <span><NounTag gender={noun.gender} word={noun.word}/>" {noun.english}"</span>
+      }
+    </div>
+  </div>
+}
