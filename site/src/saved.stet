@@ -1,5 +1,6 @@
 // The glossary, its waiting terms and the learner's records, which are kept in the browser and shared by its tabs.
 import storage
+import ./rules/approving { approve_ready, take_back_each }
 import ./rules/compound { Compound }
 import ./rules/glossary { Glossary, Refusal }
 import ./rules/noun { Noun }
@@ -9,7 +10,7 @@ import ./rules/sample { sample_glossary }
 import ./rules/sheet { read_sheet }
 import ./rules/term { Term }
 import ./rules/verdict { Verdict }
-import ./rules/waiting { WaitingList }
+import ./rules/waiting { WaitingList, WaitingTerm }
 
 live glossary_slot = storage.slot("glossary", sample_glossary(), area: :unsent)
 live progress_slot = storage.slot("progress", Progress())
@@ -79,7 +80,7 @@ fn change_glossary<R: Owned, E>(make_change: pure fn(edit Glossary) -> R fails E
 
 // Until the glossary has been saved, a known term is only hidden, or a reload would lose both.
 fn forget_known_terms() {
-  if @glossary_slot.has_failed or @waiting_list == @terms_slot.value { return }
+  if @has_save_failed or @is_glossary_unreadable or @waiting_list == @terms_slot.value { return }
   latest = @glossary
   @terms_slot.change(it => it = it.without_known(latest))
 }
@@ -87,4 +88,40 @@ fn forget_known_terms() {
 pub fn import_terms(terms: [Term]) {
   latest = @glossary
   _ = @terms_slot.change(it => it.add(terms, latest))
+}
+
+// What Undo needs: the terms that left the list, and the compounds that they became, if any.
+pub data Settled { entries: List<WaitingTerm>, compounds: List<Compound> = [] }
+
+pub fn approve_reading(reading: Compound) -> Settled fails Refusal {
+  // Another tab may just have settled the term in another way.
+  @terms_slot.read_again()
+  entries = @waiting_list.approved_as([reading])
+  if entries.is_empty() { fail Refusal.out_of_date }
+  change_glossary(it => it.approve(reading))
+  Settled { entries, compounds: [reading] }
+}
+
+pub fn approve_ready_terms() -> Settled {
+  @terms_slot.read_again()
+  list = @waiting_list
+  compounds = change_glossary(it => approve_ready(edit it, list.terms()))
+  Settled { entries: list.approved_as(compounds), compounds }
+}
+
+pub fn dismiss_term(term: Term) -> Settled {
+  Settled { entries: @terms_slot.change(it => it.dismiss(term)) }
+}
+
+// Returns how many of the compounds couldn't be taken back, having been changed or removed since.
+pub fn unsettle(settled: Settled) -> Int {
+  var missed = 0
+  if not settled.compounds.is_empty() {
+    // The compounds go first, since that makes room in storage for their terms.
+    missed = change_glossary(it => take_back_each(edit it, settled.compounds))
+  }
+
+  @terms_slot.change(it => it.put_back(settled.entries))
+  forget_known_terms()
+  missed
 }

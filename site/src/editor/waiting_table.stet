@@ -1,11 +1,13 @@
 // The waiting terms, each with the readings that the page proposes for it.
 import fields
-import extra/data_table { DataTable, column }
+import icons { Icon }
+import extra/data_table { DataTable, actions_column, column }
 import ../parts/tiles { NounTag }
 import ../rules/compound { Compound }
 import ../rules/standing { Standing, standing_of }
 import ../rules/term { Term }
 import ../saved
+import ./settling
 
 const most_readings = 10
 
@@ -35,6 +37,7 @@ pub view WaitingTable() {
     column("term.english", "English", sortable: false, cell_class: "wrap"),
     column("status", "Status", sortable: false, filter: true),
     column("readings", "Readings", cell_class: "wrap", has_data: false),
+    actions_column("Actions"),
   ]
   live rows = saved.waiting_list.terms()
     .map(term => term_row(term, standing_of(term, saved.glossary, saved.lexicon)))
@@ -45,6 +48,15 @@ pub view WaitingTable() {
     label="Waiting terms"
     empty="Nothing is waiting. Import a term list with the headings swedish and english."
   >
+    view buttons() {
+      <button
+        class="primary"
+        disabled={not @rows.any(row => row.status == :ready)}
+        on.click={settling.approve_all()}
+      >
+        <Icon name={icons.check}/>"Approve all ready"
+      </button>
+    }
     view cell(row, field) {
       match field {
         "term.spelling" => <span class="swedish term" lang="sv">
@@ -53,6 +65,13 @@ pub view WaitingTable() {
         </span>
         "status" => <span class="badge {row.status.tone}">{row.status.label}</span>
         "readings" => <Readings row={row}/>
+        "actions" => <button
+          class="ghost icon small"
+          aria-label="Dismiss {title(row.term)}"
+          on.click={if event.click_count < 2 { settling.dismiss(row.term) }}
+        >
+          <Icon name={icons.x}/>
+        </button>
         else => "{@table.cell_text(row, field)}"
       }
     }
@@ -67,14 +86,28 @@ view Readings(row: TermRow) {
     for i, reading in @found[..min(@found.size, most_readings)] key i {
       <div class="reading">
         <Parts reading={reading}/>
-        if row.status == :choose and saved.glossary.refusal_of(reading) is some(refusal) {
-          <p class="reason">{refusal.message()}</p>
+        match saved.glossary.refusal_of(reading) {
+          none => <ApproveButton reading={reading}/>
+          some(refusal) => if row.status == :choose { <p class="reason">{refusal.message()}</p> }
         }
       </div>
     }
     if @found.size > most_readings { <p class="more">"There are more readings than these."</p> }
     if row.status == :stuck { <p class="reason">{row.reason}</p> }
   </div>
+}
+
+// A double click would otherwise approve the reading that moves up into this one's place too.
+view ApproveButton(reading: Compound) {
+  nouns = reading.nouns().map(noun => noun.name()).join(", ")
+
+  <button
+    class="small"
+    aria-label="Approve {reading.pieces().join(" + ")} ({nouns}) as {reading.english}"
+    on.click={if event.click_count < 2 { settling.approve(reading) }}
+  >
+    "Approve"
+  </button>
 }
 
 view Parts(reading: Compound) {

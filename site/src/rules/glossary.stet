@@ -134,14 +134,26 @@ pub fn Glossary.restore(edit self, compound: Compound, place: Size) fails Refusa
 
   claim identical(@nouns, old @nouns)
 
+  current = @as_it_is_now(compound)
+  @check_fit(current)
+  @compounds.insert(min(place, @compounds.size), current)
+}
+
+// Withdraws a compound that was approved earlier, though its nouns may have been corrected since.
+pub fn Glossary.take_back(edit self, compound: Compound) fails Refusal {
+  current = @as_it_is_now(compound)
+  if not @compounds.has(current) { fail Refusal.out_of_date }
+  @withdraw(current)
+}
+
+fn Glossary.as_it_is_now(self, compound: Compound) -> Compound fails Refusal {
   var current = copy compound
   for before in compound.nouns() {
     after = @nouns.get(before.id()) else fail Refusal.out_of_date
     current = corrected(copy current, before, after) catch _ { fail Refusal.out_of_date }
   }
 
-  @check_fit(current)
-  @compounds.insert(min(place, @compounds.size), current)
+  current
 }
 
 pub fn Glossary.change_compound(edit self, before: Compound, after: Compound) fails Refusal {

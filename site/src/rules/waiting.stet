@@ -2,6 +2,7 @@
 // neither the drill nor an export can see them.
 import json { Json }
 import unicode
+import ./compound { Compound }
 import ./glossary { Glossary }
 import ./readings { Lexicon }
 import ./term { Term }
@@ -22,7 +23,7 @@ pub data Tally { waiting: Int = 0, known: Int = 0, repeats: Int = 0 }
 
 pub fn WaitingList.add(edit self, terms: [Term], glossary: Glossary) -> Tally {
   known = Known(glossary)
-  var names = Set.of(@entries.map(entry => name_of(entry.term))), tally = Tally {}
+  var names = @names(), tally = Tally {}
   for term in terms {
     if known.has(term) {
       tally.known += 1
@@ -45,6 +46,28 @@ pub fn WaitingList.without_known(take self, glossary: Glossary) -> WaitingList {
   self
 }
 
+// The entries that these compounds would make known.
+pub fn WaitingList.approved_as(self, compounds: [Compound]) -> List<WaitingTerm> {
+  names = names_of(compounds)
+  @entries.filter(entry => names.has(name_of(entry.term)))
+}
+
+// Returns what left the list, which is nothing if the term had gone already.
+pub fn WaitingList.dismiss(edit self, term: Term) -> List<WaitingTerm> {
+  gone = @entries.filter(entry => entry.term == term)
+  @entries.retain(entry => entry.term != term)
+  gone
+}
+
+// A term that has been imported again meanwhile stays as it is now.
+pub fn WaitingList.put_back(edit self, gone: [WaitingTerm]) {
+  names = @names()
+  @entries.extend(gone.filter(entry => not names.has(name_of(entry.term))))
+  @entries.sort_by(entry => entry.place)
+}
+
+fn WaitingList.names(self) -> Set<Name> { Set.of(@entries.map(entry => name_of(entry.term))) }
+
 // What tells terms apart. A spelling has already lost its capitals.
 data Name { spelling: Text, english: Text }
 
@@ -54,12 +77,15 @@ fn name(spelling: Str, english: Str) -> Name {
 
 fn name_of(term: Term) -> Name { name(term.spelling, term.english) }
 
+fn names_of(compounds: [Compound]) -> Set<Name> {
+  Set.of(compounds.map(it => name(it.spelling(), it.english)))
+}
+
 // The terms that a glossary already has.
 type Known { compounds: Set<Name>, lexicon: Lexicon }
 
 fn Known.new(glossary: Glossary) -> Known {
-  compounds = Set.of(glossary.compounds.map(it => name(it.spelling(), it.english)))
-  Known { compounds, lexicon: Lexicon(glossary) }
+  Known { compounds: names_of(glossary.compounds), lexicon: Lexicon(glossary) }
 }
 
 fn Known.has(self, term: Term) -> Bool {

@@ -49,3 +49,22 @@ test "the terms that wait are those that a plain model keeps, in the files' orde
   other = crowded_glossary(seed ^ 2)
   expect list.without_known(other).terms() == model.filter(it => not is_known(other, it))
 }
+
+test "terms go back to their places, whichever is put back first" {
+  terms = ["a", "b", "c", "d"].map(it => term(it))
+  var list = WaitingList()
+  _ = list.add(terms[..3], Glossary())
+  (one, other) = (list.dismiss(terms[each(0..3)]), list.dismiss(terms[each(0..3)]))
+  _ = list.add(terms[3..], Glossary())
+  for gone in each([one, other], [other, one]) { list.put_back(gone) }
+  expect list.terms() == terms
+}
+
+test "a term that has been imported again isn't put back beside itself" {
+  var list = WaitingList()
+  _ = list.add([term("rubin", "Ruby")], Glossary())
+  gone = list.dismiss(term("rubin", "Ruby"))
+  _ = list.add([term("rubin", "ruby", Gender.en)], Glossary())
+  list.put_back(gone)
+  expect list.terms() == [term("rubin", "ruby", Gender.en)]
+}
