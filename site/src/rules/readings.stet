@@ -76,3 +76,24 @@ fn Lexicon.next_fronts(self, beginning: [u8], shorter: [List<Front>], limit: Siz
   found.truncate(limit)
   found
 }
+
+// Of the beginnings that joining forms spell. It's neither empty nor the whole word.
+pub fn Lexicon.end_of_longest_beginning(self, word: [u8]) -> Int? {
+  fronts = @fronts(word, 1)
+  for end in reverse 1..word.size {
+    if not fronts[end].is_empty() { return end }
+  }
+
+  none
+}
+
+// Of the endings that a noun spells, alone or after joining forms. It isn't the whole word.
+pub fn Lexicon.start_of_longest_ending(self, word: [u8]) -> Int? {
+  var starts = List<Int>()
+  for start in reverse 1..word.size {
+    leads_to_ending = starts.any(next => next - start <= @longest_form and @links.has(word[start..next]))
+    if leads_to_ending or @has_word(word[start..]) { starts.push(start) }
+  }
+
+  starts.last()
+}

@@ -1,0 +1,46 @@
+// What the glossary may lack, for a term that has no reading.
+import extra/text_order
+import ./noun { Spelling, swedish_order }
+import ./readings { Lexicon }
+import ./term { Term }
+
+pub table Lack | label: Str {
+  noun         | "Noun"
+  form         | "Joining form"
+}
+
+pub data Leftover { lack: Lack, letters: Spelling }
+
+// A form has a hyphen at its end, as it does everywhere on the page.
+pub fn Leftover.name(self) -> Text {
+  if @lack == :form { "{@letters}-" } else { @letters }
+}
+
+pub fn leftovers_of(term: Term, lexicon: Lexicon) -> List<Leftover> {
+  if lexicon.shortest_reading(term) is not none { return [] }
+  word = term.spelling
+  var found = List<Leftover>()
+  if lexicon.end_of_longest_beginning(word.bytes) is some(end) {
+    found.push(Leftover { lack: :noun, letters: word.last_bytes(word.size - end) })
+  }
+
+  if lexicon.start_of_longest_ending(word.bytes) is some(start) {
+    found.push(Leftover { lack: :form, letters: word.first_bytes(start) })
+  }
+
+  found
+}
+
+pub data CountedLeftover { leftover: Leftover, terms: Int }
+
+// Those that the most terms have come first, and ties are in Swedish order.
+pub fn count_leftovers(terms: [Term], lexicon: Lexicon) -> List<CountedLeftover> {
+  var counts = Map<Leftover, Int>()
+  for term in terms {
+    for leftover in leftovers_of(term, lexicon) { counts.get_or_insert(leftover, 0) += 1 }
+  }
+
+  counts
+    .map((leftover, count) => CountedLeftover { leftover, terms: count })
+    .sorted_by(it => (-it.terms, text_order.sort_key(swedish_order(it.leftover.name()))))
+}
