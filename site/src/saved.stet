@@ -1,4 +1,5 @@
-// The glossary, its waiting terms and the learner's records, which are kept in the browser and shared by its tabs.
+// The glossary, its waiting terms and the learner's records, which are kept in the browser and
+// shared by its tabs.
 import storage
 import ./rules/approving { approve_ready, take_back_each }
 import ./rules/compound { Compound }
@@ -39,9 +40,7 @@ pub fn save_noun(before: Noun?, noun: Noun) fails Refusal {
   })
 }
 
-pub fn remove_noun(noun: Noun) fails Refusal {
-  change_glossary(it => it.remove_noun(noun.id()))
-}
+pub fn remove_noun(noun: Noun) fails Refusal { change_glossary(it => it.remove_noun(noun.id())) }
 
 // `before` is none for a new compound.
 pub fn save_compound(before: Compound?, compound: Compound) fails Refusal {

@@ -1,12 +1,12 @@
 import icons { Icon }
-import widgets/combobox { Combobox }
 import widgets/dialog
 import widgets/toasts
 import ../parts/tiles { JoinedWord, NounTag }
 import ../rules/compound { Compound }
 import ../rules/noun { read_english }
-import ../rules/picking { Pick, find_nouns, join_picks, pick }
+import ../rules/picking { Pick, join_picks, pick }
 import ../saved
+import ./noun_search { NounSearch }
 
 fn picks_of(compound: Compound) -> List<Pick> {
   compound.links.map(link => Pick { noun: link.noun, form: link.form }) + [pick(compound.last)]
@@ -49,7 +49,7 @@ pub view CompoundDialog(before: Compound?, on.close) {
   <dialog.AlertDialog aria-label={@title} on.close={on.close()}>
     <form on.submit={save()}>
       <h2>{@title}</h2>
-      <NounSearch on.pick={@picks.push(value)}/>
+      <NounSearch label="Add a part" on.pick={@picks.push(pick(value))}/>
       if not @picks.is_empty() { <PickedParts picks={edit @picks}/> }
       if @preview is some(compound) { <p class="preview"><JoinedWord compound={compound}/></p> }
       <label>"In English" <input autocomplete="off" value={edit @english}/></label>
@@ -60,31 +60,6 @@ pub view CompoundDialog(before: Compound?, on.close) {
       </footer>
     </form>
   </dialog.AlertDialog>
-}
-
-view NounSearch(on.pick: Pick) {
-  var search = ""
-
-  <div class="stack" style.--gap="0.35rem">
-    <label for="next-part">"Add a part"</label>
-    <Combobox
-      id="next-part"
-      placeholder="Search in Swedish or English"
-      mode={:auto_highlight}
-      text={@search}
-      options={find_nouns(saved.glossary, @search)}
-      no_options="The glossary has no such noun"
-      on.input={@search = value}
-      on.pick={
-        on.pick(pick(value))
-        @search = ""
-      }
-    >
-      view row(noun) {
-        <NounTag gender={noun.gender} word={noun.word}/> " {noun.english}"
-      }
-    </Combobox>
-  </div>
 }
 
 view PickedParts(edit picks: List<Pick>) {

@@ -4,7 +4,7 @@ import ../saved
 import ./compound_table { CompoundTable }
 import ./noun_table { NounTable }
 import ./sharing { Sharing }
-import ./waiting_table { WaitingTable }
+import ./waiting_panel { WaitingPanel }
 
 type Section = nouns | compounds | waiting
 
@@ -28,6 +28,8 @@ pub view Editor() {
       <tabs.Tabs
         id="entries"
         aria-label="Entries"
+        style.flex-wrap="wrap"
+        style.row-gap="0"
         items={Section.all}
         selected={@section}
         on.select={@section = value}
@@ -44,7 +46,7 @@ pub view Editor() {
         match @section {
           :nouns => <NounTable/>
           :compounds => <CompoundTable/>
-          :waiting => <WaitingTable/>
+          :waiting => <WaitingPanel/>
         }
       </tabs.Panel>
     </div>

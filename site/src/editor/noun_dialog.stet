@@ -5,12 +5,13 @@ import ../rules/glossary { Glossary, corrected }
 import ../rules/noun { Gender, Noun, read_noun, tidy, without_last_vowel }
 import ../saved
 
-// `before` is none for a new noun.
-pub view NounDialog(before: Noun?, on.close) {
-  var word: Text = before?.word else ""
+// `before` is none for a new noun, which may start with its word or its forms filled in.
+pub view NounDialog(before: Noun?, new_word: Str = "", new_forms: [Text] = [], on.close) {
+  var word: Text = before?.word else new_word
   var gender: Gender? = before?.gender
   var english: Text = before?.english else ""
-  var forms: List<Option> = before?.forms.map(form => option(form)) else []
+  var forms: List<Option> =
+    before?.forms.map(form => option(form)) else new_forms.map(form => option(form))
   var search = ""
   var problem = ""
   live title = if before is none { "New noun" } else { "Edit noun" }

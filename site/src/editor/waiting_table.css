@@ -1,5 +1,5 @@
-.term, .pieces { overflow-wrap: anywhere; }
-.readings { display: grid; gap: 0.6rem; padding-block: 0.4rem; }
+.term, .pieces, .lack { overflow-wrap: anywhere; }
+.readings { display: grid; grid-template-columns: minmax(0, 1fr); gap: 0.6rem; padding-block: 0.4rem; }
 .reading { display: flex; flex-wrap: wrap; align-items: center; gap: 0.25rem 1rem; }
 .reading > div { flex: 1 1 12rem; }
 .reading > .reason { flex-basis: 100%; }

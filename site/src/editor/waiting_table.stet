@@ -4,9 +4,11 @@ import icons { Icon }
 import extra/data_table { DataTable, actions_column, column }
 import ../parts/tiles { NounTag }
 import ../rules/compound { Compound }
+import ../rules/leftovers { leftovers_of }
 import ../rules/standing { Standing, standing_of }
 import ../rules/term { Term }
 import ../saved
+import ./mending { Mend, MendButtons }
 import ./settling
 
 const most_readings = 10
@@ -31,7 +33,7 @@ fn term_row(term: Term, standing: Standing) -> TermRow {
 
 fn title(term: Term) -> Text { "{term.spelling} ({term.english})" }
 
-pub view WaitingTable() {
+pub view WaitingTable(on.mend: Mend) {
   live columns = [
     column("term.spelling", "Term", sortable: false, cell_class: "wrap"),
     column("term.english", "English", sortable: false, cell_class: "wrap"),
@@ -64,7 +66,7 @@ pub view WaitingTable() {
           {row.term.spelling}
         </span>
         "status" => <span class="badge {row.status.tone}">{row.status.label}</span>
-        "readings" => <Readings row={row}/>
+        "readings" => <Readings row={row} on.mend={on.mend(value)}/>
         "actions" => <button
           class="ghost icon small"
           aria-label="Dismiss {title(row.term)}"
@@ -78,7 +80,7 @@ pub view WaitingTable() {
   </DataTable>
 }
 
-view Readings(row: TermRow) {
+view Readings(row: TermRow, on.mend: Mend) {
   // The extra one only tells whether there are more.
   live found = saved.lexicon.readings(row.term, most_readings + 1)
 
@@ -94,6 +96,19 @@ view Readings(row: TermRow) {
     }
     if @found.size > most_readings { <p class="more">"There are more readings than these."</p> }
     if row.status == :stuck { <p class="reason">{row.reason}</p> }
+    for leftover in leftovers_of(row.term, saved.lexicon) key leftover.name() {
+      <div class="reading">
+        <div class="lack">
+          "It may lack the {leftover.lack.label.lower_ascii()} "
+          <span class="swedish" lang="sv">{leftover.name()}</span>
+        </div>
+        <MendButtons
+          leftover={leftover}
+          context=", for {title(row.term)}"
+          on.mend={on.mend(value)}
+        />
+      </div>
+    }
   </div>
 }
 
@@ -115,7 +130,7 @@ view Parts(reading: Compound) {
     <span class="swedish pieces" lang="sv">{reading.pieces().join(" + ")}</span>
     <div class="nouns">
       for i, noun in reading.nouns() key i {
-        <span><NounTag gender={noun.gender} word={noun.word}/>" {noun.english}"</span>
+        <span><NounTag gender={noun.gender} word={noun.word}/>" {noun.english} "</span>
       }
     </div>
   </div>

@@ -50,4 +50,5 @@ test "ten readings are shown at most, and the page says if there are more" {
   expect tab.texts(css(".pieces")).map(it => it.count("+") + 1)
     == [20] + List.filled(9, 21) + [2, 2, 3]
   expect tab.texts(css(".more")) == ["There are more readings than these."]
+  expect tab.texts(css(".lack")) == ["It may lack the noun z"]
 }

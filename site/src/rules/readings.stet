@@ -91,7 +91,8 @@ pub fn Lexicon.end_of_longest_beginning(self, word: [u8]) -> Int? {
 pub fn Lexicon.start_of_longest_ending(self, word: [u8]) -> Int? {
   var starts = List<Int>()
   for start in reverse 1..word.size {
-    leads_to_ending = starts.any(next => next - start <= @longest_form and @links.has(word[start..next]))
+    leads_to_ending =
+      starts.any(next => next - start <= @longest_form and @links.has(word[start..next]))
     if leads_to_ending or @has_word(word[start..]) { starts.push(start) }
   }
 

@@ -56,7 +56,10 @@ pub fn is_accepted(take glossary: Glossary, reading: Compound) -> Bool {
 }
 
 pub fn is_repeat(earlier: [Term], wanted: Term) -> Bool {
-  earlier.any(it => it.spelling == wanted.spelling and it.english.lower_ascii() == wanted.english.lower_ascii())
+  earlier.any(
+    it => it.spelling == wanted.spelling
+      and it.english.lower_ascii() == wanted.english.lower_ascii()
+  )
 }
 
 pub fn is_known(glossary: Glossary, wanted: Term) -> Bool {

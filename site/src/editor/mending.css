@@ -1,0 +1,1 @@
+.buttons { display: flex; flex-wrap: wrap; gap: 0.4rem; }

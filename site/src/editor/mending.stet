@@ -1,0 +1,90 @@
+// Adding a leftover to the glossary. The page fills in its letters, and the team gives the rest.
+import widgets/dialog
+import widgets/toasts
+import ../parts/tiles { NounTag }
+import ../rules/leftovers { Leftover }
+import ../rules/noun { Noun, Spelling }
+import ../saved
+import ./noun_dialog { NounDialog }
+import ./noun_search { NounSearch }
+
+pub type Mend = new_noun(Leftover) | give_form(Spelling)
+
+// `context` ends the buttons' labels, since the same leftover is shown in several places.
+pub view MendButtons(leftover: Leftover, context: Str = "", on.mend: Mend) {
+  <span class="buttons">
+    <button
+      class="small"
+      aria-label="New noun from {leftover.name()}{context}"
+      on.click={on.mend(:new_noun(leftover))}
+    >
+      "New noun"
+    </button>
+    if leftover.lack == :form {
+      <button
+        class="small"
+        aria-label="Give to a noun: {leftover.name()}{context}"
+        on.click={on.mend(:give_form(leftover.letters))}
+      >
+        "Give to a noun"
+      </button>
+    }
+  </span>
+}
+
+pub view MendDialog(mend: Mend, on.close) {
+  match mend {
+    :new_noun(leftover) if leftover.lack == :noun => <NounDialog
+      before={none}
+      new_word={leftover.letters}
+      on.close={on.close()}
+    />
+    :new_noun(leftover) => <NounDialog
+      before={none}
+      new_forms={[leftover.letters]}
+      on.close={on.close()}
+    />
+    :give_form(form) => <FormDialog form={form} on.close={on.close()}/>
+  }
+}
+
+fn with_form(noun: Noun, form: Spelling) -> Noun {
+  if noun.forms.has(form) { noun } else { Noun { ..noun, forms: noun.forms + [form] } }
+}
+
+view FormDialog(form: Spelling, on.close) {
+  var picked: Noun? = none
+  var problem = ""
+  live title = "Give “{form}-” to a noun"
+
+  fn save() {
+    noun = @picked else return
+    saved.save_noun(noun, with_form(noun, form)) catch refusal {
+      @problem = refusal.message()
+      return
+    }
+
+    if not saved.has_save_failed { toasts.show("Saved “{noun.name()}”.", kind: :success) }
+    on.close()
+  }
+
+  <dialog.AlertDialog aria-label={@title} on.close={on.close()}>
+    <form on.submit={save()}>
+      <h2>{@title}</h2>
+      <NounSearch label="Find the noun" on.pick={(@picked, @problem) = (value, "")}/>
+      if @picked is some(noun) {
+        forms = with_form(noun, form).forms.map(it => "{it}-").join(", ")
+        <p class="outcome">
+          <NounTag gender={noun.gender} word={noun.word}/>
+          " ({noun.english}) will join as "
+          <span class="swedish" lang="sv">{forms}</span>
+        </p>
+      }
+      if not @problem.is_empty() { <p class="alert danger" role="alert">{@problem}</p> }
+      <footer>
+        <button type="button" on.click={on.close()}>"Cancel"</button>
+        <button class="primary" disabled={@picked is none}>"Save"</button>
+      </footer>
+    </form>
+  </dialog.AlertDialog>
+}

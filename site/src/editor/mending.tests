@@ -1,0 +1,70 @@
+import test_tabs { BrowserTab, css }
+import ./term_steps { counts, exported, file_of, open_waiting, waiting }
+
+with test_tabs
+
+fn open_stuck() -> BrowserTab {
+  open_waiting(file_of([
+    "Drakhjälm,Dragon Helmet",
+    "Järnhjälm,Iron Helmet",
+    "Svärdskaft,Hilt",
+    "Rubin,Ruby",
+  ]))
+}
+
+fn leftovers(tab: BrowserTab) -> List<Text> {
+  tab.texts(css(".leftovers tbody tr > *")).chunks(4).map(row => row[..3].join(" | "))
+}
+
+test "each term shows what it may lack, and the leftovers are listed together" {
+  tab = open_stuck()
+  expect waiting(tab) == ["drakhjälm Stuck", "järnhjälm Stuck", "svärdskaft Stuck", "rubin Stuck"]
+  expect tab.texts(css(".lack")).map(it => it.trim_prefix("It may lack the "))
+    == ["noun hjälm", "noun hjälm", "noun kaft", "joining form svärd-"]
+  expect leftovers(tab) == ["hjälm | Noun | 2", "kaft | Noun | 1", "svärd- | Joining form | 1"]
+}
+
+test "a noun that's started from a leftover has only its word, and makes its terms ready" {
+  tab = open_stuck()
+  tab.click("New noun from hjälm" + each("", ", for järnhjälm (Iron Helmet)"))
+  expect tab.value("Swedish") == "hjälm" and tab.value("In English") == ""
+  expect not tab.is_checked("en") and not tab.is_checked("ett")
+  tab.type("In English", "helmet")
+  for button in ["en", "Save"] { tab.click(button) }
+  expect waiting(tab)[..2] == ["drakhjälm Ready", "järnhjälm Ready"]
+  expect leftovers(tab) == ["kaft | Noun | 1", "svärd- | Joining form | 1"]
+  expect counts(tab) == "Nouns (82), Approved compounds (96), Waiting (4)"
+  expect exported(tab).lines().has("hjälm,en,,helmet")
+}
+
+test "a leftover form is given to the noun that the team picks, which keeps its other forms" {
+  tab = open_stuck()
+  before = exported(tab)
+  tab.click("Give to a noun: svärd-")
+  expect tab.is_disabled("Save")
+  tab.type("Find the noun", "sword")
+  tab.press("enter")
+  expect tab.texts(css(".outcome")) == ["ett svärd (sword) will join as svärds-, svärd-"]
+  tab.click("Save")
+  expect waiting(tab)[2] == "svärdskaft Ready" and tab.texts(css(".pieces")) == ["svärd + skaft"]
+  expect exported(tab) == before.replace("ett,svärds", "ett,svärds svärd")
+}
+
+test "a noun that's started from a leftover form has only that form" {
+  tab = open_waiting(file_of(["Häxbok,Witch Book"]))
+  tab.click("New noun from häx-")
+  expect tab.value("Swedish") == ""
+  tab.type("Swedish", "häxa")
+  tab.type("In English", "witch")
+  for button in ["en", "Save"] { tab.click(button) }
+  expect waiting(tab) == ["häxbok Ready"] and tab.count(css(".leftovers")) == 0
+  expect exported(tab).lines().has("häxa,en,häx,witch")
+}
+
+test "the Waiting tab and a leftover's buttons fit a phone" {
+  tab = open_stuck()
+  tab.resize(360, 740)
+  for box in ["html", "[role=tablist]"] { expect not tab.overflows_horizontally(css(box)) }
+  panel = tab.bounding_box(css(".panel"))
+  expect tab.bounding_boxes(css("tbody button")).all(it => it.x + it.width < panel.x + panel.width)
+}

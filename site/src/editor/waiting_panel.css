@@ -1,0 +1,2 @@
+.leftovers { margin-top: 2rem; }
+.swedish { overflow-wrap: anywhere; }
