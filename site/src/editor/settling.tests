@@ -138,3 +138,25 @@ test "a double click settles only one term" {
   tab.double_click(each(approve_key, dismiss_key))
   expect waiting(tab) == ["draksköld Ready", "stridsyxskaft Ready"]
 }
+
+// Each number has its own word of four letters.
+fn made_up(number: Int) -> Text {
+  (consonants, vowels) = ("bdfghjklmn".char_list(), "aeiouyåä".char_list())
+  [number / 80, number % 80].map(it => "{consonants[it / 8]}{vowels[it % 8]}").join("")
+}
+
+test "2,000 terms are imported, approved and put back, with 3,000 nouns" {
+  set_time_limit(120s)
+  tab = open_tab("/?screen=glossary")
+  nouns = List.filled_by(3000, i => "\n{made_up(i)},en,{made_up(i)}s,thing").join("")
+  tab.add_file("words.csv", "text/csv", "swedish,article,joining forms,english{nouns}".bytes)
+  tab.type("Import CSV", "words.csv")
+  tab.click("Import")
+  import_terms(tab, file_of(List.filled_by(2000, i => "{made_up(i)}s{made_up(i + 1000)},Item {i}")))
+  first_page = waiting(tab)
+  tab.click("Approve all ready")
+  expect counts(tab) == "Nouns (3000), Approved compounds (2000), Waiting (0)"
+  tab.click("Undo")
+  expect counts(tab) == "Nouns (3000), Approved compounds (0), Waiting (2000)"
+  expect first_page.size == 25 and waiting(tab) == first_page
+}
