@@ -84,7 +84,7 @@ fn is_same_entry(a: Compound, b: Compound) -> Bool {
 }
 
 // Whether a compound may be listed after the `earlier` ones.
-spec fn fits(compound: Compound, nouns: Map<NounId, Noun>, earlier: [Compound]) -> Bool {
+pub spec fn fits(compound: Compound, nouns: Map<NounId, Noun>, earlier: [Compound]) -> Bool {
   is_made_from(compound, nouns)
     and not compound.has_triple_consonant()
     and every other in earlier { not is_same_entry(other, compound) }
@@ -102,6 +102,8 @@ fn Glossary.check_fit(self, compound: Compound) fails Refusal {
 
 // Why `approve` would refuse the compound, if it would.
 pub fn Glossary.refusal_of(self, compound: Compound) -> Refusal? {
+  claim (result is none) == fits(compound, @nouns, @compounds)
+
   @check_fit(compound) catch refusal { return refusal }
   none
 }
@@ -141,12 +143,26 @@ pub fn Glossary.restore(edit self, compound: Compound, place: Size) fails Refusa
 
 // Withdraws a compound that was approved earlier, though its nouns may have been corrected since.
 pub fn Glossary.take_back(edit self, compound: Compound) fails Refusal {
+  claim if fails { identical(self, old self) }
+  claim identical(@nouns, old @nouns)
+  claim if succeeds {
+    any gone in old @compounds {
+      gone.english == compound.english
+        and @compounds == (old @compounds).filter(other => other != gone)
+    }
+  }
+
   current = @as_it_is_now(compound)
   if not @compounds.has(current) { fail Refusal.out_of_date }
+  prove current.english == compound.english
   @withdraw(current)
+  prove (old @compounds).has(current)
+    and @compounds == (old @compounds).filter(other => other != current)
 }
 
 fn Glossary.as_it_is_now(self, compound: Compound) -> Compound fails Refusal {
+  claim if succeeds { result.english == compound.english }
+
   var current = copy compound
   for before in compound.nouns() {
     after = @nouns.get(before.id()) else fail Refusal.out_of_date

@@ -1,8 +1,8 @@
 // Whether a waiting term is ready, needs a choice or is stuck.
 import ./compound { Compound }
-import ./glossary { Glossary, Refusal }
+import ./glossary { Glossary, Refusal, fits }
 import ./noun { Noun }
-import ./readings { Lexicon }
+import ./readings { Lexicon, is_only_reading, is_reading }
 import ./term { Term }
 
 pub type Standing = ready(Compound) | choose | stuck(Obstacle)
@@ -22,6 +22,25 @@ pub fn Obstacle.message(self) -> Text {
 }
 
 pub fn standing_of(term: Term, glossary: Glossary, lexicon: Lexicon) -> Standing {
+  claim if result is :ready(only) {
+    is_only_reading(lexicon.nouns, term, only) and fits(only, glossary.nouns, glossary.compounds)
+  }
+
+  claim if result is :choose {
+    any reading: Compound {
+      is_reading(lexicon.nouns, term, reading) and fits(reading, glossary.nouns, glossary.compounds)
+    }
+  }
+
+  // A term is never called stuck while any reading of it could be approved, shown or not.
+  claim every reading: Compound {
+    if result is :stuck(_)
+        and is_reading(lexicon.nouns, term, reading)
+        and reading.has_triple_consonant() returns _ {
+      not fits(reading, glossary.nouns, glossary.compounds)
+    }
+  }
+
   // Two readings usually settle it. More are needed only while all that were found are refused.
   var limit: Size = 2
   loop {
