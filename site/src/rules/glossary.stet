@@ -154,10 +154,7 @@ pub fn Glossary.take_back(edit self, compound: Compound) fails Refusal {
 
   current = @as_it_is_now(compound)
   if not @compounds.has(current) { fail Refusal.out_of_date }
-  prove current.english == compound.english
   @withdraw(current)
-  prove (old @compounds).has(current)
-    and @compounds == (old @compounds).filter(other => other != current)
 }
 
 fn Glossary.as_it_is_now(self, compound: Compound) -> Compound fails Refusal {

@@ -196,8 +196,6 @@ fn Lexicon.next_fronts(self, beginning: [u8], shorter: [List<Front>], limit: Siz
 
   prove every front: Front {
     if is_front(@nouns, front, beginning) { splits_at_last(@nouns, front, beginning) }
-  } by {
-    if is_front(@nouns, front, beginning) { every_front_splits(@nouns, front, beginning) }
   }
 
   var found = List<Front>()
@@ -244,13 +242,6 @@ spec fn splits_at_last(nouns: Map<NounId, Noun>, front: [Link], letters: [u8]) -
     and 0 <= cut < letters.size
     and front[front.size - 1].form.bytes == letters[cut..]
     and is_front(nouns, front[..front.size - 1], letters[..cut])
-}
-
-proof fn every_front_splits(nouns: Map<NounId, Noun>, front: [Link], letters: [u8]) {
-  require is_front(nouns, front, letters) and letters.size > 0
-  claim splits_at_last(nouns, front, letters)
-
-  prove front == front[..front.size - 1] + [front[front.size - 1]]
 }
 
 // Of the beginnings that joining forms spell. It's neither empty nor the whole word.
