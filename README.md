@@ -18,8 +18,9 @@ It's written in Stet, whose pages are experimental. It has been tried only in Ch
 - **Glossary** is where the team enters nouns and approves compounds. It starts with a sample from a
   made-up game, which no Swedish editor has reviewed.
 
-The glossary and the records are kept in your browser. A reload ends the round, but keeps its
-answers in the records. To share a glossary, export it as CSV, and have the others import it:
+The glossary, its waiting terms and the records are kept in your browser. A reload ends the round,
+but keeps its answers in the records. To share a glossary, export it as CSV, and have the others
+import it:
 
     swedish,article,joining forms,english
     kung,en,kunga kungs,king
@@ -112,6 +113,21 @@ proof is about calls that return, so it's only tested that nothing panics.
 - Only tested: that a valid correction to a noun is accepted, that Undo brings back what was
   removed, what counts as a triple consonant or a repeated compound, and what a CSV file adds or
   holds.
+
+**A term is approved as it's spelled, and the page never chooses between its readings.**
+
+- Proved: each reading that's found spells exactly its term from the glossary's nouns and their
+  forms, and has the term's English and any article that the file gave. None is overlooked, unless
+  as many were found as were asked for. A ready term has no other reading left. A term is stuck if
+  and only if the glossary would accept none that's left. Each compound that *Approve all ready* adds
+  is the only reading left of one of its terms, and it loses or changes no entry. Taking a compound
+  back removes one with its English, and changes no other entry.
+- Only tested: that the readings which are shown are the shortest and all differ, that a term with
+  just one acceptable reading is ready and gets approved in its turn, which compound Undo takes and
+  where its term goes back, reading the file, which terms are known or repeats, the reasons and the
+  leftovers, and that a waiting term changes no entry, question, mark or record. Readings, statuses,
+  known terms, leftovers and *Approve all ready* are compared with a plain model, on generated
+  glossaries.
 
 On the page, it's proved that only a verdict from marking an answer is recorded, and that *Erase my
 records*, *Start from nothing* and *Restore the sample* wait for a yes. Those claims are about the
