@@ -31,6 +31,22 @@ If a piece could be two nouns, say which, as in `lag (ett lag) + kapten`. Newcom
 first compound in the file. The preview lists each line that will be left out. Those include a row
 with text beyond the last heading, and a compound that may mean a noun whose row was left out.
 
+## Abbreviations
+
+Swedish joins an abbreviation with a hyphen. Tick *Joins with a hyphen* in a noun's dialog, and it has
+one after its joining form whenever another part follows: *xp-bonus*, but *stridsxp*. Ticking or
+unticking it respells its compounds. Only the box does that, so a form that's typed as "drak-" is
+still *drak*.
+
+- **In a file,** the optional column *hyphen* has "yes" for a ticked noun. Anything else in it leaves
+  the line out. A compound may be written `xp + bonus` or `xp- + bonus`. An export has the column,
+  last, only if some noun is ticked.
+- **In the drill,** the hyphen is its noun's linking letter. *xpbonus* misses that, and is traced to
+  *xp* and to no habit. In a cut, the hyphen stays with the part before it. The join is named as it
+  would be without the hyphen, and "Another change" is right too.
+- **In a term list,** a term may have single hyphens between its letters. A new noun that's started
+  from a leftover with the term's own hyphen at its end has the box ticked.
+
 ## Approving from a term list
 
 *Import a term list*, on Glossary, takes the game's item names as whole words. The file is read and
@@ -144,7 +160,18 @@ are spelled alike.
   come last. Swapping one form for another respells the compounds that used it.
 - A compound with three of one consonant in a row is refused. The team lists the shorter form, as in
   *grot* + *troll*, since the page won't drop a letter by itself.
-- Entries are letters only, so there are no hyphenated compounds such as *tv-spel*.
+- Nouns and their forms are letters only, so *3D* and *e-post* are refused.
+- A ticked noun still needs a joining form to come before another. Unticking is refused if it would
+  leave three of one consonant in a row, as in *css-stil*.
+- A compound's row with anything under *hyphen*, even "yes", is left out.
+- *xp bonus* misses both the split and the linking letter, as *strid yxa* does. *xp- bonus* misses
+  only the split. A ticked noun's linking letter counts neither for nor against any habit.
+- A word with a hyphen at every join doesn't practice the habit of joining with a hyphen, and can't
+  clear it or be blamed on it. A stray hyphen there, or in a ticked noun that has a part after it, is
+  a slip in its part. Any other is a gap, as in *strids-xp*.
+- The page never puts two hyphens in a row, and describes an answer or a term that has them without
+  quoting it. English, and a glossary entry that's refused, are still shown as they were written.
+- Unicode's hyphen and its non-breaking hyphen are read as "-". A dash isn't.
 - A join may have more than one right name, and "Another change" is then among them. "Loses a vowel"
   also covers dropping half of a doubled consonant with it (*tim-*, from *timme*). "Adds an s" also
   covers the whole noun, one vowel and an s (*dryckes-*). Both cover swapping a vowel for an s
@@ -190,6 +217,10 @@ are spelled alike.
   term comes back unless it's known, or has been imported again.
 - Only a leftover form can be given to a noun. A new noun that's started from one has that form and
   no word. The noun's dialog makes its usual suggestions, and uses none unless it's picked.
+- A leftover that no noun or form could be, such as *-ägg* or *e-post-*, isn't shown. *hp-* from
+  *hp-dryck* is counted apart from *hp-* from *hpdryck*.
+- Giving a leftover form to a noun never ticks or unticks it, since that would respell its compounds.
+  The dialog says so if the term needs the box the other way.
 
 ## Stet's parts
 
