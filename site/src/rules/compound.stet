@@ -6,6 +6,20 @@ import ./noun { Gender, Noun, NounId, Spelling, is_vowel, without_last_vowel }
 pub data Link { noun: Noun, form: Spelling } where noun.forms.has(form)
 pub Link is Json
 
+// The letters of a form when another part follows it. A hyphen counts as one of them.
+pub spec fn leading_letters(noun: Noun, form: Str) -> [u8] {
+  if noun.joins_with_hyphen { form.bytes + "-".bytes } else { form.bytes }
+}
+
+pub spec fn Link.letters(self) -> [u8] { leading_letters(@noun, @form) }
+
+// How the part is written in a compound.
+pub fn Link.piece(self) -> Text {
+  claim result.bytes == @letters()
+
+  @form + @noun.joiner()
+}
+
 // What happens to a noun when it joins.
 pub table Change | label: Str {
   stays          | "Stays the same"
@@ -80,7 +94,7 @@ pub spec fn letters_of(texts: [Text]) -> [u8] { texts.flat_map(text => text.byte
 
 // The letters of a compound's joining forms, and then of its last noun.
 pub spec fn Compound.letters(self) -> [u8] {
-  @links.flat_map(link => link.form.bytes) + @last.word.bytes
+  @links.flat_map(link => link.letters()) + @last.word.bytes
 }
 
 // Writes texts one after another, with nothing between them.
@@ -95,29 +109,29 @@ pub fn joined(texts: [Text]) -> Text {
 // How each part is written in this compound.
 pub fn Compound.pieces(self) -> List<Text> {
   claim result.flat_map(piece => piece.bytes)
-    == @links.flat_map(link => link.form.bytes) + @last.word.bytes
+    == @links.flat_map(link => link.letters()) + @last.word.bytes
   claim result.size == @links.size + 1 and result[@links.size] == @last.word
-  claim every i in 0..@links.size { result[i] == @links[i].form }
+  claim every i in 0..@links.size { result[i].bytes == @links[i].letters() }
 
   var pieces = List<Text>()
-  for link in @links { pieces.push(link.form) }
+  for link in @links { pieces.push(link.piece()) }
   pieces.push(@last.word)
   pieces
 }
 
 pub fn Compound.spelling(self) -> Text {
-  // No letter is ever added, dropped or changed at a join.
-  claim result.bytes == @links.flat_map(link => link.form.bytes) + @last.word.bytes
+  // Nothing is ever dropped or changed at a join, and only a ticked noun's hyphen is added.
+  claim result.bytes == @links.flat_map(link => link.letters()) + @last.word.bytes
 
   @front() + @last.word
 }
 
 // All that comes before the last part.
 pub fn Compound.front(self) -> Text {
-  claim result.bytes == @links.flat_map(link => link.form.bytes)
+  claim result.bytes == @links.flat_map(link => link.letters())
 
   var front = ""
-  for link in @links { front.add(link.form) }
+  for link in @links { front.add(link.piece()) }
   front
 }
 

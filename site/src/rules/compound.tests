@@ -1,4 +1,4 @@
-import ./words { drake, egg, join, plain, skaft, strid, yxa }
+import ./words { bonus, drake, egg, join, plain, skaft, strid, ticked, xp, yxa }
 
 fn link(word: Str, form: Str) -> Link { Link { noun: plain(word, form), form } }
 
@@ -6,6 +6,12 @@ test "a compound is spelled from its joining forms, and takes its last part's ar
   expect join([drake, egg]).name() == "ett drakägg"
   expect join([egg, drake]).name() == "en äggdrake"
   expect join([strid, yxa, skaft]).name() == "ett stridsyxskaft"
+}
+
+test "a ticked noun has a hyphen after it, unless it comes last" {
+  expect join([xp, bonus]).name() == "en xp-bonus"
+  expect join([strid, xp]).name() == "en stridsxp"
+  expect join([drake, xp, ticked(strid), xp]).pieces() == ["drak", "xp-", "strids-", "xp"]
 }
 
 test "a joining form is described by how it differs from its noun" {

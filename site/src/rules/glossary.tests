@@ -1,4 +1,6 @@
-import ./words { crowded_glossary, drake, egg, glossary_of, join, plain, strid, yxa }
+import ./words {
+  bonus, crowded_glossary, drake, egg, glossary_of, join, plain, strid, ticked, xp, yxa,
+}
 
 fn names(glossary: Glossary) -> List<Text> { glossary.compounds.map(compound => compound.name()) }
 
@@ -122,4 +124,36 @@ test "a compound isn't put back twice, or without its noun, or with a guess at i
   glossary.remove_noun(drake.id())
   expect glossary.restore(join([drake, egg]), 0) fails :out_of_date
   expect names(glossary) == ["en äggyxa"]
+}
+
+test "unticking a noun respells its compounds in their places, and ticking it undoes that" {
+  start = glossary_of([join([xp, bonus]), join([drake, egg]), join([strid, xp])])
+  var glossary = copy start
+  glossary.change_noun(xp, plain("xp", "xp"))
+  expect names(glossary) == ["en xpbonus", "ett drakägg", "en stridsxp"]
+  glossary.change_noun(plain("xp", "xp"), xp)
+  expect glossary == start
+}
+
+test "a noun can't be unticked if its hyphen keeps three consonants apart" {
+  css = plain("css", "css")
+  var glossary = glossary_of([join([ticked(css), plain("stil", "stil")])])
+  expect glossary.change_noun(ticked(css), css) fails :triple_consonant("cssstil")
+}
+
+test "a compound that's put back has the hyphen that its noun was given meanwhile" {
+  var glossary = eggs()
+  glossary.withdraw(join([drake, egg]))
+  glossary.change_noun(drake, ticked(drake))
+  glossary.restore(join([drake, egg]), 0)
+  expect names(glossary) == ["ett drak-ägg", "en äggyxa"]
+}
+
+test "a noun that was saved before there were ticks is unticked, and is still saved that way" {
+  noun = `{"gender":"en","word":"xp","forms":["xp"],"english":"xp"}`
+  saved = `{"nouns":[[{"gender":"en","word":"xp"},NOUN]],`
+    + `"compounds":[{"links":[{"noun":NOUN,"form":"xp"}],"last":NOUN,"english":"item"}]}`
+  glossary = glossary_of([join([plain("xp", "xp"), plain("xp", "xp")])])
+  expect json.try_decode<Glossary>(saved.replace("NOUN", noun)) == glossary
+  expect json.encode(glossary) == saved.replace("NOUN", noun)
 }

@@ -9,9 +9,18 @@ pub Gender is Json
 pub type Spelling = Text where not it.is_empty()
 
 // `forms` are the shapes that the noun takes before another part, such as "drak" for "drake". A
-// noun that has none can only end a compound, since the page never makes a form up.
-pub data Noun { gender: Gender, word: Spelling, forms: List<Spelling>, english: Text }
-pub Noun is Json
+// noun that has none can only end a compound, since the page never makes a form up. A form is
+// letters only, even if the noun joins with a hyphen.
+pub data Noun {
+  gender: Gender,
+  word: Spelling,
+  forms: List<Spelling>,
+  english: Text,
+  joins_with_hyphen: Bool = false,
+}
+
+// A noun is saved again in each of its compounds, and a browser has little room.
+pub Noun is Json { omits_defaults = true }
 
 // The gender helps tell nouns apart, because "en lag" (a law) isn't "ett lag" (a team).
 pub data NounId { gender: Gender, word: Text }
@@ -20,6 +29,11 @@ pub NounId is Json
 pub fn Noun.id(self) -> NounId { NounId { gender: @gender, word: @word } }
 
 pub fn Noun.name(self) -> Text { "{@gender.name} {@word}" }
+
+// What comes between the noun's form and the next part.
+pub fn Noun.joiner(self) -> Str {
+  if @joins_with_hyphen { "-" } else { "" }
+}
 
 // Capitals don't count, and nor does the way that a keyboard happens to encode å, ä and ö. Game
 // text is full of soft hyphens, which nobody can see, so those are dropped too.

@@ -10,6 +10,8 @@ pub const egg = Noun { gender: :ett, word: "ägg", forms: ["ägg", "äggs"], eng
 pub const strid = Noun { gender: :en, word: "strid", forms: ["strids"], english: "battle" }
 pub const yxa = Noun { gender: :en, word: "yxa", forms: ["yx"], english: "axe" }
 pub const skaft = Noun { gender: :ett, word: "skaft", forms: [], english: "handle" }
+pub const xp = ticked(plain("xp", "xp"))
+pub const bonus = plain("bonus", "bonus")
 
 // Joins the nouns, each by the first of its forms.
 pub fn join(nouns: [Noun], english: Str = "item") -> Compound {
@@ -21,6 +23,8 @@ pub fn join(nouns: [Noun], english: Str = "item") -> Compound {
 pub fn plain(word: Str, form: Str) -> Noun {
   Noun { gender: :en, word, forms: [form], english: word }
 }
+
+pub fn ticked(noun: Noun) -> Noun { Noun { ..noun, joins_with_hyphen: true } }
 
 // A glossary of these compounds and their nouns.
 pub fn glossary_of(compounds: [Compound]) -> Glossary {
