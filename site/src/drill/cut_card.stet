@@ -2,6 +2,7 @@
 // that the glossary supports is a fair answer.
 import icons { Icon }
 import ../rules/compound { Change, Compound }
+import ../rules/noun { with_hyphen }
 import ../saved
 import ./controls { ArticleChoice, CheckButton }
 import ./session
@@ -21,7 +22,7 @@ pub view CutCard(compound: Compound) {
       <div class="pieces">
         for i, piece in @pieces key i {
           if i < @pieces.size - 1 {
-            <LeadingPiece piece={piece}/>
+            <LeadingPiece piece={piece} is_before_hyphen={@pieces[i + 1].starts_with("-")}/>
           } else {
             <LastPiece piece={piece}/>
           }
@@ -51,9 +52,11 @@ view CuttableWord(word: Str) {
   </div>
 }
 
-view LeadingPiece(piece: Str) {
+view LeadingPiece(piece: Str, is_before_hyphen: Bool) {
+  shown: Text = if is_before_hyphen { piece } else { with_hyphen(piece) }
+
   <div class="piece">
-    <div><b lang="sv">"{piece}-"</b><small>"How does the noun join?"</small></div>
+    <div><b lang="sv">{shown}</b><small>"How does the noun join?"</small></div>
     <div class="changes" role="group" aria-label="How {piece} joins">
       for change in Change.all {
         <button

@@ -1,7 +1,7 @@
 import json
 import test_tabs { BrowserTab, css, open_tab }
 import ../rules/noun { Noun }
-import ../rules/words { glossary_of, join, plain }
+import ../rules/words { bonus, glossary_of, join, plain, xp }
 import ../visits { marked, open_with }
 
 with test_tabs
@@ -119,4 +119,32 @@ test "a miscut part comes back in another word, and in the next round until it's
 
   tab.click("Next")
   expect tab.count(css(".cuttable")) == 1 and tab.count(css(".follow-up")) == 0
+}
+
+fn cut_xp_bonus(cut: Str) -> BrowserTab {
+  tab = open_tab("/")
+  tab.store(:unsent, "glossary", json.encode(glossary_of([join([xp, bonus])])))
+  click_all(tab, ["Cut", cut])
+  tab
+}
+
+test "a hyphen stays with the part before it, and is shown once" {
+  change = each("Stays the same", "Another change", "Adds an s")
+  tab = cut_xp_bonus("Cut after xp-")
+  expect tab.texts(css(".piece b")) == ["xp-", "bonus"]
+  tab.click("Check")
+  expect tab.is_visible("Say how the noun changed to become “xp-”.")
+  click_all(tab, [change, "en", "Check"])
+  expect marked(tab, "right").join(", ")
+    == if change == "Adds an s" { "Split, Gender" } else { "Split, Linking letter, Gender" }
+  expect tab.texts(css(".joined > span")) == ["en", "xp-", "bonus"]
+  expect not tab.screen().contains("--")
+}
+
+test "a cut before the hyphen misses the split, and is traced to the ticked noun" {
+  tab = cut_xp_bonus("Cut after xp")
+  expect tab.texts(css(".piece b")) == ["xp", "-bonus"]
+  click_all(tab, ["Stays the same", "en", "Check"])
+  expect marked(tab, "missed") == ["Split"]
+  expect tab.texts(css(".traced li")) == ["The edges of xp"]
 }

@@ -49,7 +49,7 @@ pub view NounTag(gender: Gender, word: Str) {
 
 // A joining form, with the letters that it adds to its noun marked.
 view Form(link: Link) {
-  added = link.form.trim_prefix(link.stem())
+  added = link.piece().trim_prefix(link.stem())
 
   {link.stem()}
   if not added.is_empty() { <mark>{added}</mark> }

@@ -55,6 +55,11 @@ pub spec fn becomes(word: Str, form: Str, change: Change) -> Bool {
   if form.bytes == stem.bytes + "s".bytes { change != :stays } else { change == :other }
 }
 
+// A join is named as it would be without its hyphen, which is also fair to call another change.
+pub spec fn names_join(noun: Noun, form: Str, change: Change) -> Bool {
+  becomes(noun.word, form, change) or (noun.joins_with_hyphen and change == :other)
+}
+
 // "arbete" becomes "arbets", so it's as fair to say that it loses a vowel as that it adds an s.
 pub fn Link.shows(self, change: Change) -> Bool {
   swaps_vowel_for_s = without_last_vowel(@noun.word) is some(stem) and @form == "{stem}s"
@@ -63,11 +68,12 @@ pub fn Link.shows(self, change: Change) -> Bool {
 
 // Whether a learner may give the join this name. That's wider than `shows`, which the habits go by.
 pub fn Link.accepts(self, change: Change) -> Bool {
-  claim result == becomes(@noun.word, @form, change)
+  claim result == names_join(@noun, @form, change)
 
   @shows(change)
     or (change == :adds_s and @adds_vowel_and_s())
     or (change == :loses_vowel and @loses_vowel_and_double())
+    or (change == :other and @noun.joins_with_hyphen)
 }
 
 // As "dryck" becomes "dryckes".

@@ -1,5 +1,5 @@
 // Marks a compound that a learner has cut apart.
-import ./compound { Change, Compound, Link, becomes, letters_of }
+import ./compound { Change, Compound, Link, letters_of, names_join }
 import ./glossary { Glossary }
 import ./noun { Gender }
 import ./splits { Ending, can_end_as, can_lead_by, endings, has_last_part, leads, supports }
@@ -101,7 +101,7 @@ fn mark_supported(
   }
 
   claim if result is some(split) {
-    split.links.flat_map(link => link.form.bytes) == letters_of(pieces[..changes.size])
+    split.links.flat_map(link => link.letters()) == letters_of(pieces[..changes.size])
       and split.ending.reads(glossary, last)
       and match split.other_gender {
         some(other) => other.reads(glossary, last) and other.noun.gender != split.ending.noun.gender
@@ -111,7 +111,7 @@ fn mark_supported(
 
   var links = List<Link>(), findings = List<Finding>()
   for i, change in changes {
-    invariant links.flat_map(link => link.form.bytes) == letters_of(pieces[..i])
+    invariant links.flat_map(link => link.letters()) == letters_of(pieces[..i])
     invariant every finding in findings { finding.skill() != :split or finding.is_right() }
     invariant findings.all(finding => finding.is_right())
       == every done in 0..i { can_lead_by(glossary, pieces[done], changes[done]) }
@@ -134,7 +134,7 @@ fn mark_supported(
 
 fn mark_lead(link: Link, change: Change) -> List<Finding> {
   claim every finding in result { finding.skill() != :split or finding.is_right() }
-  claim result.all(finding => finding.is_right()) == becomes(link.noun.word, link.form, change)
+  claim result.all(finding => finding.is_right()) == names_join(link.noun, link.form, change)
 
   var findings: List<Finding> = [:cut_out(link.noun)]
   findings.push(if link.accepts(change) { :change_named(link) } else { :change_misnamed(link) })
@@ -152,7 +152,9 @@ fn trace_miscuts(glossary: Glossary, asked: Compound, pieces: [Text]) -> List<Fi
   var findings = List<Finding>()
   for i, noun in nouns {
     inside = cuts.filter(cut => edges[i] < cut < edges[i + 1])
-    if asked.links.get(i) is some(link) and link.shows(:adds_s) and inside == [edges[i + 1] - 1] {
+    if asked.links.get(i) is some(link)
+        and link.shows(:adds_s)
+        and inside == [edges[i] + link.form.size - 1] {
       findings.push(:s_strayed(link))
     } else if not inside.is_empty() {
       findings.push(:miscut(noun))

@@ -2,7 +2,7 @@ import ./compound { joined }
 import ./noun { Noun }
 import ./sample { sample_glossary }
 import ./splits { attach_linking_letters, cut_at }
-import ./words { drake, glossary_of, join, plain, skaft, strid, yxa }
+import ./words { bonus, drake, glossary_of, join, plain, skaft, strid, ticked, xp, yxa }
 
 fn mark_in(glossary: Glossary, split: Str, changes: [Change], article: Gender) -> Verdict {
   pieces = attach_linking_letters(glossary, split.split('|').list().map(piece => Text(piece)))
@@ -217,4 +217,50 @@ test "several letters are only put back if they're all that's added, and the nou
 test "two nouns of one word that join alike each get the credit for their own piece" {
   asked = join([plain("lag", "lag"), Noun { ..plain("lag", "lag"), gender: :ett }, yxa])
   expect mark_in(glossary_of([asked]), "lag|lag|yxa", [:stays, :stays], :en).reading == asked
+}
+
+fn mark_hyphenated(split: Str, changes: [Change]) -> Verdict {
+  glossary = glossary_of([
+    join([xp, bonus]),
+    join([drake, xp]),
+    join([drake, xp, bonus]),
+    join([ticked(strid), yxa]),
+    join([ticked(plain("gata", "gatu")), yxa]),
+    join([ticked(plain("dryck", "dryckes")), yxa]),
+  ])
+  mark_in(glossary, split, changes, :en)
+}
+
+test "a join is named as it would be without its hyphen, or as another change" {
+  (split, name) = each(("xp-|bonus", Change.stays), ("strids-|yxa", Change.adds_s))
+  for change in Change.all {
+    verdict = mark_hyphenated(split, [change])
+    expect verdict.is_right() == (change == name or change == :other)
+    expect misses(verdict) is [] | [:change_misnamed(_)]
+  }
+}
+
+test "a cut before the hyphen is traced to its noun, and only one before an s to the habit" {
+  expect mark_hyphenated("xp|-bonus", [:stays]).missed_topics() == [:part(xp.id(), :split)]
+  expect mark_hyphenated("strids|-yxa", [:adds_s]).missed_topics() == [:part(strid.id(), :split)]
+  expect mark_hyphenated("strid|s-yxa", [:stays]).missed_topics() == [:habit(:stray_s)]
+}
+
+test "a hyphen may be cut out, by itself or with other linking letters" {
+  split = each(
+    "xp|-|bonus",
+    "strids|-|yxa",
+    "strid|s-|yxa",
+    "strid|s|-|yxa",
+    "gat|u-|yxa",
+    "dryck|es|-|yxa",
+  )
+  expect mark_hyphenated(split, [:other]).is_right()
+  expect misses(mark_hyphenated("x|p-|bonus", [:stays, :stays])) == [:miscut(xp)]
+}
+
+test "an approved compound that's left whole keeps its hyphen, and joins as its last part does" {
+  expect mark_hyphenated("drak|xp-bonus", [:loses_vowel]).is_right()
+  expect mark_hyphenated("drakxp-|bonus", [each(Change.stays, Change.other)]).is_right()
+  expect mark_hyphenated("drakxp|-bonus", [:stays]).missed_topics() == [:part(xp.id(), :split)]
 }

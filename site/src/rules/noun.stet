@@ -56,6 +56,9 @@ pub fn read_word(typed: Str) -> Spelling? {
 // Dictionaries write a joining form with a hyphen at its end, so that's allowed.
 pub fn read_form(typed: Str) -> Spelling? { read_word(tidy(typed).trim_suffix("-")) }
 
+// A part that comes before another is shown with one hyphen, whether or not that's its own.
+pub fn with_hyphen(piece: Str) -> Text { "{piece.trim_suffix("-")}-" }
+
 pub data BadEntry { message: Text }
 
 pub fn read_noun(swedish: Str, article: Gender?, typed_forms: [Text], english: Str) -> Noun

@@ -1,6 +1,6 @@
 // Which splits of a word the glossary supports. A piece may be a noun or an approved compound, so
 // "stridsyx|skaft" is as good as "strids|yx|skaft" once "stridsyxa" is approved.
-import ./compound { Change, Compound, Link, becomes, letters_of }
+import ./compound { Change, Compound, Link, leading_letters, letters_of, names_join }
 import ./glossary { Glossary }
 import ./noun { Gender, Noun }
 
@@ -12,16 +12,19 @@ pub spec fn supports(glossary: Glossary, pieces: [Text]) -> Bool {
 
 pub spec fn can_lead(glossary: Glossary, piece: Str) -> Bool {
   (any _, noun in glossary.nouns {
-    any form in noun.forms { form == piece }
+    any form in noun.forms { leading_letters(noun, form) == piece.bytes }
   })
     or any compound in glossary.compounds {
-      any form in compound.last.forms { spells(compound.links, form, piece) }
+      any form in compound.last.forms {
+        spells(compound.links, leading_letters(compound.last, form), piece)
+      }
     }
 }
 
 pub spec fn can_end(glossary: Glossary, piece: Str) -> Bool {
-  (any _, noun in glossary.nouns { noun.word == piece })
-    or any compound in glossary.compounds { spells(compound.links, compound.last.word, piece) }
+  (any _, noun in glossary.nouns { noun.word == piece }) or any compound in glossary.compounds {
+    spells(compound.links, compound.last.word.bytes, piece)
+  }
 }
 
 // Whether the piece is a joining form that has undergone this change.
@@ -32,7 +35,7 @@ pub spec fn can_lead_by(glossary: Glossary, piece: Str, change: Change) -> Bool 
 
 pub spec fn joins_by(noun: Noun, before: [Link], piece: Str, change: Change) -> Bool {
   any form in noun.forms {
-    spells(before, form, piece) and becomes(noun.word, form, change)
+    spells(before, leading_letters(noun, form), piece) and names_join(noun, form, change)
   }
 }
 
@@ -40,7 +43,7 @@ pub spec fn joins_by(noun: Noun, before: [Link], piece: Str, change: Change) -> 
 pub spec fn can_end_as(glossary: Glossary, piece: Str, article: Gender) -> Bool {
   (any _, noun in glossary.nouns { noun.word == piece and noun.gender == article })
     or any compound in glossary.compounds {
-      spells(compound.links, compound.last.word, piece) and compound.last.gender == article
+      spells(compound.links, compound.last.word.bytes, piece) and compound.last.gender == article
     }
 }
 
@@ -49,12 +52,12 @@ pub spec fn can_end_as(glossary: Glossary, piece: Str, article: Gender) -> Bool 
 pub spec fn has_last_part(glossary: Glossary, piece: Str, last: Noun) -> Bool {
   (any _, noun in glossary.nouns { noun == last and noun.word == piece })
     or any compound in glossary.compounds {
-      compound.last == last and spells(compound.links, last.word, piece)
+      compound.last == last and spells(compound.links, last.word.bytes, piece)
     }
 }
 
-pub spec fn spells(links: [Link], ending: Str, piece: Str) -> Bool {
-  links.flat_map(link => link.form.bytes) + ending.bytes == piece.bytes
+pub spec fn spells(links: [Link], ending: [u8], piece: Str) -> Bool {
+  links.flat_map(link => link.letters()) + ending == piece.bytes
 }
 
 // The team's own split is never refused.
@@ -72,15 +75,15 @@ pub data Ending { before: List<Link>, noun: Noun }
 
 pub spec fn Ending.reads(self, glossary: Glossary, piece: Str) -> Bool {
   has_last_part(glossary, piece, @noun)
-    and spells(@before, @noun.word, piece)
+    and spells(@before, @noun.word.bytes, piece)
     and can_end_as(glossary, piece, @noun.gender)
 }
 
 pub fn leads(glossary: Glossary, piece: Str) -> List<Lead> {
   claim result.is_empty() == not can_lead(glossary, piece)
-  claim every lead in result { spells(lead.before, lead.link.form, piece) }
+  claim every lead in result { spells(lead.before, lead.link.letters(), piece) }
   claim every change: Change {
-    (any lead in result { becomes(lead.link.noun.word, lead.link.form, change) })
+    (any lead in result { names_join(lead.link.noun, lead.link.form, change) })
       == can_lead_by(glossary, piece, change)
   }
 
@@ -99,13 +102,14 @@ pub fn leads(glossary: Glossary, piece: Str) -> List<Lead> {
 }
 
 fn link_spelled(noun: Noun, front: Str, piece: Str) -> Link? {
-  claim (result is not none) == any form in noun.forms { front.bytes + form.bytes == piece.bytes }
+  claim (result is not none)
+    == any form in noun.forms { front.bytes + leading_letters(noun, form) == piece.bytes }
   claim if result is some(link) {
-    link.noun == noun and front.bytes + link.form.bytes == piece.bytes
+    link.noun == noun and front.bytes + link.letters() == piece.bytes
   }
 
   for form in noun.forms {
-    if front + form == piece { return Link { noun, form } }
+    if front + form + noun.joiner() == piece { return Link { noun, form } }
   }
 
   none
@@ -171,12 +175,14 @@ pub fn cut_at(word: Str, cuts: [Int]) -> List<Text> {
 }
 
 // Someone who cuts "strid|s|yxa" or "dryck|es|horn" has found the linking letters, so they're put
-// back on their noun. Lone letters go first, since a longer piece may be such a letter's noun.
+// back on their noun. Lone letters go first, since a longer piece may be such a letter's noun. A
+// hyphen is never a part, so it goes with the piece before it, and adds nothing to its length.
 pub fn attach_linking_letters(glossary: Glossary, pieces: [Text]) -> List<Text> {
   claim if supports(glossary, pieces) { result == pieces }
   claim letters_of(result) == letters_of(pieces)
 
-  attached = attach_where(pieces, (before, piece) => is_lone_link(glossary, before, piece))
+  with_hyphens = attach_where(pieces, (_, piece) => piece == "-")
+  attached = attach_where(with_hyphens, (before, piece) => is_lone_link(glossary, before, piece))
   with_longer = attach_where(attached, (before, piece) => {
     is_longer_link(glossary, before, piece) or is_lone_link(glossary, before, piece)
   })
@@ -214,12 +220,12 @@ fn attach_where(pieces: [Text], belongs: fn(Str, Str) -> Bool) -> List<Text> {
 
 // A letter that's a part in its own right, such as "ö", is left alone.
 fn is_lone_link(glossary: Glossary, stem: Str, piece: Str) -> Bool {
-  piece.char_count() == 1
+  piece.trim_suffix("-").char_count() == 1
     and leads(glossary, piece).is_empty()
-    and leads(glossary, stem + piece).any(lead => lead.link.stem() + piece == lead.link.form)
+    and leads(glossary, stem + piece).any(lead => lead.link.stem() + piece == lead.link.piece())
 }
 
 fn is_longer_link(glossary: Glossary, word: Str, piece: Str) -> Bool {
-  piece.char_count() > 1
-    and leads(glossary, word + piece).any(lead => lead.link.noun.word + piece == lead.link.form)
+  piece.trim_suffix("-").char_count() > 1
+    and leads(glossary, word + piece).any(lead => lead.link.noun.word + piece == lead.link.piece())
 }

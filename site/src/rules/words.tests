@@ -44,9 +44,9 @@ pub fn glossary_of(compounds: [Compound]) -> Glossary {
 pub fn right_answer(compound: Compound) -> Draft {
   var draft = Draft { typed: compound.spelling(), article: compound.last.gender }, letters = 0
   for link in compound.links {
-    letters += link.form.char_count()
+    letters += link.piece().char_count()
     draft.toggle_cut(letters)
-    draft.changes[link.form] = link.change()
+    draft.changes[link.piece()] = link.change()
   }
 
   draft
