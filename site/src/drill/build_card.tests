@@ -1,4 +1,6 @@
-import test_tabs { BrowserTab, css }
+import json
+import test_tabs { BrowserTab, css, open_tab }
+import ../rules/words { bonus, glossary_of, join, plain, strid, xp }
 import ../visits { answer, marked, open_with }
 
 with test_tabs
@@ -86,4 +88,29 @@ test "holding Enter checks an answer, and doesn't skip its marks" {
   expect tab.is_visible("Word 1 of 3") and tab.is_focused("Next")
   tab.press("enter")
   expect tab.is_visible("Word 2 of 3") and tab.is_focused("Swedish name")
+}
+
+fn build_xp_bonus(typed: Str) -> BrowserTab {
+  potion = join([xp, plain("dryck", "dryckes")], english: "XP potion")
+  tab = open_tab("/")
+  glossary = glossary_of([join([xp, bonus]), join([strid, xp]), potion])
+  tab.store(:unsent, "glossary", json.encode(glossary))
+  tab.click("Build")
+  answer(tab, typed)
+  tab
+}
+
+test "an abbreviation with its hyphen is wholly right, however that's encoded" {
+  tab = build_xp_bonus(each("en XP-bonus", "en xp\u{2011}bonus"))
+  expect marked(tab, "right") == ["Split", "Linking letter", "Gender"]
+  expect tab.texts(css(".joined mark")) == ["-"] and tab.is_visible("You wrote it as one word.")
+}
+
+test "a hyphen that's left out is traced to its noun alone, which comes back before another part" {
+  tab = build_xp_bonus("en xpbonus")
+  expect marked(tab, "right") == ["Split", "Gender"] and marked(tab, "missed") == ["Linking letter"]
+  expect tab.has_text(css(".is-missed dd"), "joins with a hyphen")
+  expect tab.texts(css(".traced li")) == ["The joining form of xp"]
+  tab.click("Next")
+  expect tab.texts(css(".follow-up, h1")) == ["Another try: The joining form of xp", "XP potion"]
 }

@@ -8,8 +8,8 @@ pub fn mark_building(compound: Compound, written: Str) -> List<Finding> {
   // Only the glossary's spelling passes, and it always does.
   claim result.all(finding => finding.is_right()) == (written == compound.spelling())
 
-  // A space or a hyphen costs the split and nothing else, and nothing else costs the split.
-  claim if written != compound.spelling() and split_at_gaps(written) returns words {
+  // A gap costs the split and nothing else, and nothing else costs the split.
+  claim if written != compound.spelling() and split_at_gaps(compound, written) returns words {
     result.any(finding => finding.skill() == :split and not finding.is_right())
         == (letters_of(words) != written.bytes)
       and result.all(finding => finding.skill() == :split or finding.is_right())
@@ -19,7 +19,7 @@ pub fn mark_building(compound: Compound, written: Str) -> List<Finding> {
   words: List<Text> = if written == compound.spelling() {
     [written]
   } else {
-    split_at_gaps(written)
+    split_at_gaps(compound, written)
   }
 
   pieces = align_words(words, compound.pieces())
@@ -30,19 +30,35 @@ pub fn mark_building(compound: Compound, written: Str) -> List<Finding> {
     )
   } else if not pieces.has("") {
     // Someone who left a part out hasn't shown that they would have joined it on.
-    findings.push(:one_word)
+    findings.push(if compound.has_closed_join() { :one_word } else { :unspaced })
   }
 
   findings
 }
 
-fn split_at_gaps(written: Str) -> List<Text> {
+// A hyphen that may be a linking letter isn't a gap, so it stays at the end of its word. Nor is one
+// a gap if no join is closed, since that would blame a habit that this compound can't clear.
+fn split_at_gaps(compound: Compound, written: Str) -> List<Text> {
+  has_hyphen = compound.links.any(link => link.noun.joins_with_hyphen)
+  pieces: List<Text> = if has_hyphen {
+    align_words([written], compound.pieces())
+  } else {
+    [written]
+  }
+
   var words: List<Text> = [""]
-  for letter in written.chars {
-    if letter.is_space() or letter is '-' | '\u{2010}'..='\u{2015}' {
-      words.push("")
-    } else {
-      words[words.size - 1].push_char(letter)
+  for i, piece in pieces {
+    keeps_hyphens = not compound.has_closed_join()
+      or (compound.links.get(i) is some(link) and link.noun.joins_with_hyphen)
+    for letter in piece.chars {
+      if letter.is_space() {
+        words.push("")
+      } else if letter is '-' | '\u{2010}'..='\u{2015}' {
+        if keeps_hyphens { words[words.size - 1].push_char(letter) }
+        words.push("")
+      } else {
+        words[words.size - 1].push_char(letter)
+      }
     }
   }
 
@@ -57,7 +73,7 @@ fn mark_pieces(compound: Compound, pieces: [Text]) -> List<Finding> {
   var findings = List<Finding>()
   for i, link in compound.links {
     invariant findings.all(finding => finding.is_right())
-      == every done in 0..i { pieces[done] == compound.links[done].form }
+      == every done in 0..i { pieces[done].bytes == compound.links[done].letters() }
 
     findings.append(mark_link(link, pieces[i]))
   }
@@ -69,10 +85,10 @@ fn mark_pieces(compound: Compound, pieces: [Text]) -> List<Finding> {
 
 // A slip in the stem says nothing about whether the learner knows how the noun joins.
 fn mark_link(link: Link, written: Str) -> List<Finding> {
-  claim result.all(finding => finding.is_right()) == (written == link.form)
+  claim result.all(finding => finding.is_right()) == (written.bytes == link.letters())
   claim every finding in result { finding.skill() != :split }
 
-  if written == link.form { return [:spelled(link.noun), :linked(link)] }
+  if written == link.piece() { return [:spelled(link.noun), :linked(link)] }
   if written.starts_with(link.stem()) { return [:spelled(link.noun), :mislinked(link, written)] }
   [:misspelled(link.noun, written)]
 }

@@ -1,7 +1,7 @@
 import ./sample { sample_glossary }
 import ./topic { Skill, Topic }
 import ./verdict { Mark, Verdict }
-import ./words { drake, egg, join, plain, skaft, strid, yxa }
+import ./words { bonus, drake, egg, join, plain, skaft, strid, ticked, xp, yxa }
 
 // The marks for the split, the linking letter and the spelling of "drakägg".
 fn marks(written: Str) -> List<Mark> {
@@ -129,5 +129,50 @@ test "in each word of the sample, a part that's left out is the only one that's 
       pieces[i] = ""
       expect misses(reading, pieces.join("")) == [:misspelled(noun, "")]
     }
+  }
+}
+
+fn traced(reading: Compound, written: Str) -> List<Topic> {
+  findings = mark_building(reading, written)
+  Verdict { reading, findings, article: reading.gender() }.missed_topics()
+}
+
+test "a ticked noun's hyphen is its linking letter, and a space is still a gap" {
+  (word, link) = (join([xp, bonus]), Topic.part(xp.id(), :link))
+  expect traced(word, "xp-bonus") == []
+  expect traced(word, each("xpbonus", "xpsbonus", "xps-bonus", "xp--bonus", "xp–bonus")) == [link]
+  expect traced(word, "xp bonus") == [link, :habit(:spaces)]
+  expect traced(word, each("xp- bonus", "xp -bonus", "xp - bonus")) == [:habit(:spaces)]
+}
+
+test "a slip after the hyphen isn't the ticked noun's, and nor is a stray hyphen there" {
+  expect traced(join([xp, bonus]), each("xp-sbonus", "xp-onus", "xp-bo-nus", "xp-bonus-", "xp-"))
+    == [:part(bonus.id(), :spelling)]
+}
+
+test "a hyphen before a ticked noun is a gap" {
+  expect misses(join([strid, xp]), "strids-xp") == [:hyphenated]
+}
+
+test "whichever nouns of a sample word are ticked, each join is marked by itself" {
+  gaps = [each("", "-", " "), each("", "-", " ")]
+  ticks = [each(false, true), each(false, true)]
+  for compound in sample_glossary().compounds {
+    var links = List<Link>(), written = "", wanted = List<Topic>(), has_stray_hyphen = false
+    for i, link in compound.links {
+      links.push(if ticks[i] { Link { ..link, noun: ticked(link.noun) } } else { link })
+      written += link.form + gaps[i]
+      if ticks[i] and gaps[i] != "-" { wanted.push(:part(link.noun.id(), :link)) }
+      if not ticks[i] and gaps[i] == "-" { has_stray_hyphen = true }
+    }
+
+    written += compound.last.word
+    if written.has(' ') {
+      wanted.push(:habit(:spaces))
+    } else if has_stray_hyphen {
+      wanted.push(:habit(:hyphens))
+    }
+
+    expect (written, traced(Compound { ..compound, links }, written)) == (written, wanted)
   }
 }

@@ -151,6 +151,11 @@ pub fn Compound.has_noun(self, id: NounId) -> Bool {
   @last.id() == id or @links.any(link => link.noun.id() == id)
 }
 
+// Whether any two of its parts meet without a hyphen.
+pub fn Compound.has_closed_join(self) -> Bool {
+  @links.any(link => not link.noun.joins_with_hyphen)
+}
+
 // Swedish writes "troll" + "lykta" as "trollykta". Dropping that l would be a guess, so the
 // glossary refuses such a compound until the team has listed the shorter form.
 pub fn Compound.has_triple_consonant(self) -> Bool {

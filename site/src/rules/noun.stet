@@ -35,12 +35,13 @@ pub fn Noun.joiner(self) -> Str {
   if @joins_with_hyphen { "-" } else { "" }
 }
 
-// Capitals don't count, and nor does the way that a keyboard happens to encode å, ä and ö. Game
-// text is full of soft hyphens, which nobody can see, so those are dropped too.
+// Capitals don't count, and nor does the way that a keyboard happens to encode å, ä, ö or a hyphen.
+// Game text is full of soft hyphens, which nobody can see, so those are dropped too.
 pub fn tidy(typed: Str) -> Text {
   var visible = ""
   for letter in typed.chars {
-    if not unicode.is_default_ignorable(letter) { visible.push_char(letter) }
+    if unicode.is_default_ignorable(letter) { continue }
+    visible.push_char(if letter is '\u{2010}' | '\u{2011}' { '-' } else { letter })
   }
 
   unicode.nfc(unicode.lower(unicode.trim(visible)))

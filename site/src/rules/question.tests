@@ -1,7 +1,8 @@
 import ./draft { Draft }
 import ./topic { Habit, Skill }
 import ./words {
-  crowded_glossary, drake, egg, glossary_of, join, plain, right_answer, skaft, strid, yxa,
+  crowded_glossary, drake, egg, glossary_of, join, plain, right_answer, skaft, strid, ticked, xp,
+  yxa,
 }
 
 // Otherwise a miss could be followed up for ever, in words that can't clear it.
@@ -12,6 +13,9 @@ test "a word and an exercise are offered for a topic just when a right answer co
     join([strid, yxa, skaft]),
     join([plain("arbete", "arbets"), yxa]),
     join([plain("gata", "gatu"), strid]),
+    join([xp, egg]),
+    join([drake, xp, egg]),
+    join([ticked(plain("rike", "riks")), xp]),
   ])
   var topics = Habit.all.map(habit => Topic.habit(habit))
   for id, _ in glossary.nouns { topics += Skill.all.map(skill => Topic.part(id, skill)) }
@@ -43,4 +47,9 @@ test "whatever a word can be blamed for, that word can bring back and clear" (se
       }
     }
   }
+}
+
+test "the habit of joining with a hyphen only comes back in a word that has a join without one" {
+  expect not practices(join([xp, egg]), :habit(:hyphens))
+  expect practices(each(join([strid, xp]), join([xp, drake, egg])), :habit(:hyphens))
 }

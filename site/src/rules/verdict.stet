@@ -4,8 +4,10 @@ import ./noun { Gender, Noun }
 import ./topic { Habit, Skill, Topic }
 
 // One thing that was noticed about how a word was written or cut. The article isn't among them.
+// `unspaced` is `one_word` for a word with a hyphen at every join, which only shows one habit.
 pub type Finding =
   | one_word
+  | unspaced
   | spaced
   | hyphenated
   | spelled(Noun)
@@ -20,12 +22,19 @@ pub type Finding =
   | change_misnamed(Link)
 
 pub fn Finding.is_right(self) -> Bool {
-  self is :one_word | :spelled(_) | :linked(_) | :cut_out(_) | :s_kept | :change_named(_)
+  self is :one_word
+    | :unspaced
+    | :spelled(_)
+    | :linked(_)
+    | :cut_out(_)
+    | :s_kept
+    | :change_named(_)
 }
 
 pub fn Finding.skill(self) -> Skill {
   match self {
-    :one_word | :spaced | :hyphenated | :cut_out(_) | :miscut(_) | :s_kept | :s_strayed(_) => :split
+    :one_word | :unspaced | :spaced | :hyphenated => :split
+    :cut_out(_) | :miscut(_) | :s_kept | :s_strayed(_) => :split
     :linked(_) | :mislinked(_, _) | :change_named(_) | :change_misnamed(_) => :link
     :spelled(_) | :misspelled(_, _) => :spelling
   }
@@ -41,9 +50,14 @@ pub fn Finding.topics(self) -> List<Topic> {
     if topic is :part(_, skill) { skill == @skill() }
   }
 
+  // No habit is blamed for a ticked noun's linking letter, and nor is any other noun.
+  claim if self is :mislinked(link, _) and link.noun.joins_with_hyphen {
+    result == [Topic.part(link.noun.id(), :link)]
+  }
+
   match self {
     :one_word => [:habit(:spaces), :habit(:hyphens)]
-    :spaced => [:habit(:spaces)]
+    :unspaced | :spaced => [:habit(:spaces)]
     :hyphenated => [:habit(:hyphens)]
     :s_kept | :s_strayed(_) => [:habit(:stray_s)]
     :spelled(noun) | :misspelled(noun, _) => [:part(noun.id(), :spelling)]
@@ -62,6 +76,7 @@ fn link_topics(link: Link, habits: [Habit]) -> List<Topic> {
 // The habits that someone has to resist to write this link. No other is blamed for missing it,
 // since getting it right wouldn't clear that one.
 pub fn tempting_habits(link: Link) -> List<Habit> {
+  if link.noun.joins_with_hyphen { return [] }
   has_linking_s = link.form.ends_with("s") and link.form != link.stem()
   about_s = if has_linking_s { Habit.missing_s } else { Habit.extra_s }
   if link.shows(:loses_vowel) { [about_s, :kept_vowel] } else { [about_s] }
