@@ -5,6 +5,7 @@
 //     kungs + örn,,,                      golden eagle
 //
 // Where a piece of a compound could be either of two nouns, it names one, as in "lag (ett lag)".
+// An optional column, "hyphen", has "yes" for a noun that joins with one.
 import csv
 import unicode
 import ./compound { Compound, Link }
@@ -12,6 +13,7 @@ import ./glossary { Glossary }
 import ./noun { BadEntry, Gender, Noun, read_english, read_form, read_noun, tidy }
 
 const headings: List<Text> = ["swedish", "article", "joining forms", "english"]
+const all_headings: List<Text> = headings + ["hyphen"]
 const separators: List<csv.Separator> = [',', ';', '\t', '|']
 
 // `surplus` is whatever the row has beyond the last heading.
@@ -21,6 +23,7 @@ pub data Row {
   article: Text,
   forms: List<Text>,
   english: Text,
+  hyphen: Text,
   surplus: Text,
 }
 
@@ -42,7 +45,7 @@ pub fn read_sheet(text: Str, base: Glossary) -> Imported {
   // Whatever the file says, no entry of `base` is lost or changed.
   claim keeps(base, result.glossary)
 
-  var rows = read_rows(text, headings) catch problem {
+  var rows = read_rows(text, headings, optional: ["hyphen"]) catch problem {
     return Imported { glossary: base, problems: [problem] }
   }
 
@@ -82,7 +85,7 @@ pub fn read_rows(text: Str, needed: [Text], optional: [Text] = []) -> List<Row> 
     fail Problem { line: 1, message: "The first row needs these headings: {needed.join(", ")}." }
   }
 
-  columns = headings.map(heading => {
+  columns = all_headings.map(heading => {
     if needed.has(heading) or optional.has(heading) { names.find(heading) } else { none }
   })
 
@@ -96,13 +99,14 @@ pub fn read_rows(text: Str, needed: [Text], optional: [Text] = []) -> List<Row> 
     })
 
     if wanted.all(cell => cell.is_empty()) { continue }
-    [swedish, article, forms, english] = wanted else panic("there are four headings")
+    [swedish, article, forms, english, hyphen] = wanted else panic("there are five headings")
     rows.push(Row {
       line: reader.line,
       swedish,
       article: tidy(article),
       forms: unicode.words(forms.replace(",", " ").replace("/", " ")).map(form => Text(form)),
       english: csv.unescape_formula(english),
+      hyphen: tidy(hyphen),
       surplus: unicode.trim(cells[min(names.size, cells.size)..].join(" ")),
     })
   }
@@ -150,10 +154,19 @@ fn add_row(edit glossary: Glossary, row: Row, left_out: [LeftOut]) fails BadEntr
 }
 
 fn Row.noun(self) -> Noun fails BadEntry {
-  read_noun(@swedish, Gender.from_name(@article), @forms, @english)
+  noun = read_noun(@swedish, Gender.from_name(@article), @forms, @english)
+  if @hyphen is not "yes" | "" {
+    fail BadEntry { message: "“{noun.word}” has “{@hyphen}” under hyphen. Write yes, or nothing." }
+  }
+
+  Noun { ..noun, joins_with_hyphen: @hyphen == "yes" }
 }
 
 fn Row.compound(self, glossary: Glossary, left_out: [LeftOut]) -> Compound fails BadEntry {
+  if not @hyphen.is_empty() {
+    fail BadEntry { message: "“{@swedish}” has “{@hyphen}” under hyphen, which is only for nouns." }
+  }
+
   var pieces = @swedish.split('+').list().map(read_piece)
   ending = pieces.pop() else panic("a split has at least one part")
   last = ending.choose(nouns_spelled(glossary, ending.spelling), "is spelled")
@@ -221,13 +234,18 @@ fn nouns_joining_as(glossary: Glossary, form: Str) -> List<Noun> {
 
 pub fn write_sheet(glossary: Glossary) -> Text {
   var writer = csv.Writer.for_people(',')
-  writer.write_row(headings)
+  has_ticks = glossary.nouns.any((_, noun) => noun.joins_with_hyphen)
+  width = if has_ticks { all_headings.size } else { headings.size }
+  writer.write_row(all_headings[..width])
   for _, noun in glossary.nouns {
-    writer.write_row([noun.word, noun.gender.name, noun.forms.join(" "), noun.english])
+    hyphen = if noun.joins_with_hyphen { "yes" } else { "" }
+    cells: List<Text> = [noun.word, noun.gender.name, noun.forms.join(" "), noun.english, hyphen]
+    writer.write_row(cells[..width])
   }
 
   for compound in glossary.compounds {
-    writer.write_row([write_pieces(glossary, compound), "", "", compound.english])
+    cells: List<Text> = [write_pieces(glossary, compound), "", "", compound.english, ""]
+    writer.write_row(cells[..width])
   }
 
   // Without the byte order mark, Excel garbles å, ä and ö.

@@ -1,4 +1,5 @@
-import ./words { crowded_glossary, drake, egg, glossary_of, join, plain }
+import ./sample { sample_glossary }
+import ./words { crowded_glossary, drake, egg, glossary_of, join, plain, xp, xp_file }
 
 const header = "swedish,article,joining forms,english\n"
 
@@ -135,4 +136,36 @@ test "a sheet may have any of the usual separators and line endings" {
   text = quoted.replace(",", each(",", ";", "\t", "|")).replace("\n", each("\n", "\r\n", "\r"))
   expect read_sheet(text, Glossary())
     == Imported { glossary: glossary_of([join([drake, egg])]), problems: [] }
+}
+
+test "a file ticks a noun, and its compounds may be written with or without the hyphen" {
+  imported = read_sheet(xp_file.replace("yes", each("yes", " YES ")), sample_glossary())
+  expect imported.problems == []
+  expect imported.glossary.compounds[96..].map(it => it.name())
+    == ["en xp-bonus", "en xp-dryck", "en stridsxp"]
+  lines = write_sheet(imported.glossary).replace(`"`, "").lines()
+  expect lines[0] == "swedish,article,joining forms,english,hyphen"
+  expect lines[1..].filter(line => not line.ends_with(",")) == ["xp,en,xp,experience points,yes"]
+}
+
+test "anything under hyphen but a noun's yes leaves its line out" {
+  left_out = read_sheet(xp_file.replace("yes", "maybe"), sample_glossary()).problems
+  expect left_out.map(it => it.line) == [2, 4, 5, 6]
+  expect left_out[0].message == "“xp” has “maybe” under hyphen. Write yes, or nothing."
+  expect read_sheet(xp_file + "\nis + yxa,,,ice axe,yes", sample_glossary()).problems
+    == [Problem { line: 7, message: "“is + yxa” has “yes” under hyphen, which is only for nouns." }]
+}
+
+test "a ticked noun is still letters only" {
+  row = each("3D,en,3d,x,yes", "e-post,en,,x,yes", "hp-,en,hp,x,yes", "hp,en,hp--,x,yes")
+  expect read_sheet("{xp_file}\n{row}", sample_glossary()).problems.map(it => it.line) == [7]
+}
+
+test "an export has no hyphen column unless a noun is ticked, even one that has no form" {
+  var glossary = glossary_of([join([drake, egg])])
+  expect write_sheet(glossary)
+    == "\u{feff}swedish,article,joining forms,english\r\ndrake,en,drak,dragon\r\n"
+      + "ägg,ett,ägg äggs,egg\r\n\"drak + ägg\",\"\",\"\",\"item\"\r\n"
+  glossary.add_noun(Noun { ..xp, forms: [] })
+  expect read_sheet(write_sheet(glossary), Glossary()) == Imported { glossary, problems: [] }
 }

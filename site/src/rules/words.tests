@@ -13,6 +13,16 @@ pub const skaft = Noun { gender: :ett, word: "skaft", forms: [], english: "handl
 pub const xp = ticked(plain("xp", "xp"))
 pub const bonus = plain("bonus", "bonus")
 
+// A file to add to the sample.
+pub const xp_file = """
+  swedish,article,joining forms,english,hyphen
+  XP,en,xp,experience points,yes
+  bonus,en,bonus-,bonus,
+  xp + bonus,,,XP bonus,
+  xp- + dryck,,,XP potion,
+  strids + xp,,,battle XP,
+  """
+
 // Joins the nouns, each by the first of its forms.
 pub fn join(nouns: [Noun], english: Str = "item") -> Compound {
   links = nouns[..nouns.size - 1].map(noun => Link { noun, form: noun.forms[0] })
