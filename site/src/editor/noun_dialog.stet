@@ -12,12 +12,14 @@ pub view NounDialog(before: Noun?, new_word: Str = "", new_forms: [Text] = [], o
   var english: Text = before?.english else ""
   var forms: List<Option> =
     before?.forms.map(form => option(form)) else new_forms.map(form => option(form))
+  var joins_with_hyphen: Bool = before?.joins_with_hyphen else false
   var search = ""
   var problem = ""
   live title = if before is none { "New noun" } else { "Edit noun" }
 
   fn entered() -> Noun {
-    read_noun(@word, @gender, @forms.map(form => form.value), @english)
+    noun = read_noun(@word, @gender, @forms.map(form => form.value), @english)
+    Noun { ..noun, joins_with_hyphen: @joins_with_hyphen }
   }
 
   live respelled = if before is some(earlier) {
@@ -78,6 +80,10 @@ pub view NounDialog(before: Noun?, new_word: Str = "", new_forms: [Text] = [], o
           "How it's written before another part. Type it, or pick a suggestion. Without one, the noun can only come last."
         </small>
       </div>
+      <label>
+        <input type="checkbox" checked={edit @joins_with_hyphen}/>
+        "Joins with a hyphen"
+      </label>
       <label>"In English" <input autocomplete="off" value={edit @english}/></label>
       if not @respelled.is_empty() {
         <p class="alert warning respelled">"This also changes {@respelled.join(", ")}."</p>

@@ -1,5 +1,6 @@
 import test_tabs { BrowserTab, css, open_tab, wait }
 import ../visits { answer, marked, open_with, table_row }
+import ./term_steps { exported, open_with_xp }
 
 with test_tabs
 
@@ -146,4 +147,53 @@ test "a noun is only said to be saved if the browser had room for it" {
   tab.type("In English", "summit")
   tab.click("Save")
   expect tab.is_visible("Saved “en topp”.") == not is_full
+}
+
+test "a new noun joins with a hyphen only if its box is ticked, however its form is typed" {
+  is_ticked = each(false, true)
+  tab = open_glossary()
+  start_noun(tab, "TV")
+  tab.type("Joining forms", "tv-")
+  if is_ticked { tab.click("Joins with a hyphen") }
+  tab.click("Save")
+  tab.reload()
+  expect table_row(tab, "en tv") == "en tv | tv- | thing | 0"
+  tab.click("Edit en tv")
+  expect tab.is_checked("Joins with a hyphen") == is_ticked
+}
+
+fn search_for_xp(tab: BrowserTab, section: Str) {
+  tab.click(section)
+  tab.type("Search", "xp")
+  wait(1s)
+}
+
+fn xp_compounds(tab: BrowserTab) -> Text {
+  search_for_xp(tab, "Approved compounds (99)")
+  tab.texts(css(".joined-word")).join(", ")
+}
+
+// Returns the dialog's warning.
+fn toggle_xp(tab: BrowserTab) -> Text {
+  search_for_xp(tab, "Nouns (83)")
+  for control in ["Edit en xp", "Joins with a hyphen"] { tab.click(control) }
+  warning = tab.texts(css(".respelled")).join("")
+  tab.click("Save")
+  warning
+}
+
+test "unticking a noun respells its compounds, and ticking it again puts everything back" {
+  set_time_limit(120s)
+  tab = open_with_xp()
+  tab.reload()
+  expect xp_compounds(tab) == "en stridsxp, en xp-bonus, en xp-dryck"
+  before = exported(tab)
+
+  expect toggle_xp(tab)
+    == "This also changes “en xp-bonus” to “en xpbonus”, “en xp-dryck” to “en xpdryck”."
+  expect xp_compounds(tab) == "en stridsxp, en xpbonus, en xpdryck"
+  expect exported(tab).lines() == before.lines().map(line => line.cut_last(',').0)
+
+  _ = toggle_xp(tab)
+  expect xp_compounds(tab) == "en stridsxp, en xp-bonus, en xp-dryck" and exported(tab) == before
 }

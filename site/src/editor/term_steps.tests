@@ -1,5 +1,6 @@
 // The steps that the term list's page tests share.
 import test_tabs { BrowserTab, css, open_tab }
+import ../rules/words { xp_file }
 
 pub const item_file = """
   ID;English;Swedish;Notes
@@ -32,6 +33,15 @@ pub fn file_of(rows: [Text]) -> Text { "swedish,english,article\n{rows.join("\n"
 pub fn open_waiting(file: Str) -> BrowserTab {
   tab = open_tab("/?screen=glossary")
   import_terms(tab, file)
+  tab
+}
+
+// Opens the sample, and adds the ticked noun "xp" and three compounds of it.
+pub fn open_with_xp() -> BrowserTab {
+  tab = open_tab("/?screen=glossary")
+  tab.add_file("xp.csv", "text/csv", xp_file.bytes)
+  tab.type("Import CSV", "xp.csv")
+  for control in ["Replace all the entries that are here now", "Import"] { tab.click(control) }
   tab
 }
 
