@@ -9,7 +9,7 @@ spec fn is_listed(nouns: Map<NounId, Noun>, noun: Noun) -> Bool { nouns.get(noun
 
 // Whether the links are forms of these nouns, and spell just these letters.
 spec fn is_front(nouns: Map<NounId, Noun>, links: [Link], letters: [u8]) -> Bool {
-  links.flat_map(link => link.form.bytes) == letters
+  links.flat_map(link => link.letters()) == letters
     and every link in links { is_listed(nouns, link.noun) }
 }
 
@@ -28,6 +28,7 @@ pub spec fn is_only_reading(nouns: Map<NounId, Noun>, term: Term, reading: Compo
 }
 
 // A glossary's forms and nouns by their letters, so that thousands of terms can be read at once.
+// A ticked noun's forms go by their hyphen too.
 pub type Lexicon {
   pub readonly nouns: Map<NounId, Noun> = Map(),
   by_form: Map<List<u8>, List<Link>> = Map(),
@@ -41,12 +42,12 @@ pub type Lexicon {
     @by_word.get(noun.word.bytes) is some(found) and found.has(noun)
   }
   claim every form, found in @by_form {
-    every link in found { link.form.bytes == form and is_listed(@nouns, link.noun) }
+    every link in found { link.letters() == form and is_listed(@nouns, link.noun) }
   }
   claim every link: Link {
     if is_listed(@nouns, link.noun) {
-      link.form.size <= @longest_form
-        and @by_form.get(link.form.bytes) is some(found)
+      link.letters().size <= @longest_form
+        and @by_form.get(link.letters()) is some(found)
         and found.has(link)
     }
   }
@@ -77,14 +78,15 @@ fn Lexicon.add(edit self, noun: Noun) {
     invariant every link: Link {
       if is_listed(old @nouns, link.noun)
           or (link.noun == noun and noun.forms[..at].has(link.form)) {
-        link.form.size <= @longest_form
-          and @by_form.get(link.form.bytes) is some(found)
+        link.letters().size <= @longest_form
+          and @by_form.get(link.letters()) is some(found)
           and found.has(link)
       }
     }
 
-    @longest_form = max(@longest_form, form.size)
-    @by_form.get_or_insert(form.bytes, []).push(Link { noun, form })
+    piece = Link { noun, form }.piece()
+    @longest_form = max(@longest_form, piece.size)
+    @by_form.get_or_insert(piece.bytes, []).push(Link { noun, form })
   }
 }
 
@@ -232,7 +234,7 @@ fn lengthened(fronts: [Front], links: [Link]) -> List<Front> {
 
 // Where a front's last form begins.
 spec fn last_cut(front: [Link], letters: [u8]) -> Int {
-  letters.size - (front.last()?.form.size else 0)
+  letters.size - (if front.last() is some(link) { link.letters().size } else { 0 })
 }
 
 // Whether the front is a shorter one, and then a form that spells the rest.
@@ -240,7 +242,7 @@ spec fn splits_at_last(nouns: Map<NounId, Noun>, front: [Link], letters: [u8]) -
   cut = last_cut(front, letters)
   front.size > 0
     and 0 <= cut < letters.size
-    and front[front.size - 1].form.bytes == letters[cut..]
+    and front[front.size - 1].letters() == letters[cut..]
     and is_front(nouns, front[..front.size - 1], letters[..cut])
 }
 

@@ -1,7 +1,7 @@
 import ./noun { Gender }
 import ./sample { sample_glossary }
 import ./term_model { all_readings, crowded_terms, term }
-import ./words { crowded_glossary, plain }
+import ./words { crowded_glossary, plain, xp }
 
 fn pieces(readings: [Compound]) -> List<Text> { readings.map(it => it.pieces().join(" + ")) }
 
@@ -23,6 +23,15 @@ test "an article rules out the readings whose last noun takes the other one" {
   expect in_sample(term("isbergstopp")) == ["is + bergs + topp", "is + berg + stopp"]
   expect in_sample(term("isbergstopp", article: Gender.en)) == ["is + bergs + topp"]
   expect in_sample(term("isbergstopp", article: Gender.ett)) == ["is + berg + stopp"]
+}
+
+test "a reading has a hyphen just where a ticked noun has a part after it" {
+  var glossary = sample_glossary()
+  glossary.add_noun(xp)
+  lexicon = Lexicon(glossary)
+  expect pieces(lexicon.readings(term("stridsxp-karta"), 10)) == ["strids + xp- + karta"]
+  expect pieces(lexicon.readings(term("stridsxp"), 10)) == ["strids + xp"]
+  expect lexicon.readings(term(each("xpkarta", "strids-xp", "drak-ägg")), 10) == []
 }
 
 test "the first of a hundred million readings are found at once" {

@@ -1,6 +1,7 @@
 // An item's name from the game's term list, which is a whole word with no parts marked.
 import json { Json }
-import ./noun { BadEntry, Gender, Spelling, read_english, read_word, tidy }
+import unicode
+import ./noun { BadEntry, Gender, Spelling, read_english, tidy }
 import ./sheet { Problem, Row, read_rows }
 
 pub data Term { spelling: Spelling, english: Text, article: Gender? }
@@ -26,9 +27,7 @@ pub fn read_terms(text: Str) -> TermFile {
 
 fn read_term(row: Row) -> Term fails BadEntry {
   row.check_length()
-  if tidy(row.swedish).is_empty() { fail BadEntry { message: "The Swedish name is missing." } }
-  spelling = read_word(row.swedish)
-    else fail BadEntry { message: "“{row.swedish}” isn't a single word." }
+  spelling = read_name(row.swedish)
   article = Gender.from_name(row.article)
   if article is none and not row.article.is_empty() {
     fail BadEntry {
@@ -37,4 +36,20 @@ fn read_term(row: Row) -> Term fails BadEntry {
   }
 
   Term { spelling, english: read_english(row.english, spelling), article }
+}
+
+// A name is letters, which may have single hyphens between them.
+fn read_name(typed: Str) -> Spelling fails BadEntry {
+  name = Spelling.of(tidy(typed)) else fail BadEntry { message: "The Swedish name is missing." }
+  if name.contains("--") {
+    fail BadEntry { message: "The Swedish name has two hyphens in a row." }
+  }
+
+  for part in name.split('-') {
+    if part.is_empty() or not part.char_list().all(unicode.is_letter) {
+      fail BadEntry { message: "“{typed}” isn't a single word." }
+    }
+  }
+
+  name
 }

@@ -56,3 +56,26 @@ test "a file that isn't a term list says which headings it needs" {
 test "no row makes the term list's reader panic" (cells: List<Text>) {
   _ = read_terms("swedish,english,article\n" + cells.join(each(",", "\n")))
 }
+
+test "a term may have single hyphens between its letters" {
+  names = [
+    "XP-karta",
+    "HP\u{2011}xp-dryck",
+    "XP-",
+    "XP--karta",
+    "3D-karta",
+    "-karta",
+    "XP- karta",
+    "XP–karta",
+  ]
+  text = "swedish,english" + names.map(name => "\n{name},item").join("")
+  expect read_terms(text).terms.map(it => it.spelling) == ["xp-karta", "hp-xp-dryck"]
+  expect problems(text) == [
+    "4: “XP-” isn't a single word.",
+    "5: The Swedish name has two hyphens in a row.",
+    "6: “3D-karta” isn't a single word.",
+    "7: “-karta” isn't a single word.",
+    "8: “XP- karta” isn't a single word.",
+    "9: “XP–karta” isn't a single word.",
+  ]
+}
