@@ -8,7 +8,7 @@ import ../saved
 import ./noun_dialog { NounDialog }
 import ./noun_search { NounSearch }
 
-pub type Mend = new_noun(Leftover) | give_form(Spelling)
+pub type Mend = new_noun(Leftover) | give_form(Leftover)
 
 // `context` ends the buttons' labels, since the same leftover is shown in several places.
 pub view MendButtons(leftover: Leftover, context: Str = "", on.mend: Mend) {
@@ -20,11 +20,11 @@ pub view MendButtons(leftover: Leftover, context: Str = "", on.mend: Mend) {
     >
       "New noun"
     </button>
-    if leftover.lack == :form {
+    if leftover.lack != :noun {
       <button
         class="small"
         aria-label="Give to a noun: {leftover.name()}{context}"
-        on.click={on.mend(:give_form(leftover.letters))}
+        on.click={on.mend(:give_form(leftover))}
       >
         "Give to a noun"
       </button>
@@ -42,9 +42,14 @@ pub view MendDialog(mend: Mend, on.close) {
     :new_noun(leftover) => <NounDialog
       before={none}
       new_forms={[leftover.letters]}
+      starts_ticked={leftover.lack == :hyphenated_form}
       on.close={on.close()}
     />
-    :give_form(form) => <FormDialog form={form} on.close={on.close()}/>
+    :give_form(leftover) => <FormDialog
+      form={leftover.letters}
+      needs_tick={leftover.lack == :hyphenated_form}
+      on.close={on.close()}
+    />
   }
 }
 
@@ -52,7 +57,8 @@ fn with_form(noun: Noun, form: Spelling) -> Noun {
   if noun.forms.has(form) { noun } else { Noun { ..noun, forms: noun.forms + [form] } }
 }
 
-view FormDialog(form: Spelling, on.close) {
+// The noun's tick is left alone, since changing that would respell its compounds.
+view FormDialog(form: Spelling, needs_tick: Bool, on.close) {
   var picked: Noun? = none
   var problem = ""
   live title = "Give “{form}-” to a noun"
@@ -79,6 +85,12 @@ view FormDialog(form: Spelling, on.close) {
           " ({noun.english}) will join as "
           <span class="swedish" lang="sv">{forms}</span>
         </p>
+        if noun.joins_with_hyphen != needs_tick {
+          verb = if needs_tick { "tick" } else { "untick" }
+          <p class="alert warning">
+            "To spell the term, you'd also have to edit “{noun.name()}” and {verb} “Joins with a hyphen”."
+          </p>
+        }
       }
       if not @problem.is_empty() { <p class="alert danger" role="alert">{@problem}</p> }
       <footer>

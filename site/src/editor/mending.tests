@@ -1,5 +1,5 @@
 import test_tabs { BrowserTab, css }
-import ./term_steps { counts, exported, file_of, open_waiting, waiting }
+import ./term_steps { choose_terms, counts, exported, file_of, open_waiting, open_with_xp, waiting }
 
 with test_tabs
 
@@ -61,8 +61,56 @@ test "a noun that's started from a leftover form has only that form" {
   expect exported(tab).lines().has("häxa,en,häx,witch")
 }
 
+fn save_hit_points(tab: BrowserTab) {
+  tab.type("Swedish", "hp")
+  tab.type("In English", "hit points")
+  for button in ["en", "Save"] { tab.click(button) }
+}
+
+test "a term with a hyphen is approved, or made ready by a noun that starts out ticked" {
+  set_time_limit(120s)
+  tab = open_with_xp()
+  choose_terms(tab, file_of([
+    "XP-karta,XP Map", "HP-dryck,HP Potion", "XP-,XP", "XP--karta,XP Chart", "3D-karta,3D Map",
+  ]))
+  expect tab.texts(css(".problems li")).map(it => it.cut(':').0) == ["Line 4", "Line 5", "Line 6"]
+  expect not tab.screen().contains("--")
+  tab.click("Import")
+  expect waiting(tab) == ["xp-karta Ready", "hp-dryck Stuck"]
+  expect leftovers(tab) == ["hp- | Hyphenated joining form | 1"] and not tab.screen().contains("--")
+  tab.click("Approve xp- + karta (en xp, en karta) as XP Map")
+  expect tab.is_visible("Approved “en xp-karta”.")
+  tab.click("New noun from hp-")
+  expect tab.is_checked("Joins with a hyphen") and tab.value("Swedish") == ""
+  save_hit_points(tab)
+  expect waiting(tab) == ["hp-dryck Ready"]
+  expect exported(tab).lines().has("hp,en,hp,hit points,yes")
+}
+
+test "the same letters with and without a hyphen are two leftovers" {
+  tab = open_waiting(file_of(["HP-dryck,Potion", "HPkarta,Map", "HP-bok,Book"]))
+  expect leftovers(tab) == ["hp- | Hyphenated joining form | 2", "hp- | Joining form | 1"]
+  tab.click("New noun from hp-, for hpkarta (Map)")
+  save_hit_points(tab)
+  expect waiting(tab) == ["hp-dryck Stuck", "hpkarta Ready", "hp-bok Stuck"]
+}
+
+test "giving a noun a hyphenated form doesn't tick it, and the dialog says so" {
+  tab = open_waiting(file_of(["Svärd-skaft,Hilt"]))
+  before = exported(tab)
+  tab.click("Give to a noun: svärd-")
+  tab.type("Find the noun", "sword")
+  tab.press("enter")
+  expect tab.texts(css(".outcome, dialog .warning")) == [
+    "ett svärd (sword) will join as svärds-, svärd-",
+    "To spell the term, you'd also have to edit “ett svärd” and tick “Joins with a hyphen”.",
+  ]
+  tab.click("Save")
+  expect exported(tab) == before.replace("ett,svärds", "ett,svärds svärd")
+}
+
 test "the Waiting tab and a leftover's buttons fit a phone" {
-  tab = open_stuck()
+  tab = if each(false, true) { open_waiting(file_of(["HP-dryck,Potion"])) } else { open_stuck() }
   tab.resize(360, 740)
   for box in ["html", "[role=tablist]"] { expect not tab.overflows_horizontally(css(box)) }
   panel = tab.bounding_box(css(".panel"))

@@ -5,14 +5,20 @@ import ../rules/glossary { Glossary, corrected }
 import ../rules/noun { Gender, Noun, read_noun, tidy, without_last_vowel }
 import ../saved
 
-// `before` is none for a new noun, which may start with its word or its forms filled in.
-pub view NounDialog(before: Noun?, new_word: Str = "", new_forms: [Text] = [], on.close) {
+// `before` is none for a new noun, which may start with its word, its forms or its tick filled in.
+pub view NounDialog(
+  before: Noun?,
+  new_word: Str = "",
+  new_forms: [Text] = [],
+  starts_ticked: Bool = false,
+  on.close,
+) {
   var word: Text = before?.word else new_word
   var gender: Gender? = before?.gender
   var english: Text = before?.english else ""
   var forms: List<Option> =
     before?.forms.map(form => option(form)) else new_forms.map(form => option(form))
-  var joins_with_hyphen: Bool = before?.joins_with_hyphen else false
+  var joins_with_hyphen: Bool = before?.joins_with_hyphen else starts_ticked
   var search = ""
   var problem = ""
   live title = if before is none { "New noun" } else { "Edit noun" }

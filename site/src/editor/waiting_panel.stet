@@ -28,7 +28,7 @@ view LeftoverTable(rows: List<LeftoverRow>, on.mend: Mend) {
     column("terms", "Terms", sortable: false),
     column("buttons", "Add it", has_data: false),
   ]
-  live table = data_table.table(rows, row => row.name, @columns)
+  live table = data_table.table(rows, row => "{row.name} {row.leftover.lack.name}", @columns)
 
   <section class="leftovers stack">
     <hgroup>

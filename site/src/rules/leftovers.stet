@@ -4,16 +4,18 @@ import ./noun { Spelling, swedish_order }
 import ./readings { Lexicon }
 import ./term { Term }
 
-pub table Lack | label: Str {
-  noun         | "Noun"
-  form         | "Joining form"
+pub table Lack    | label: Str {
+  noun            | "Noun"
+  form            | "Joining form"
+  hyphenated_form | "Hyphenated joining form"
 }
 
+// The hyphen of a hyphenated form isn't among its `letters`.
 pub data Leftover { lack: Lack, letters: Spelling }
 
 // A form has a hyphen at its end, as it does everywhere on the page.
 pub fn Leftover.name(self) -> Text {
-  if @lack == :form { "{@letters}-" } else { @letters }
+  if @lack == :noun { @letters } else { "{@letters}-" }
 }
 
 pub fn leftovers_of(term: Term, lexicon: Lexicon) -> List<Leftover> {
@@ -25,10 +27,13 @@ pub fn leftovers_of(term: Term, lexicon: Lexicon) -> List<Leftover> {
   }
 
   if lexicon.start_of_longest_ending(word.bytes) is some(start) {
-    found.push(Leftover { lack: :form, letters: word.first_bytes(start) })
+    front = word.first_bytes(start)
+    lack: Lack = if front.ends_with("-") { :hyphenated_form } else { :form }
+    found.push(Leftover { lack, letters: front.trim_suffix("-") })
   }
 
-  found
+  // Nouns and their forms are letters only.
+  found.filter(leftover => not leftover.letters.has('-'))
 }
 
 pub data CountedLeftover { leftover: Leftover, terms: Int }

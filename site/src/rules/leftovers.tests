@@ -2,7 +2,7 @@ import ./glossary { Glossary }
 import ./noun { Gender }
 import ./sample { sample_glossary }
 import ./term_model { all_fronts, all_readings, crowded_terms, term }
-import ./words { crowded_glossary, plain }
+import ./words { crowded_glossary, plain, xp }
 
 fn names(wanted: Term, glossary: Glossary) -> List<Text> {
   leftovers_of(wanted, Lexicon(glossary)).map(it => it.name())
@@ -20,6 +20,16 @@ test "a leftover is what the longest beginning or ending leaves" {
   expect names(term("älvstridsyxa"), sample) == ["älv-"]
   expect names(term("drakstrids"), sample) == ["strids"]
   expect names(term(each("rubin", "drak")), sample) == []
+}
+
+test "a hyphen may end a leftover form, and is never among a leftover's letters" {
+  var glossary = sample_glossary()
+  glossary.add_noun(xp)
+  expect leftovers_of(term("hp-dryck"), Lexicon(glossary))
+    == [Leftover { lack: :hyphenated_form, letters: "hp" }]
+  expect names(term("xp-hjälm"), glossary) == ["hjälm"]
+  expect names(term("drak-ägg"), glossary) == ["drak-"]
+  expect names(term(each("e-postkarta", "xp-hp-dryck")), glossary) == []
 }
 
 test "a term lacks nothing if it has a reading that's ruled out or refused" {
