@@ -84,7 +84,7 @@ fn Lexicon.add(edit self, noun: Noun) {
       }
     }
 
-    piece = Link { noun, form }.piece()
+    piece = form + noun.joiner()
     @longest_form = max(@longest_form, piece.size)
     @by_form.get_or_insert(piece.bytes, []).push(Link { noun, form })
   }
