@@ -3,7 +3,7 @@ import ./waiting { WaitingList }
 import ./words { crowded_glossary }
 
 test "just the ready terms are approved and leave the list, and that can be undone" (seed: Int) {
-  start = crowded_glossary(seed)
+  start = crowded_glossary(seed, has_ticks: each(false, true))
   var list = WaitingList()
   _ = list.add(crowded_terms(start, seed), start)
   var model = copy start, staying = List<Term>()

@@ -3,7 +3,7 @@ import ./noun { Noun }
 import ./progress { Progress }
 import ./question { Exercise }
 import ./sample { sample_glossary }
-import ./words { crowded_glossary, drake, egg, glossary_of, join, plain, right_answer }
+import ./words { crowded_glossary, drake, egg, glossary_of, join, leading, plain, right_answer }
 
 test "an article that's typed before the word is chosen" {
   var draft = Draft {}
@@ -87,12 +87,13 @@ data Entry { word: Text, gender: Gender, forms: List<Text> }
 
 fn entries_of(glossary: Glossary) -> List<Entry> {
   nouns = glossary.nouns.values().map(noun => (Text(""), noun))
-  compounds =
-    glossary.compounds.map(it => (it.links.map(link => Text(link.form)).join(""), it.last))
+  compounds = glossary.compounds.map(
+    it => (it.links.map(link => leading(link.noun, link.form)).join(""), it.last)
+  )
   (nouns + compounds).map(((front, noun)) => Entry {
     word: front + noun.word,
     gender: noun.gender,
-    forms: noun.forms.map(form => front + form),
+    forms: noun.forms.map(form => front + leading(noun, form)),
   })
 }
 
@@ -108,7 +109,7 @@ fn ways_to_cut(letters: Int) -> List<List<Int>> {
 
 test "in a crowded glossary, cuts are marked as a plain model marks them" (seed: Int) {
   set_time_limit(120s)
-  glossary = crowded_glossary(seed)
+  glossary = crowded_glossary(seed, has_ticks: each(false, true))
   entries = entries_of(glossary)
   for compound in glossary.compounds {
     for cuts in ways_to_cut(compound.spelling().char_count()) {
@@ -207,6 +208,6 @@ test "whatever a cut of an unusual join is blamed for, a right cut can clear" {
 
 test "in a crowded glossary, a right cut can clear whatever a cut is blamed for" (seed: Int) {
   set_time_limit(120s)
-  glossary = crowded_glossary(seed)
+  glossary = crowded_glossary(seed, has_ticks: each(false, true))
   for compound in glossary.compounds { expect never_cleared(glossary, compound) == [] }
 }

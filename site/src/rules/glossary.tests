@@ -100,7 +100,7 @@ test "a correction can't overwrite another noun, or spoil a compound" {
 }
 
 test "a compound that's put back has followed its noun, as if it had stayed" (seed: Int) {
-  start = crowded_glossary(seed)
+  start = crowded_glossary(seed, has_ticks: each(false, true))
   for place, compound in start.compounds {
     for before in compound.nouns() {
       var after = Noun { ..before, english: "other" }, kept = copy start, undone = copy start

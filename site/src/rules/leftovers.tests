@@ -53,7 +53,7 @@ test "the leftovers with the most terms come first, and ties are in Swedish orde
 }
 
 test "a term's leftovers are those that trying every cut finds" (seed: Int) {
-  glossary = crowded_glossary(seed)
+  glossary = crowded_glossary(seed, has_ticks: each(false, true))
   for wanted in crowded_terms(glossary, seed) {
     word = wanted.spelling
     var noun: Text? = none, form: Text? = none
@@ -63,11 +63,18 @@ test "a term's leftovers are those that trying every cut finds" (seed: Int) {
       if not all_fronts(glossary, beginning).is_empty() { noun = ending }
       is_spelled = glossary.nouns.any((_, it) => it.word == ending)
         or not all_readings(glossary, term(ending)).is_empty()
-      if is_spelled and form is none { form = "{beginning}-" }
+      if is_spelled and form is none { form = beginning }
     }
 
     has_reading = not all_readings(glossary, term(word)).is_empty()
-    expect names(wanted, glossary)
-      == if has_reading { [] } else { [noun, form].filter_map(it => it) }
+    var lacking = List<(Lack, Text)>()
+    if noun is some(letters) and not letters.has('-') { lacking.push((:noun, letters)) }
+    if form is some(letters) {
+      if not letters.has('-') { lacking.push((:form, "{letters}-")) }
+      if letters.find('-') == letters.size - 1 { lacking.push((:hyphenated_form, letters)) }
+    }
+
+    expect leftovers_of(wanted, Lexicon(glossary)).map(it => (it.lack, it.name()))
+      == if has_reading { [] } else { lacking }
   }
 }

@@ -32,7 +32,7 @@ test "a word and an exercise are offered for a topic just when a right answer co
 
 test "whatever a word can be blamed for, that word can bring back and clear" (seed: Int) {
   set_time_limit(120s)
-  glossary = crowded_glossary(seed)
+  glossary = crowded_glossary(seed, has_ticks: each(false, true))
   for compound in glossary.compounds {
     (question, right) = (Question { exercise: :build, compound }, right_answer(compound))
     link = compound.links[0]

@@ -42,7 +42,7 @@ test "the first of a hundred million readings are found at once" {
 }
 
 test "the readings that are found are the shortest of those that a plain search finds" (seed: Int) {
-  glossary = crowded_glossary(seed)
+  glossary = crowded_glossary(seed, has_ticks: each(false, true))
   limit = each(1, 2, 11)
   for wanted in crowded_terms(glossary, seed) {
     found = Lexicon(glossary).readings(wanted, limit)

@@ -70,7 +70,7 @@ test "a compound isn't given another noun in place of one whose row was left out
 }
 
 test "a slip in a noun's row costs that noun and its compounds, and changes no other" (seed: Int) {
-  glossary = crowded_glossary(seed)
+  glossary = crowded_glossary(seed, has_ticks: each(false, true))
   nouns = glossary.nouns.values()
   names_nouns = each(false, true)
   compounds = glossary.compounds.map(it => {
@@ -94,7 +94,7 @@ test "no row makes the reader panic" (cells: List<Text>) {
 test "a crowded glossary reads back from its export, and importing that again adds nothing" (
   seed: Int,
 ) {
-  glossary = crowded_glossary(seed)
+  glossary = crowded_glossary(seed, has_ticks: each(false, true))
   for base in [Glossary(), glossary] {
     expect read_sheet(write_sheet(glossary), base) == Imported { glossary, problems: [] }
   }

@@ -62,7 +62,7 @@ test "a hundred million readings aren't tried one by one" {
 }
 
 test "a term stands as it does when every reading is tried" (seed: Int) {
-  glossary = crowded_glossary(seed)
+  glossary = crowded_glossary(seed, has_ticks: each(false, true))
   for wanted in crowded_terms(glossary, seed) {
     left = all_readings(glossary, wanted)
     found = standing_of(wanted, glossary, Lexicon(glossary))

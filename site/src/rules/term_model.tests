@@ -4,6 +4,7 @@ import ./compound { Compound, Link }
 import ./glossary { Glossary }
 import ./noun { Gender }
 import ./term { Term }
+import ./words { leading }
 
 pub fn term(spelling: Str, english: Str = "item", article: Gender? = none) -> Term {
   Term { spelling, english, article }
@@ -18,6 +19,12 @@ pub fn crowded_terms(glossary: Glossary, seed: Int) -> List<Term> {
     spellings.push(List.filled_by(1 + rng.below(4), _ => syllables[rng.below(10)]).join(""))
   }
 
+  if glossary.nouns.any((_, noun) => noun.joins_with_hyphen) {
+    for _ in 0..6 {
+      spellings.push("{syllables[rng.below(10)]}-{spellings[rng.below(spellings.size)]}")
+    }
+  }
+
   List.filled_by(12, _ => {
     term(spellings[rng.below(spellings.size)], "Item {rng.below(5)}", Gender.all.get(rng.below(5)))
   })
@@ -29,7 +36,7 @@ pub fn all_fronts(glossary: Glossary, text: Str) -> List<List<Link>> {
   var found = List<List<Link>>()
   for _, noun in glossary.nouns {
     for form in noun.forms {
-      rest = text.strip_prefix(form) else continue
+      rest = text.strip_prefix(leading(noun, form)) else continue
       for links in all_fronts(glossary, rest) { found.push([Link { noun, form }] + links) }
     }
   }

@@ -27,7 +27,7 @@ test "a repeat may differ in its capitals and its article" {
 }
 
 test "the terms that wait are those that a plain model keeps, in the files' order" (seed: Int) {
-  glossary = crowded_glossary(seed)
+  glossary = crowded_glossary(seed, has_ticks: each(false, true))
   terms = crowded_terms(glossary, seed)
   var list = WaitingList(), model = List<Term>()
   for file in [terms[..8], terms[5..]] {

@@ -36,6 +36,11 @@ pub fn plain(word: Str, form: Str) -> Noun {
 
 pub fn ticked(noun: Noun) -> Noun { Noun { ..noun, joins_with_hyphen: true } }
 
+// How the plain models write a form that has a part after it.
+pub fn leading(noun: Noun, form: Str) -> Text {
+  if noun.joins_with_hyphen { "{form}-" } else { form }
+}
+
 // A glossary of these compounds and their nouns.
 pub fn glossary_of(compounds: [Compound]) -> Glossary {
   var glossary = Glossary()
@@ -63,7 +68,7 @@ pub fn right_answer(compound: Compound) -> Draft {
 }
 
 // A glossary with so few letters that its nouns, forms and compounds are often spelled alike.
-pub fn crowded_glossary(seed: Int) -> Glossary {
+pub fn crowded_glossary(seed: Int, has_ticks: Bool = false) -> Glossary {
   var rng = random.new(seed), glossary = Glossary()
   words: List<Spelling> = ["a", "ö", "as", "sa", "ös", "sö", "asa", "ösa"]
   for _ in 0..7 {
@@ -73,7 +78,8 @@ pub fn crowded_glossary(seed: Int) -> Glossary {
     if not forms.has(other) { forms.push(other) }
     rng.shuffle(edit forms)
     forms.truncate(1 + rng.below(2))
-    noun = Noun { gender: Gender.all[rng.below(2)], word, forms, english: "thing" }
+    var noun = Noun { gender: Gender.all[rng.below(2)], word, forms, english: "thing" }
+    noun.joins_with_hyphen = has_ticks and rng.below(2) == 0
     if not glossary.nouns.has(noun.id()) { glossary.add_noun(noun) }
   }
 
