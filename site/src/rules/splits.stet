@@ -176,18 +176,25 @@ pub fn cut_at(word: Str, cuts: [Int]) -> List<Text> {
 
 // Someone who cuts "strid|s|yxa" or "dryck|es|horn" has found the linking letters, so they're put
 // back on their noun. Lone letters go first, since a longer piece may be such a letter's noun. A
-// hyphen is never a part, so it goes with the piece before it, and adds nothing to its length.
+// hyphen that's cut out has rejoined the piece before it by then, and adds nothing to its length.
 pub fn attach_linking_letters(glossary: Glossary, pieces: [Text]) -> List<Text> {
   claim if supports(glossary, pieces) { result == pieces }
   claim letters_of(result) == letters_of(pieces)
 
-  with_hyphens = attach_where(pieces, (_, piece) => piece == "-")
+  with_hyphens = attach_hyphens(glossary, pieces)
   attached = attach_where(with_hyphens, (before, piece) => is_lone_link(glossary, before, piece))
   with_longer = attach_where(attached, (before, piece) => {
     is_longer_link(glossary, before, piece) or is_lone_link(glossary, before, piece)
   })
 
   if with_longer == attached or is_supported(glossary, attached) { attached } else { with_longer }
+}
+
+fn attach_hyphens(glossary: Glossary, pieces: [Text]) -> List<Text> {
+  claim if supports(glossary, pieces) { result == pieces }
+  claim letters_of(result) == letters_of(pieces)
+
+  attach_where(pieces, (_, piece) => piece == "-" and leads(glossary, piece).is_empty())
 }
 
 fn is_supported(glossary: Glossary, pieces: [Text]) -> Bool {
