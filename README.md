@@ -78,21 +78,22 @@ proof is about calls that return, so it's only tested that nothing panics.
 
 **Every expected spelling comes from the glossary's joining forms.**
 
-- Proved: a compound is spelled as forms that its nouns list and then its last noun, with nothing
-  added or dropped. A built answer passes if and only if it has that spelling and that noun's
-  article. A gap costs the split, and if the letters are right, nothing else. In every exercise, an
-  answer is marked if and only if it's finished, and its reading spells the word that was asked.
+- Proved: a compound is spelled as forms that its nouns list and then its last noun, with a hyphen
+  after each ticked noun's form, and nothing else added or dropped. A built answer passes if and only
+  if it has that spelling and that noun's article. A gap costs the split, and nothing else if the
+  letters are right, those hyphens included. In every exercise, an answer is marked if and only if
+  it's finished, and its reading spells the word that was asked.
 - Only tested: tidying what was typed (capitals, outer spaces, invisible characters and a typed
-  article), which characters count as a gap, and that the form which the team types is the one
-  that's saved.
+  article), which characters count as a gap, whether a typed hyphen is one, and that the form and
+  the tick which the team enters are the ones that are saved.
 
 **Every split that the glossary supports is accepted.**
 
 - Proved: the word is cut just where the learner cut it, and the pieces spell it. Their split passes
-  if and only if each is a joining form, and the last is a noun, so the team's own always does. An
-  approved compound counts as a noun, and joins as its last part does. Both *bergs|topp* and
-  *berg|stopp* pass. The whole answer passes if and only if the glossary also bears out each change
-  that was named, and the article.
+  if and only if each is a joining form, with its hyphen if its noun is ticked, and the last is a
+  noun, so the team's own always does. An approved compound counts as a noun, and joins as its last
+  part does. Both *bergs|topp* and *berg|stopp* pass. The whole answer passes if and only if the
+  glossary also bears out each change that was named, and the article.
 - Only tested: when linking letters are put back on their noun, though it's proved that this
   never alters a supported split; which letters are vowels; and which noun gets the credit when a
   piece could be several.
@@ -152,7 +153,7 @@ only tested: that each answer is recorded once, that an import replaces a team's
 it's told to, that the page gives the rules the current glossary and records, saving, what happens
 when something saved can't be read, several tabs at once, and all that's drawn. Cutting is also
 compared with a plain model, and exports are read back, on generated glossaries in which many words
-are spelled alike.
+are spelled alike, with and without ticked nouns.
 
 ## Where the brief was silent
 
@@ -165,7 +166,8 @@ are spelled alike.
   leave three of one consonant in a row, as in *css-stil*.
 - A compound's row with anything under *hyphen*, even "yes", is left out.
 - *xp bonus* misses both the split and the linking letter, as *strid yxa* does. *xp- bonus* misses
-  only the split. A ticked noun's linking letter counts neither for nor against any habit.
+  only the split. In a built word, a ticked noun's form counts neither for nor against any habit.
+  In a cut, *xp|-|bonus* passes, as *strid|s|yxa* does.
 - A word with a hyphen at every join doesn't practice the habit of joining with a hyphen, and can't
   clear it or be blamed on it. A stray hyphen there, or in a ticked noun that has a part after it, is
   a slip in its part. Any other is a gap, as in *strids-xp*.
