@@ -20,6 +20,10 @@ pub fn approve_ready(edit glossary: Glossary, terms: [Term]) -> List<Compound> {
   lexicon = Lexicon(glossary)
   var added = List<Compound>()
   for term in terms {
+    invariant every compound in added {
+      any other in terms { is_only_reading(lexicon.nouns, other, compound) }
+    }
+
     :ready(reading) = standing_of(term, glossary, lexicon) else continue
     glossary.approve(reading) catch _ { panic("a ready term's reading is accepted") }
     added.push(reading)
