@@ -73,30 +73,34 @@ tidied as a glossary file is. It needs the headings *swedish* and *english*, and
 
 ## The rules, and what's proved
 
-The rules are in site/src/rules, which has no vars or views. `stet prove` checks their claims. A
-proof is about calls that return, so it's only tested that nothing panics.
+The rules are in site/src/rules, which has no vars or views. `stet prove` checks their claims. For
+all of them, it's only tested that nothing panics, that the page gives them the current glossary and
+records, and that it shows and saves what they return.
 
 **Every expected spelling comes from the glossary's joining forms.**
 
 - Proved: a compound is spelled as forms that its nouns list and then its last noun, with a hyphen
   after each ticked noun's form, and nothing else added or dropped. A built answer passes if and only
-  if it has that spelling and that noun's article. A gap costs the split, and nothing else if the
-  letters are right, those hyphens included. In every exercise, an answer is marked if and only if
-  it's finished, and its reading spells the word that was asked.
+  if it has that spelling and the last noun's article. A gap in it costs the split, and nothing else
+  if the letters and any ticked noun's hyphen are right.
+- Proved, in every exercise: an answer is marked if and only if it's finished, and the answer that's
+  then shown spells the word that was asked.
 - Only tested: tidying what was typed (capitals, outer spaces, invisible characters and a typed
-  article), which characters count as a gap, whether a typed hyphen is one, and that the form and
-  the tick which the team enters are the ones that are saved.
+  article), finding its gaps and telling them from a ticked noun's hyphen, whether a wrong letter
+  costs the mark for the linking letter or for spelling, and that the form and the tick which the
+  team enters are the ones that are saved.
 
 **Every split that the glossary supports is accepted.**
 
-- Proved: the word is cut just where the learner cut it, and the pieces spell it. Their split passes
-  if and only if each is a joining form, with its hyphen if its noun is ticked, and the last is a
-  noun, so the team's own always does. An approved compound counts as a noun, and joins as its last
-  part does. Both *bergs|topp* and *berg|stopp* pass. The whole answer passes if and only if the
-  glossary also bears out each change that was named, and the article.
-- Only tested: when linking letters are put back on their noun, though it's proved that this
-  never alters a supported split; which letters are vowels; and which noun gets the credit when a
-  piece could be several.
+- Proved: the word is cut just where the learner cut it. Linking letters that were cut out may then
+  be put back on their noun, but that never alters a supported split. The split then passes if and
+  only if its last piece is a noun and every other is a joining form, with its hyphen if its noun is
+  ticked. An approved compound counts as a noun, and joins as its last part does. So the team's own
+  split always passes, and both *bergs|topp* and *berg|stopp* do.
+- Proved: the whole answer passes if and only if the glossary also bears out the article, and each
+  change that the learner named, such as "Adds an s".
+- Only tested: which linking letters are put back, as in *strid|s|yxa*; telling whether a noun ends
+  in a vowel; and which noun gets the credit when a piece could be several.
 
 **A wrong article counts against the last part alone.**
 
@@ -110,50 +114,54 @@ proof is about calls that return, so it's only tested that nothing panics.
 **A miss is traced, and comes back.**
 
 - Proved: every wrong answer is traced to something, and no right one is. Each part or habit that's
-  listed for "Traced to" gets one miss in its record, and no other does. It's then due until it has
-  been right twice in a row.
-- Proved: a round deals only approved compounds, never repeats a word, and ends only after ten or
-  when none is left. Unless the last two questions were follow-ups, the next is one whenever a word
-  that's left practices something that's due, in one of the round's exercises. It's about what's
-  owed most of those, and is the word that was missed only if no other that's left will do.
+  listed under "Traced to" gets one miss in its record, and no other does. It's then *due* until it
+  has been right twice in a row.
+- Proved: a round deals only approved compounds, and never the same spelling twice. Unless you end
+  it, it goes on for ten words or until none is left.
+- Proved: the next question follows up something that's due, whenever a word that's left practices
+  it in one of the round's exercises, but never three times running. Of those, what needs the most
+  right answers goes first. It comes back in the spelling that was missed only if no other word
+  that's left will do.
 - Only tested: which part or habit gets the blame or the credit, which words practice a habit, that
-  the team's own answer to a follow-up counts for the miss, that right answers to a word can clear
-  whatever it can be blamed for, and the order of new words.
+  the team's own answer to a follow-up counts toward clearing the miss, that right answers to a word
+  can clear whatever it can be blamed for, and the order of new words.
 
 **An edit changes only what it's meant to.**
 
 - Proved: adding, changing or removing an entry does just that, and keeps every other entry. A
-  refused edit changes nothing. A corrected noun is replaced in each of its compounds, which keep
-  their places, and their forms unless exactly one form was swapped for another. A compound's nouns
-  are always exactly the glossary's. A file that's added to a glossary loses or changes none of its
-  entries.
-- Only tested: that a valid correction to a noun is accepted, that Undo brings back what was
-  removed, what counts as a triple consonant or a repeated compound, and what a CSV file adds or
-  holds.
+  refused edit changes nothing. A corrected noun is replaced in each of its compounds. They keep
+  their places, and keep their forms unless exactly one form was swapped for another. A compound's
+  nouns are always exactly the glossary's. A file that's added to a glossary loses or changes none
+  of the entries that were there.
+- Only tested: that a valid correction to a noun is accepted, what Undo brings back and where it
+  puts it, what counts as a triple consonant or a repeated compound, what an export holds, and what
+  an import adds or leaves out, including that its compounds are spelled as the file has them.
 
 **A term is approved as it's spelled, and the page never chooses between its readings.**
 
-- Proved: each reading that's found spells exactly its term from the glossary's nouns and their
-  forms, and has the term's English and any article that the file gave. None is overlooked, unless
-  as many were found as were asked for. A ready term has no other reading left. A term is stuck if
-  and only if the glossary would accept none that's left. Each compound that *Approve all ready* adds
-  is the only reading left of one of its terms, and it loses or changes no entry. Taking a compound
-  back removes one with its English, and changes no other entry.
-- Only tested: that the readings which are shown are the shortest and all differ, that a term with
-  just one acceptable reading is ready and gets approved in its turn, which compound Undo takes and
+- Proved: each reading spells exactly its term from the glossary's nouns and their forms, and has
+  the term's English and any article that the file gave. No reading is overlooked, except when the
+  list of ten is full. A ready term has no other reading with that article. A term is stuck if and
+  only if the glossary would accept none of its readings, shown or not. None of this says that a
+  reading *means* what its term does.
+- Proved: *Approve all ready* adds a compound only if it's the one reading of a waiting term, and
+  loses or changes no entry. Undoing an approval removes only a compound with that term's English.
+- Only tested: that the readings which are shown are the shortest and all differ, that a term whose
+  one reading is acceptable is ready and gets approved in its turn, which compound Undo takes and
   where its term goes back, reading the file, which terms are known or repeats, the reasons and the
-  leftovers, and that a waiting term changes no entry, question, mark or record. Readings, statuses,
-  known terms, leftovers and *Approve all ready* are compared with a plain model, on generated
-  glossaries.
+  leftovers, and that a waiting term changes no entry, question, mark or record.
 
-On the page, it's proved that only a verdict from marking an answer is recorded, and that *Erase my
-records*, *Start from nothing* and *Restore the sample* wait for a yes. Those claims are about the
-calls to site/src/saved.stet, and rely on Stet's experimental model of a page. Everything else is
-only tested: that each answer is recorded once, that an import replaces a team's entries only if
-it's told to, that the page gives the rules the current glossary and records, saving, what happens
-when something saved can't be read, several tabs at once, and all that's drawn. Cutting is also
-compared with a plain model, and exports are read back, on generated glossaries in which many words
-are spelled alike, with and without ticked nouns.
+**Only marked answers are recorded, and erasing waits for a yes.**
+
+- Proved: the page records only what came from marking an answer. *Erase my records*, *Start from
+  nothing* and *Restore the sample* wait for a yes. Those claims are about the calls to
+  site/src/saved.stet, and rely on Stet's experimental model of a page.
+- Only tested: that each answer is recorded once, that an import replaces a team's entries only if
+  it's told to, what happens when something saved can't be read, and several tabs at once.
+
+The tests also generate glossaries in which many words are spelled alike, with and without ticked
+nouns. On those, they read exports back, and check cutting, readings, statuses, known terms,
+leftovers and *Approve all ready* against plain models.
 
 ## Where the brief was silent
 
