@@ -73,3 +73,80 @@ Each of these was seen too. README.md allows it, but it could hurt a user.
   and then change its gender. That miss is no longer coming back, and nothing says so.
 - **Is a respelled compound a new word?** Answer *XP bonus*, tick *xp*, and go on with the round. It
   can ask *XP bonus* again.
+
+## 2027-01-08, second review, at 4eba1ae
+
+Two more bugs were found, one of them in marking. Both were seen in the built page, in Chromium. No
+code has changed since the first review, so its three bugs are still open.
+
+### What was tried
+
+- Typing slips: every swap of two neighboring letters in a noun's stem, in each word of the sample,
+  and *ae* or *oe* for *ä* or *ö* in a few. That found bug 1.
+- The page from before the hyphen ticket (8244fb7) beside this one, over the same 60 random rounds
+  on the sample. Every screen's text and the export matched. A glossary, waiting terms and records
+  that the old page had saved opened unchanged.
+- A learner who misses often and then answers as the team would, on the sample and on a glossary
+  with ticked, repeated, one-letter and look-alike nouns. Every miss came back and was cleared.
+- The keyboard: Enter in the dialogs, which found bug 2, and Enter held on Remove, Approve and
+  Dismiss. Also dead keys, composed input, odd spaces, pasting, and *en* as a first part.
+- Files in Windows-1252 and UTF-16, with lone CRs, cut short inside quotes, and two joined end to
+  end. Each was read rightly, or refused with a reason.
+- Blocked storage, Back with a dialog open, searching and paging the tables, and cutting 33 letters
+  on a screen 320 pixels wide.
+- With 3,000 nouns, approving 8,000 terms at once and undoing that take under 3 seconds each.
+
+### Bugs, worst first
+
+**1. A typing slip at the start of a noun is blamed on the linking letter of the noun before it.**
+On the sample, with no records, press *Build* and answer *dragon egg* with `ett drakgäg`.
+
+- Right: only the spelling of *ägg* is missed. The learner wrote *drak-* correctly, and README.md
+  says "A slip in a noun's stem gets a fourth mark, for spelling, so that it isn't blamed on the
+  link". `stridsyax` for *stridsyxa* is marked that way.
+- Seen: the linking letter is missed too, with "You wrote “drakg-”" and "You wrote “äg” for “ägg”".
+  The miss is traced to the joining form of *drake*, and the next question drills that.
+- Swapping the last noun's first two letters costs the linking letter in 90 of the sample's 96 words,
+  as in `stridsxya`, `guldymnt` and `skattiksta`. So does that swap in a middle noun, as in
+  `spökkseppsvrak`, and so does writing *oe* for *ö* in `kungsoern` or `havsoern`.
+- It can blame a habit too. With *trä* + *ask*, `en träsak` is also traced to "Adding an s that
+  doesn't belong".
+
+**2. Enter on a part that isn't found approves the compound without that part.** On the sample, press
+*Add a compound*, and give the English "iron shield handle". Under *Add a part*, type `järn`, `sköld`
+and `handtag`, with Enter after each. The sample has no *handtag*, and a mistyped noun does the same.
+
+- Right: the dialog stays open and nothing is approved. Enter in that field is how a part is added,
+  the field says "The glossary has no such noun", and nobody pressed *Approve*.
+- Seen: the dialog closes, and the glossary has *en järnsköld* as "iron shield handle", with the
+  wrong spelling and gender for that name. The only sign is the usual "Approved “en järnsköld”",
+  which has no Undo.
+
+### For the owner to decide
+
+Each of these was seen too.
+
+- **Should a cell that runs over several lines get a warning?** Two stray quotation marks make valid
+  CSV that swallows the rows between them. This list previews as "1 term will wait", with nothing
+  left out. *Draksköld* is then Ready, with all the rest as its English. A glossary file does the same.
+
+      swedish,english
+      Draksköld,"Old Shield
+      Järnsköld,Iron Shield
+      Guldsköld,Gold Shield 12"
+
+- **Should English that differs only in its spaces count as another meaning?** The sample has
+  *bergstopp*, mountain peak. `Bergtopp,Mountain Peak` with a no-break space is Ready, and *Approve
+  all ready* adds it. Two questions that read alike then expect different linking letters. A doubled
+  space does the same.
+- **Should undoing a noun's removal bring back the terms that it cost?** With the nouns *is*, *berg*
+  and *isberg*, the term *Isberg* waits. Remove *is*, and press Undo. The term is gone for good, since
+  it was known for that moment, and nothing says so.
+- **Are two separate edits a swap of forms?** Remove *kungsörn*. Take *kungs* off *kung* and save,
+  and then add the form *kung* and save. Undo brings back *kungörn*, which nobody approved, with no
+  message. README.md says that Undo is refused if the form "could only be guessed".
+- **Can a glossary have two nouns with one word and gender?** A file with *en bok* (book), *en bok*
+  (beech) and `bok + skog` lists the second noun as already there, and *beech forest* is then drilled
+  as book + forest. This is close to the first review's bug 2.
+- **Should the nouns' search know the article?** The table shows "en kung", but searching for that
+  finds nothing.
