@@ -176,3 +176,34 @@ test "whichever nouns of a sample word are ticked, each join is marked by itself
     expect (written, traced(Compound { ..compound, links }, written)) == (written, wanted)
   }
 }
+
+fn sample_word(spelling: Str) -> Compound {
+  sample_glossary().compounds.first_where(it => it.spelling() == spelling)
+    else panic("the sample has no such word")
+}
+
+test "a slip at the start of a noun isn't blamed on the linking letter before it" {
+  (spelling, written) = each(
+    ("drakägg", "drakgäg"),
+    ("stridsyxa", "stridsxya"),
+    ("skattkista", "skattiksta"),
+    ("kungsörn", "kungsoern"),
+    ("spökskeppsvrak", "spökkseppsvrak"),
+  )
+  word = sample_word(spelling)
+  expect traced(word, written) == [:part(word.nouns()[1].id(), :spelling)]
+}
+
+test "a slip that puts an s at the join isn't blamed on a habit" {
+  box = plain("ask", "ask")
+  expect traced(join([plain("trä", "trä"), box]), "träsak") == [:part(box.id(), :spelling)]
+}
+
+test "a wrong linking letter isn't taken for a slip" {
+  expect traced(sample_word("drakägg"), "drakeägg")
+    == [:part(drake.id(), :link), :habit(:kept_vowel)]
+  expect traced(sample_word("tidsstopp"), "tidstopp")
+    == [:part(plain("tid", "tids").id(), :link), :habit(:missing_s)]
+  expect traced(sample_word("kartbok"), "karta bok")
+    == [:part(plain("karta", "kart").id(), :link), :habit(:kept_vowel), :habit(:spaces)]
+}
