@@ -1,7 +1,7 @@
 import ./sample { sample_glossary }
 import ./topic { Skill, Topic }
 import ./verdict { Mark, Verdict }
-import ./words { bonus, drake, egg, join, plain, skaft, strid, ticked, xp, yxa }
+import ./words { bonus, crowded_glossary, drake, egg, join, plain, skaft, strid, ticked, xp, yxa }
 
 // The marks for the split, the linking letter and the spelling of "drakägg".
 fn marks(written: Str) -> List<Mark> {
@@ -206,4 +206,62 @@ test "a wrong linking letter isn't taken for a slip" {
     == [:part(plain("tid", "tids").id(), :link), :habit(:missing_s)]
   expect traced(sample_word("kartbok"), "karta bok")
     == [:part(plain("karta", "kart").id(), :link), :habit(:kept_vowel), :habit(:spaces)]
+}
+
+// The stem with any two neighboring letters swapped, or with aa, ae or oe for any of å, ä and ö.
+fn typing_slips(stem: Str) -> List<Text> {
+  letters = stem.char_list()
+  var slips: List<Text> = [""]
+  for letter in letters {
+    var ways: List<Text> = ["{letter}"]
+    if letter == 'å' { ways.push("aa") }
+    if letter == 'ä' { ways.push("ae") }
+    if letter == 'ö' { ways.push("oe") }
+    slips = slips.flat_map(start => ways.map(way => start + way))
+  }
+
+  for at in 1..letters.size {
+    var swapped = copy letters
+    swapped.swap(at - 1, at)
+    slips.push(swapped.map(letter => "{letter}").join(""))
+  }
+
+  slips.filter(slip => slip != stem)
+}
+
+fn expect_slips_cost_one_spelling(word: Compound) {
+  for i, noun in word.nouns() {
+    stem: Text = if word.links.get(i) is some(link) { link.stem() } else { noun.word }
+    for slip in typing_slips(stem) {
+      var pieces = word.pieces()
+      pieces[i] = slip + pieces[i].trim_prefix(stem)
+      written = pieces.join("")
+      expect (written, misses(word, written)) == (written, [:misspelled(noun, pieces[i])])
+    }
+  }
+}
+
+test "in each word of the sample, ticked or not, any typing slip costs its noun's spelling alone" {
+  ticks = [each(false, true), each(false, true)]
+  for compound in sample_glossary().compounds {
+    var word = copy compound
+    for i, link in compound.links {
+      if ticks[i] { word.links[i] = Link { ..link, noun: ticked(link.noun) } }
+    }
+
+    expect_slips_cost_one_spelling(word)
+  }
+}
+
+test "so it does in nouns that have several of å, ä and ö" {
+  nouns = [
+    plain("överhöghet", "överhöghets"), plain("ålkött", "ålkötts"), plain("äppelträ", "äppelträ"),
+  ]
+  expect_slips_cost_one_spelling(join([nouns[each(0..3)], nouns[each(0..3)], nouns[each(0..3)]]))
+}
+
+test "so it does in a crowded glossary" (seed: Int) {
+  for word in crowded_glossary(seed, has_ticks: each(false, true)).compounds {
+    expect_slips_cost_one_spelling(word)
+  }
 }
