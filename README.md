@@ -201,7 +201,13 @@ leftovers and *Approve all ready* against plain models.
   So *en drakägg* still credits *drake* for its joining form.
 - When the split is wrong, the article goes by the team's last part. So *ett be|rg|stopp* counts
   against the gender of *topp*.
-- A slip in a noun's stem gets a fourth mark, for spelling, so that it isn't blamed on the link.
+- A slip in a noun's stem gets a fourth mark, for spelling, so that it isn't blamed on the link. The
+  stem is what a noun and its form both begin with, or all of the last noun.
+- If an answer is right but for two neighboring letters swapped within a stem, or *aa*, *ae* or *oe*
+  there for *å*, *ä* or *ö*, it's traced to that noun's spelling alone, as in *drakgäg* and
+  *kungsoern*. Several nouns may each have one of those two kinds of slip. With any other slip or
+  mixture, the part that's blamed is a guess by the fewest changed letters, and it may be a linking
+  letter that was right.
 - If a misspelled answer is written apart, its gaps say which part the slip is in, so long as each
   part is at least half right.
 - The same nouns may join in two ways only if the English differs by more than its capitals.

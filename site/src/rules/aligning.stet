@@ -4,15 +4,52 @@ import ./compound { joined, letters_of }
 
 // `words` are what was written between gaps. If there's one for each part, they say where the parts
 // meet. But if all the letters are right, a gap in the wrong place is no part's fault.
-pub fn align_words(words: [Text], expected: [Text]) -> List<Text> {
-  require expected.size >= 1
+// Each of the `expected` pieces begins with its own one of the `stems`.
+pub fn align_words(words: [Text], expected: [Text], stems: [Text]) -> List<Text> {
+  require expected.size >= 1 and stems.size == expected.size
   claim result.size == expected.size
   claim letters_of(result) == letters_of(words)
   claim if letters_of(words) == letters_of(expected) { result == expected }
 
   written = joined(words)
-  if written != joined(expected) and resemble(words, expected) { return words }
-  align(written, expected)
+  if written == joined(expected) { return expected }
+  if resemble(words, expected) { return words }
+  align_slips(written, expected, stems) else align(written, expected)
+}
+
+// Returns none unless every piece is right, or has a typing slip in its stem. Counting edits would
+// often give one of the slip's letters to the piece before.
+fn align_slips(written: Str, expected: [Text], stems: [Text]) -> List<Text>? {
+  require stems.size == expected.size
+  claim if result is some(pieces) {
+    pieces.size == expected.size and letters_of(pieces) == written.bytes
+  }
+
+  var pieces = List<Text>(), at = 0
+  for i, piece in expected {
+    // No slip changes a piece's size, since å, ä and ö are two bytes each.
+    typed = try written.slice(at, at + piece.size)
+    stem = try typed.strip_suffix(piece.trim_prefix(stems[i]))
+    if spelled_out(stem) != spelled_out(stems[i]) and not is_swap(stem, stems[i]) { return none }
+    pieces.push(typed)
+    at += piece.size
+  }
+
+  if at == written.size { pieces } else { none }
+}
+
+// How a word is typed without a Swedish keyboard.
+fn spelled_out(word: Str) -> Text {
+  word.replace("å", "aa").replace("ä", "ae").replace("ö", "oe")
+}
+
+// Whether `typed` is `word` with two neighboring letters swapped.
+fn is_swap(typed: Str, word: Str) -> Bool {
+  var letters = typed.char_list()
+  at = typed.common_prefix(word).char_count()
+  if at + 1 >= letters.size { return false }
+  letters.swap(at, at + 1)
+  letters == word.char_list()
 }
 
 // Whether there's a word for each part, and at least half of it is right.

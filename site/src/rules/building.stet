@@ -22,7 +22,7 @@ pub fn mark_building(compound: Compound, written: Str) -> List<Finding> {
     split_at_gaps(compound, written)
   }
 
-  pieces = align_words(words, compound.pieces())
+  pieces = align_words(words, compound.pieces(), compound.stems())
   var findings = mark_pieces(compound, pieces)
   if joined(words) != written {
     findings.push(
@@ -41,7 +41,7 @@ pub fn mark_building(compound: Compound, written: Str) -> List<Finding> {
 fn split_at_gaps(compound: Compound, written: Str) -> List<Text> {
   has_hyphen = compound.links.any(link => link.noun.joins_with_hyphen)
   pieces: List<Text> = if has_hyphen {
-    align_words([written], compound.pieces())
+    align_words([written], compound.pieces(), compound.stems())
   } else {
     [written]
   }

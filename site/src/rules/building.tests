@@ -265,3 +265,9 @@ test "so it does in a crowded glossary" (seed: Int) {
     expect_slips_cost_one_spelling(word)
   }
 }
+
+test "a slip is still its own noun's beside a gap, or beside another noun's slip" {
+  expect misses(join([drake, egg]), "drak gäg") == [:misspelled(egg, "gäg"), :spaced]
+  expect misses(join([drake, strid, egg]), "darkstridsaegg")
+    == [:misspelled(drake, "dark"), :misspelled(egg, "aegg")]
+}

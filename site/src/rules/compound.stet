@@ -125,6 +125,11 @@ pub fn Compound.pieces(self) -> List<Text> {
   pieces
 }
 
+// The stem of each part. The last noun doesn't change, so all of it is its stem.
+pub fn Compound.stems(self) -> List<Text> {
+  @links.map(link => Text(link.stem())) + [Text(@last.word)]
+}
+
 pub fn Compound.spelling(self) -> Text {
   // Nothing is ever dropped or changed at a join, and only a ticked noun's hyphen is added.
   claim result.bytes == @links.flat_map(link => link.letters()) + @last.word.bytes
