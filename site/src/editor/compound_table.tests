@@ -1,4 +1,4 @@
-import test_tabs { BrowserTab, css }
+import test_tabs { BrowserTab, css, open_tab }
 import ../visits { open_with, table_row }
 
 with test_tabs
@@ -100,4 +100,27 @@ test "a removal that's undone leaves the glossary as if it had never been made" 
   }
 
   expect outcomes[1] == outcomes[0]
+}
+
+fn picked(tab: BrowserTab) -> List<Text> { tab.texts(css("dialog ol .noun-tag")) }
+
+fn compounds_tab(tab: BrowserTab) -> Text { tab.texts(css("[role=tab]"))[1] }
+
+test "a compound isn't approved without a part that wasn't found" {
+  tab = open_tab("/?screen=glossary")
+  for button in ["Approved compounds (96)", "Add a compound"] { tab.click(button) }
+  tab.type("In English", "iron shield handle")
+  add_parts(tab, ["järn", "sköld", "handtag"])
+  unchanged: (List<Text>, Text) = (["ett järn", "en sköld"], "Approved compounds (96)")
+  expect (picked(tab), compounds_tab(tab)) == unchanged
+  expect approve(tab)
+    == "“handtag” hasn't been added as a part. Pick it from the list, or empty “Add a part”."
+  expect (picked(tab), compounds_tab(tab)) == unchanged
+  expect tab.value("Add a part") == "handtag" and tab.value("In English") == "iron shield handle"
+  add_parts(tab, [""])
+  expect (picked(tab), compounds_tab(tab)) == unchanged and tab.count(css("dialog .danger")) == 0
+  add_parts(tab, ["skaft"])
+  expect approve(tab) == ""
+  expect tab.is_visible("Approved “ett järnsköldskaft”.")
+  expect compounds_tab(tab) == "Approved compounds (97)"
 }
