@@ -124,3 +124,30 @@ test "a compound isn't approved without a part that wasn't found" {
   expect tab.is_visible("Approved “ett järnsköldskaft”.")
   expect compounds_tab(tab) == "Approved compounds (97)"
 }
+
+test "a compound is saved only from outside Add a part, and only when no part is left in it" {
+  set_time_limit(120s)
+  tab = open_compounds()
+  is_new = each(false, true)
+  tab.click(if is_new { "Add a compound" } else { "Edit stridsyxa" })
+  add_parts(tab, if is_new { ["örn", "ägg"] } else { ["drake", "ägg"] })
+  tab.type("In English", "odd egg")
+  before = tab.stored(:unsent, "glossary")
+
+  // The glossary has "topp", and no "handtag".
+  left = each("", " ", "topp", "handtag")
+  tab.type("Add a part", left)
+  (control, key) = each(
+    ("Add a part", "enter"),
+    ("Add a part", "shift+enter"),
+    ("In English", "enter"),
+    ("Approve", "enter"),
+  )
+  tab.press_in(control, key)
+  is_meant = control != "Add a part" and left.is_blank()
+  expect (tab.stored(:unsent, "glossary") != before) == is_meant
+  if is_meant { return }
+  expect tab.value("In English") == "odd egg"
+  expect tab.value("Add a part") == left or picked(tab).last() == "en {left}"
+  expect tab.count(css("dialog .danger")) == Int(control != "Add a part")
+}

@@ -116,3 +116,19 @@ test "the Waiting tab and a leftover's buttons fit a phone" {
   panel = tab.bounding_box(css(".panel"))
   expect tab.bounding_boxes(css("tbody button")).all(it => it.x + it.width < panel.x + panel.width)
 }
+
+test "a form isn't given to the noun that was picked before, while another is being looked for" {
+  tab = open_stuck()
+  tab.click("Give to a noun: svärd-")
+  tab.type("Find the noun", "sword")
+  tab.press("enter")
+  tab.type("Find the noun", "sabre")
+  tab.press_in(each("Find the noun", "Save"), "enter")
+  expect tab.stored(:unsent, "glossary") is none
+  expect tab.texts(css("dialog .danger"))
+    == ["“sabre” hasn't been picked. Pick it from the list, or empty “Find the noun”."]
+  tab.type("Find the noun", "")
+  expect tab.count(css("dialog .danger")) == 0
+  tab.press("enter")
+  expect tab.is_visible("Saved “ett svärd”.")
+}
