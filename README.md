@@ -210,6 +210,9 @@ leftovers and *Approve all ready* against plain models.
   letter that was right.
 - If a misspelled answer is written apart, its gaps say which part the slip is in, so long as each
   part is at least half right.
+- Enter in *Add a part* adds a part, and never approves or saves. While that field has text other
+  than spaces, *Approve* is refused, and says why. So is saving in *Give to a noun*, while *Find the
+  noun* has text.
 - The same nouns may join in two ways only if the English differs by more than its capitals.
 - Undo puts a compound back in its place, with its nouns as they are now. It's refused if one has
   since been removed, or given another word or gender, or if its form could only be guessed.

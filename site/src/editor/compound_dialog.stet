@@ -3,7 +3,7 @@ import widgets/dialog
 import widgets/toasts
 import ../parts/tiles { JoinedWord, NounTag }
 import ../rules/compound { Compound }
-import ../rules/noun { read_english }
+import ../rules/noun { read_english, tidy }
 import ../rules/picking { Pick, join_picks, pick }
 import ../saved
 import ./noun_search { NounSearch }
@@ -16,12 +16,13 @@ fn picks_of(compound: Compound) -> List<Pick> {
 pub view CompoundDialog(before: Compound?, on.close) {
   var picks: List<Pick> = before.map(picks_of) else []
   var english: Text = before?.english else ""
+  var search = ""
   var problem = ""
   live title = if before is none { "New compound" } else { "Edit compound" }
   live preview: Compound? = join_picks(@picks) catch _ { none }
 
   task clear_problem {
-    restart on @picks, @english
+    restart on @picks, @english, @search
 
     @problem = ""
   }
@@ -32,6 +33,12 @@ pub view CompoundDialog(before: Compound?, on.close) {
   }
 
   fn save() {
+    left = tidy(@search)
+    if not left.is_empty() {
+      @problem = "“{left}” hasn't been added as a part. Pick it from the list, or empty “Add a part”."
+      return
+    }
+
     compound = entered() catch bad {
       @problem = bad.message
       return
@@ -49,7 +56,13 @@ pub view CompoundDialog(before: Compound?, on.close) {
   <dialog.AlertDialog aria-label={@title} on.close={on.close()}>
     <form on.submit={save()}>
       <h2>{@title}</h2>
-      <NounSearch label="Add a part" on.pick={@picks.push(pick(value))}/>
+      // Enter is how a part is added, so it never sends the form, even with Shift.
+      <NounSearch
+        label="Add a part"
+        search={edit @search}
+        on.pick={@picks.push(pick(value))}
+        on.keydown={if event.key == "Enter" { event.prevent_default() }}
+      />
       if not @picks.is_empty() { <PickedParts picks={edit @picks}/> }
       if @preview is some(compound) { <p class="preview"><JoinedWord compound={compound}/></p> }
       <label>"In English" <input autocomplete="off" value={edit @english}/></label>

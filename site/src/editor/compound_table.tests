@@ -107,6 +107,7 @@ fn picked(tab: BrowserTab) -> List<Text> { tab.texts(css("dialog ol .noun-tag"))
 fn compounds_tab(tab: BrowserTab) -> Text { tab.texts(css("[role=tab]"))[1] }
 
 test "a compound isn't approved without a part that wasn't found" {
+  set_time_limit(120s)
   tab = open_tab("/?screen=glossary")
   for button in ["Approved compounds (96)", "Add a compound"] { tab.click(button) }
   tab.type("In English", "iron shield handle")
@@ -125,29 +126,46 @@ test "a compound isn't approved without a part that wasn't found" {
   expect compounds_tab(tab) == "Approved compounds (97)"
 }
 
-test "a compound is saved only from outside Add a part, and only when no part is left in it" {
-  set_time_limit(120s)
+// Opens a dialog whose compound could be approved as it stands.
+fn open_finished(is_new: Bool) -> BrowserTab {
   tab = open_compounds()
-  is_new = each(false, true)
   tab.click(if is_new { "Add a compound" } else { "Edit stridsyxa" })
-  add_parts(tab, if is_new { ["örn", "ägg"] } else { ["drake", "ägg"] })
-  tab.type("In English", "odd egg")
-  before = tab.stored(:unsent, "glossary")
+  add_parts(tab, ["drake", "örn"])
+  tab.type("In English", "odd eagle")
+  tab
+}
+
+test "nothing is saved from Add a part, nor from anywhere while a part is left in it" {
+  set_time_limit(120s)
+  tab = open_finished(each(false, true))
+  (before, parts) = (tab.stored(:unsent, "glossary"), picked(tab))
 
   // The glossary has "topp", and no "handtag".
-  left = each("", " ", "topp", "handtag")
-  tab.type("Add a part", left)
-  (control, key) = each(
-    ("Add a part", "enter"),
-    ("Add a part", "shift+enter"),
-    ("In English", "enter"),
-    ("Approve", "enter"),
-  )
-  tab.press_in(control, key)
-  is_meant = control != "Add a part" and left.is_blank()
-  expect (tab.stored(:unsent, "glossary") != before) == is_meant
-  if is_meant { return }
-  expect tab.value("In English") == "odd egg"
-  expect tab.value("Add a part") == left or picked(tab).last() == "en {left}"
-  expect tab.count(css("dialog .danger")) == Int(control != "Add a part")
+  for left in ["", " ", "topp", "handtag"] {
+    for (control, key) in [
+      ("Add a part", "enter"), ("Add a part", "shift+enter"), ("In English", "enter"),
+      ("Approve", "enter"),
+    ] {
+      if left.is_blank() and control != "Add a part" { continue }
+      tab.type("Add a part", left)
+      tab.press_in(control, key)
+      expect (left, control, tab.stored(:unsent, "glossary") == before) == (left, control, true)
+      expect tab.count(css("dialog .danger")) == Int(control != "Add a part")
+      if control == "Add a part" and picked(tab) == parts + ["en topp"] {
+        tab.click("Take out topp")
+      } else {
+        expect tab.value("Add a part") == left
+      }
+
+      expect picked(tab) == parts and tab.value("In English") == "odd eagle"
+    }
+  }
+}
+
+test "a compound is saved from outside Add a part, once that's blank" {
+  set_time_limit(120s)
+  tab = open_finished(each(false, true))
+  tab.type("Add a part", each("", " "))
+  tab.press_in(each("In English", "Approve"), "enter")
+  expect tab.count(css("dialog")) == 0 and tab.is_visible("odd eagle")
 }

@@ -3,7 +3,7 @@ import widgets/dialog
 import widgets/toasts
 import ../parts/tiles { NounTag }
 import ../rules/leftovers { Leftover }
-import ../rules/noun { Noun, Spelling }
+import ../rules/noun { Noun, Spelling, tidy }
 import ../saved
 import ./noun_dialog { NounDialog }
 import ./noun_search { NounSearch }
@@ -60,11 +60,18 @@ fn with_form(noun: Noun, form: Spelling) -> Noun {
 // The noun's tick is left alone, since changing that would respell its compounds.
 view FormDialog(form: Spelling, needs_tick: Bool, on.close) {
   var picked: Noun? = none
+  var search = ""
   var problem = ""
   live title = "Give “{form}-” to a noun"
 
   fn save() {
     noun = @picked else return
+    left = tidy(@search)
+    if not left.is_empty() {
+      @problem = "“{left}” hasn't been picked. Pick it from the list, or empty “Find the noun”."
+      return
+    }
+
     saved.save_noun(noun, with_form(noun, form)) catch refusal {
       @problem = refusal.message()
       return
@@ -75,9 +82,13 @@ view FormDialog(form: Spelling, needs_tick: Bool, on.close) {
   }
 
   <dialog.AlertDialog aria-label={@title} on.close={on.close()}>
-    <form on.submit={save()}>
+    <form on.submit={save()} on.input={@problem = ""}>
       <h2>{@title}</h2>
-      <NounSearch label="Find the noun" on.pick={(@picked, @problem) = (value, "")}/>
+      <NounSearch
+        label="Find the noun"
+        search={edit @search}
+        on.pick={(@picked, @problem) = (value, "")}
+      />
       if @picked is some(noun) {
         forms = with_form(noun, form).forms.map(it => "{it}-").join(", ")
         <p class="outcome">

@@ -118,6 +118,7 @@ test "the Waiting tab and a leftover's buttons fit a phone" {
 }
 
 test "a form isn't given to the noun that was picked before, while another is being looked for" {
+  set_time_limit(120s)
   tab = open_stuck()
   tab.click("Give to a noun: svärd-")
   tab.type("Find the noun", "sword")

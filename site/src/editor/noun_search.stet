@@ -4,10 +4,9 @@ import ../rules/noun { Noun }
 import ../rules/picking { find_nouns }
 import ../saved
 
-pub view NounSearch(label: Str, on.pick: Noun) {
-  var search = ""
-
-  <div class="stack" style.--gap="0.35rem">
+// `search` is what has been typed and not yet picked. A dialog mustn't save as if it weren't there.
+pub view NounSearch(label: Str, edit search: Text, on.pick: Noun, ...div) {
+  <div class="stack" style.--gap="0.35rem" ...>
     <label for="noun-search">{label}</label>
     <Combobox
       id="noun-search"
