@@ -1,6 +1,7 @@
 import json
 import test_tabs { BrowserTab, css, open_tab }
-import ../rules/words { bonus, glossary_of, join, plain, strid, xp }
+import ../rules/sample { sample_glossary }
+import ../rules/words { bonus, glossary_of, join, plain, sample_word, strid, xp }
 import ../visits { answer, marked, open_with }
 
 with test_tabs
@@ -113,4 +114,54 @@ test "a hyphen that's left out is traced to its noun alone, which comes back bef
   expect tab.texts(css(".traced li")) == ["The joining form of xp"]
   tab.click("Next")
   expect tab.texts(css(".follow-up, h1")) == ["Another try: The joining form of xp", "XP potion"]
+}
+
+// Starts building on the sample, with its "book of maps" put first.
+fn build_book_of_maps(typed: Str) -> BrowserTab {
+  var glossary = sample_glossary()
+  book = sample_word("kartbok")
+  glossary.withdraw(book)
+  glossary.restore(book, 0)
+  tab = open_tab("/")
+  tab.store(:unsent, "glossary", json.encode(glossary))
+  tab.click("Build")
+  answer(tab, typed)
+  tab
+}
+
+const wrong_order = "Putting the parts in the wrong order"
+
+test "parts in English order are called that, and no noun is blamed" {
+  tab = build_book_of_maps("en bok karta")
+  expect tab.texts(css(".is-missed :is(dt, dd)")) == [
+    "Split",
+    "You left a space. Swedish writes the parts as one word.",
+    "Spelling",
+    "The parts are in the wrong order. Swedish has “karta”, then “bok”.",
+  ]
+  expect marked(tab, "unmarked") == ["Linking letter"]
+  expect tab.texts(css(".traced li")) == [wrong_order, "Writing the parts as separate words"]
+}
+
+test "a wrong article still counts against the last part when the parts are out of order" {
+  tab = build_book_of_maps("ett bokkarta")
+  expect marked(tab, "right") == ["Split"]
+  expect tab.texts(css(".traced li")) == [wrong_order, "The gender of bok"]
+}
+
+test "the wrong order comes back until two other words have been built rightly" {
+  set_time_limit(120s)
+  tab = build_book_of_maps("en bokkarta")
+  for to_go in ["2 to go", "1 to go"] {
+    tab.click("Records")
+    expect tab.texts(css(".coming-back :is(.topic, .badge)")) == [wrong_order, to_go]
+    for button in ["Drill", "Next"] { tab.click(button) }
+    asked = sample_glossary().compounds.filter(it => it.english == tab.texts(css("h1"))[0])[0]
+    expect asked.spelling() != "kartbok" and tab.count(css(".follow-up")) == 1
+    answer(tab, asked.name())
+  }
+
+  tab.click("Records")
+  expect tab.is_visible("Nothing is waiting for another try.")
+  expect tab.texts(css(".habits span")) == [wrong_order, "1 time"]
 }

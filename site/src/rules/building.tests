@@ -1,7 +1,7 @@
 import ./sample { sample_glossary }
 import ./topic { Skill, Topic }
 import ./verdict { Mark, Verdict }
-import ./words { bonus, crowded_glossary, drake, egg, join, plain, skaft, strid, ticked, xp, yxa }
+import ./words { bonus, crowded_glossary, drake, egg, join, plain, sample_word, skaft, strid, ticked, xp, yxa }
 
 // The marks for the split, the linking letter and the spelling of "drakägg".
 fn marks(written: Str) -> List<Mark> {
@@ -175,11 +175,6 @@ test "whichever nouns of a sample word are ticked, each join is marked by itself
 
     expect (written, traced(Compound { ..compound, links }, written)) == (written, wanted)
   }
-}
-
-fn sample_word(spelling: Str) -> Compound {
-  sample_glossary().compounds.first_where(it => it.spelling() == spelling)
-    else panic("the sample has no such word")
 }
 
 test "a slip at the start of a noun isn't blamed on the linking letter before it" {

@@ -4,6 +4,7 @@ import ./compound { Compound, Link }
 import ./draft { Draft }
 import ./glossary { Glossary }
 import ./noun { Gender, Noun, Spelling }
+import ./sample { sample_glossary }
 
 pub const drake = Noun { gender: :en, word: "drake", forms: ["drak"], english: "dragon" }
 pub const egg = Noun { gender: :ett, word: "ägg", forms: ["ägg", "äggs"], english: "egg" }
@@ -27,6 +28,11 @@ pub const xp_file = """
 pub fn join(nouns: [Noun], english: Str = "item") -> Compound {
   links = nouns[..nouns.size - 1].map(noun => Link { noun, form: noun.forms[0] })
   Compound { links, last: nouns[nouns.size - 1], english }
+}
+
+pub fn sample_word(spelling: Str) -> Compound {
+  sample_glossary().compounds.first_where(it => it.spelling() == spelling)
+    else panic("the sample has no such word")
 }
 
 // An en word that has one joining form.
