@@ -208,6 +208,15 @@ leftovers and *Approve all ready* against plain models.
   *kungsoern*. Several nouns may each have one of those two kinds of slip. With any other slip or
   mixture, the part that's blamed is a guess by the fewest changed letters, and it may be a linking
   letter that was right.
+- An answer is **out of order** if it's exactly the word's nouns in another order, each whole or in
+  one of its joining forms, and can't be read so in the right order. It may have gaps anywhere, and
+  *av* as a word of its own between two nouns, as in *elixir av liv*. It misses the spelling mark,
+  is traced to the habit "Putting the parts in the wrong order", and counts neither for nor against
+  any noun's spelling or form. That holds even if it could also be a swap, as *ölö* is for *ööl*.
+- The article and gaps of such an answer are marked as in any other. So *xp-strid* for *stridsxp*
+  also has a stray hyphen, and *bonus-xp* for *xp-bonus* doesn't.
+- Any built word practices the order, and no cut or *en or ett* does. It counts as rightly ordered
+  unless it's out of order, leaves a part out or misspells more than one.
 - If a misspelled answer is written apart, its gaps say which part the slip is in, so long as each
   part is at least half right.
 - Enter in *Add a part* adds a part, and never approves or saves. While that field has text other

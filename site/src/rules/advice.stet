@@ -24,6 +24,10 @@ fn explain_miss(finding: Finding, reading: Compound) -> Text? {
     :spaced => "You left a space. Swedish writes the parts as one word."
     :hyphenated if reading.spelling().has('-') => "You put a hyphen where this word has none."
     :hyphenated => "These parts join without a hyphen."
+    :misordered => {
+      nouns = reading.nouns().map(noun => "“{noun.word}”")
+      "The parts are in the wrong order. Swedish has {nouns.join(", then ")}."
+    }
     :misspelled(_, written) | :mislinked(_, written) if written.contains("--") =>
       "You wrote two hyphens in a row."
     :misspelled(noun, "") => "“{noun.word}” is missing."
@@ -36,8 +40,8 @@ fn explain_miss(finding: Finding, reading: Compound) -> Text? {
     :miscut(noun) => "You missed the edges of “{noun.word}” ({noun.english})."
     :s_strayed(link) => "The s belongs to “{link.form}-”, so the cut comes after it."
     :change_misnamed(link) => explain_link(link)
-    :one_word | :unspaced | :spelled(_) | :linked(_) | :cut_out(_) | :s_kept | :change_named(_) =>
-      none
+    :one_word | :unspaced | :ordered | :spelled(_) | :linked(_) => none
+    :cut_out(_) | :s_kept | :change_named(_) => none
   }
 }
 

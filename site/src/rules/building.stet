@@ -1,6 +1,8 @@
 // Marks a compound that a learner has written out.
 import ./aligning { align_words }
 import ./compound { Compound, Link, joined, letters_of }
+import ./noun { is_hyphen }
+import ./ordering { is_out_of_order }
 import ./verdict { Finding }
 
 // `written` has been tidied, so it's in lower case and has no spaces around it.
@@ -16,6 +18,13 @@ pub fn mark_building(compound: Compound, written: Str) -> List<Finding> {
         == (letters_of(words) == compound.letters())
   }
 
+  // If the order is blamed, then no noun is blamed or credited for its spelling or its form.
+  claim if result.has(:misordered) {
+    every finding in result {
+      every topic in finding.topics() { topic is :habit(_) }
+    }
+  }
+
   words: List<Text> = if written == compound.spelling() {
     [written]
   } else {
@@ -23,12 +32,25 @@ pub fn mark_building(compound: Compound, written: Str) -> List<Finding> {
   }
 
   pieces = align_words(words, compound.pieces(), compound.stems())
-  var findings = mark_pieces(compound, pieces)
+  is_misordered = pieces != compound.pieces() and is_out_of_order(compound.nouns(), written)
+  var findings: List<Finding> = if is_misordered {
+    [:misordered]
+  } else {
+    mark_pieces(compound, pieces)
+  }
+
+  has_every_part = is_misordered or not pieces.has("")
+
+  // Several misspelled parts may be misplaced ones with a slip, so they don't show the right order.
+  if has_every_part and not is_misordered and findings.count(it => it is :misspelled(_, _)) <= 1 {
+    findings.push(:ordered)
+  }
+
   if joined(words) != written {
     findings.push(
       if written.char_list().any(letter => letter.is_space()) { :spaced } else { :hyphenated }
     )
-  } else if not pieces.has("") {
+  } else if has_every_part {
     // Someone who left a part out hasn't shown that they would have joined it on.
     findings.push(if compound.has_closed_join() { :one_word } else { :unspaced })
   }
@@ -53,7 +75,7 @@ fn split_at_gaps(compound: Compound, written: Str) -> List<Text> {
     for letter in piece.chars {
       if letter.is_space() {
         words.push("")
-      } else if letter is '-' | '\u{2010}'..='\u{2015}' {
+      } else if is_hyphen(letter) {
         if keeps_hyphens { words[words.size - 1].push_char(letter) }
         words.push("")
       } else {

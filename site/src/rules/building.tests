@@ -1,7 +1,9 @@
 import ./sample { sample_glossary }
 import ./topic { Skill, Topic }
 import ./verdict { Mark, Verdict }
-import ./words { bonus, crowded_glossary, drake, egg, join, plain, sample_word, skaft, strid, ticked, xp, yxa }
+import ./words {
+  bonus, crowded_glossary, drake, egg, join, plain, sample_word, skaft, strid, ticked, xp, yxa,
+}
 
 // The marks for the split, the linking letter and the spelling of "drakägg".
 fn marks(written: Str) -> List<Mark> {
@@ -224,14 +226,17 @@ fn typing_slips(stem: Str) -> List<Text> {
   slips.filter(slip => slip != stem)
 }
 
-fn expect_slips_cost_one_spelling(word: Compound) {
+// Among nouns that look alike, a swap may also spell them in another order.
+fn expect_slips_cost_one_spelling(word: Compound, is_crowded: Bool = false) {
   for i, noun in word.nouns() {
     stem: Text = if word.links.get(i) is some(link) { link.stem() } else { noun.word }
     for slip in typing_slips(stem) {
       var pieces = word.pieces()
       pieces[i] = slip + pieces[i].trim_prefix(stem)
       written = pieces.join("")
-      expect (written, misses(word, written)) == (written, [:misspelled(noun, pieces[i])])
+      is_misordered = is_crowded and is_out_of_order(word.nouns(), written)
+      miss: Finding = if is_misordered { :misordered } else { :misspelled(noun, pieces[i]) }
+      expect (written, misses(word, written)) == (written, [miss])
     }
   }
 }
@@ -257,7 +262,7 @@ test "so it does in nouns that have several of å, ä and ö" {
 
 test "so it does in a crowded glossary" (seed: Int) {
   for word in crowded_glossary(seed, has_ticks: each(false, true)).compounds {
-    expect_slips_cost_one_spelling(word)
+    expect_slips_cost_one_spelling(word, is_crowded: true)
   }
 }
 
@@ -265,4 +270,26 @@ test "a slip is still its own noun's beside a gap, or beside another noun's slip
   expect misses(join([drake, egg]), "drak gäg") == [:misspelled(egg, "gäg"), :spaced]
   expect misses(join([drake, strid, egg]), "darkstridsaegg")
     == [:misspelled(drake, "dark"), :misspelled(egg, "aegg")]
+}
+
+test "nouns in the wrong order are traced to that habit, and their gaps as any others are" {
+  order = Topic.habit(:wrong_order)
+  (elixir, book) = (sample_word("livselixir"), sample_word("kartbok"))
+  expect traced(elixir, "elixirliv") == [order] and traced(book, "bokkarta") == [order]
+  expect traced(elixir, "elixir av liv") == [order, :habit(:spaces)]
+  expect traced(book, "bok karta") == [order, :habit(:spaces)]
+  expect traced(book, "bok-karta") == [order, :habit(:hyphens)]
+  expect traced(sample_word("drakfjällsrustning"), "rustning drakfjäll") == [order, :habit(:spaces)]
+  expect traced(join([xp, bonus]), each("bonusxp", "bonus-xp")) == [order]
+  expect traced(join([strid, xp]), "xp-strid") == [order, :habit(:hyphens)]
+}
+
+test "a swap that leaves every noun rightly spelled is the wrong order" {
+  expect misses(join([plain("ö", "ö"), plain("öl", "öl")]), "ölö") == [:misordered]
+}
+
+test "an answer counts for the right order only if it shows one" {
+  book = sample_word("kartbok")
+  expect mark_building(book, each("kartbok", "karta bok", "kratbok")).has(:ordered)
+  expect not mark_building(book, each("bokkarta", "bokkrata", "bok", "xyz")).has(:ordered)
 }

@@ -88,6 +88,9 @@ pub fn swedish_order(word: Str) -> Text {
   word.replace("å", "α").replace("ä", "β").replace("ö", "γ")
 }
 
+// A learner's dash is taken for a hyphen too.
+pub fn is_hyphen(letter: Char) -> Bool { letter is '-' | '\u{2010}'..='\u{2015}' }
+
 pub fn is_vowel(letter: Char) -> Bool { "aeiouyåäöé".char_list().has(letter) }
 
 // Returns none if the word doesn't end in a vowel.

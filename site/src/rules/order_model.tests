@@ -60,7 +60,7 @@ fn expect_marked_as_in_model(word: Compound, answers: [Text]) {
 
     traced = verdict.missed_topics()
     is_told = explain(verdict, :spelling).contains("wrong order")
-    is_traced = traced.any(topic => topic is :habit(habit) and habit.label.contains("wrong order"))
+    is_traced = traced.has(:habit(:wrong_order))
     expect (written, is_told, is_traced) == (written, is_misordered, is_misordered)
     if is_misordered {
       expect (written, traced.count(topic => topic is :part(_, _))) == (written, 0)

@@ -60,6 +60,7 @@ test "each kind of miss is cleared by getting that same thing right twice, and n
   slips: List<(Finding, Finding)> = [
     (:spaced, :one_word),
     (:hyphenated, :one_word),
+    (:misordered, :ordered),
     (:misspelled(yxa, "yks"), :spelled(yxa)),
     (:mislinked(with_s, "strid"), :linked(with_s)),
     (:mislinked(shortened, "yxa"), :linked(shortened)),

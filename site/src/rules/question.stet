@@ -48,7 +48,7 @@ pub fn practices(compound: Compound, topic: Topic) -> Bool {
     :part(id, :gender) => compound.last.id() == id
     :part(id, :link) => compound.links.any(link => link.noun.id() == id)
     :part(id, _) => compound.has_noun(id)
-    :habit(:spaces) => true
+    :habit(:spaces | :wrong_order) => true
     :habit(:hyphens) => compound.has_closed_join()
     :habit(:stray_s) => compound.links.any(link => link.shows(:adds_s))
     :habit(habit) => compound.links.any(link => tempting_habits(link).has(habit))

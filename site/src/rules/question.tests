@@ -39,14 +39,30 @@ test "whatever a word can be blamed for, that word can bring back and clear" (se
     rest = compound.pieces()[1..].join("")
     for start in [link.noun.word[..], link.form[..], link.stem()] {
       for between in ["", "s", "a", " ", "-"] {
-        var progress = Progress()
-        progress.add(Draft { ..right, typed: "{start}{between}{rest}" }.mark(glossary, question))
-        expect progress.due().filter(topic => not practices(compound, topic)) == []
-        for _ in 0..2 { progress.add(right.mark(glossary, question)) }
-        expect progress.due() == []
+        for typed in ["{start}{between}{rest}", "{rest}{between}{start}"] {
+          var progress = Progress()
+          progress.add(Draft { ..right, typed }.mark(glossary, question))
+          expect progress.due().filter(topic => not practices(compound, topic)) == []
+          for _ in 0..2 { progress.add(right.mark(glossary, question)) }
+          expect progress.due() == []
+        }
       }
     }
   }
+}
+
+test "the wrong order is cleared by right builds, and not by right cuts or articles" {
+  (missed, other) = (join([drake, egg]), join([strid, yxa]))
+  (glossary, exercise) = (glossary_of([missed, other]), each(Exercise.all))
+  wrong = Draft { ..right_answer(missed), typed: "äggdrake" }
+  var progress = Progress()
+  progress.add(wrong.mark(glossary, Question { exercise: :build, compound: missed }))
+  expect progress.due() == [:habit(:wrong_order)]
+  for _ in 0..2 {
+    progress.add(right_answer(other).mark(glossary, Question { exercise, compound: other }))
+  }
+
+  expect progress.due().is_empty() == (exercise == :build)
 }
 
 test "the habit of joining with a hyphen only comes back in a word that has a join without one" {

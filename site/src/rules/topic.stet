@@ -21,6 +21,7 @@ pub table Habit | label: Str                            | cure: Str {
   extra_s       | "Adding an s that doesn't belong"     | "Many nouns join without one."
   kept_vowel    | "Keeping a vowel that should go"      | "A final a or e often drops or changes."
   stray_s       | "Cutting before the linking s"        | "The s stays with the part before it."
+  wrong_order | "Putting the parts in the wrong order" | "The thing itself comes last."
 }
 
 pub Habit is Json

@@ -10,6 +10,8 @@ pub type Finding =
   | unspaced
   | spaced
   | hyphenated
+  | ordered
+  | misordered
   | spelled(Noun)
   | misspelled(noun: Noun, written: Text)
   | linked(Link)
@@ -24,6 +26,7 @@ pub type Finding =
 pub fn Finding.is_right(self) -> Bool {
   self is :one_word
     | :unspaced
+    | :ordered
     | :spelled(_)
     | :linked(_)
     | :cut_out(_)
@@ -36,7 +39,7 @@ pub fn Finding.skill(self) -> Skill {
     :one_word | :unspaced | :spaced | :hyphenated => :split
     :cut_out(_) | :miscut(_) | :s_kept | :s_strayed(_) => :split
     :linked(_) | :mislinked(_, _) | :change_named(_) | :change_misnamed(_) => :link
-    :spelled(_) | :misspelled(_, _) => :spelling
+    :ordered | :misordered | :spelled(_) | :misspelled(_, _) => :spelling
   }
 }
 
@@ -59,6 +62,7 @@ pub fn Finding.topics(self) -> List<Topic> {
     :one_word => [:habit(:spaces), :habit(:hyphens)]
     :unspaced | :spaced => [:habit(:spaces)]
     :hyphenated => [:habit(:hyphens)]
+    :ordered | :misordered => [:habit(:wrong_order)]
     :s_kept | :s_strayed(_) => [:habit(:stray_s)]
     :spelled(noun) | :misspelled(noun, _) => [:part(noun.id(), :spelling)]
     :cut_out(noun) | :miscut(noun) => [:part(noun.id(), :split)]
