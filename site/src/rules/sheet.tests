@@ -1,5 +1,5 @@
 import ./sample { sample_glossary }
-import ./words { crowded_glossary, drake, egg, glossary_of, join, plain, xp, xp_file }
+import ./words { bonus, crowded_glossary, drake, egg, glossary_of, join, plain, xp, xp_file }
 
 const header = "swedish,article,joining forms,english\n"
 
@@ -168,4 +168,17 @@ test "an export has no hyphen column unless a noun is ticked, even one that has 
       + "ägg,ett,ägg äggs,egg\r\n\"drak + ägg\",\"\",\"\",\"item\"\r\n"
   glossary.add_noun(Noun { ..xp, forms: [] })
   expect read_sheet(write_sheet(glossary), Glossary()) == Imported { glossary, problems: [] }
+}
+
+test "a noun doesn't lose a form or its tick because the headings end in a comma" {
+  text = """
+    swedish,article,joining forms,english,
+    xp,en,xp,experience points,yes
+    kung,en,kunga,kungs,king
+    bonus,en,bonus,bonus,
+    xp + bonus,,,XP bonus,
+    """
+  imported = read_sheet(text, Glossary())
+  expect imported.problems.map(it => it.line) == [2, 3, 5]
+  expect imported.glossary.nouns.values() == [bonus] and imported.glossary.compounds == []
 }

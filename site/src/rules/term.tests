@@ -79,3 +79,10 @@ test "a term may have single hyphens between its letters" {
     "9: “XP–karta” isn't a single word.",
   ]
 }
+
+test "a term's English isn't cut short because the headings end in a comma" {
+  text = "swedish,english,\nDraksköld,Dragon Shield,\nJärnsköld,Shield, Iron"
+  expect read_terms(text).terms == [shield]
+  expect problems(text)
+    == ["3: “Iron” has no heading. A cell with a separator in it needs quotation marks."]
+}
