@@ -28,8 +28,10 @@ import it:
     kungs + örn,,,golden eagle
 
 If a piece could be two nouns, say which, as in `lag (ett lag) + kapten`. Newcomers start with the
-first compound in the file. The preview lists each line that will be left out. Those include a row
-with text beyond the last heading, and a compound that may mean a noun whose row was left out.
+first compound in the file. The preview lists each line that will be left out. Those include an entry
+with text beyond the last heading, and a compound that may mean a noun whose row was left out. Empty
+headings at the end of the first row count as no headings. A row with nothing under the headings that
+are read isn't an entry, and is skipped.
 
 ## Abbreviations
 

@@ -80,7 +80,10 @@ pub fn read_rows(text: Str, needed: [Text], optional: [Text] = []) -> List<Row> 
   separator = find_separator(text, needed)
   strict = csv.repair(text, separator)
   var reader = csv.reader(strict, separator)
-  names = (next_cells(edit reader) else []).map(name => tidy(name))
+  var names = (next_cells(edit reader) else []).map(name => tidy(name))
+
+  // A spreadsheet pads the headings to the length of its longest row.
+  while names.last() == "" { _ = names.pop() }
   if not needed.all(heading => names.has(heading)) {
     fail Problem { line: 1, message: "The first row needs these headings: {needed.join(", ")}." }
   }
