@@ -1,6 +1,8 @@
 import json
 import test_tabs { BrowserTab, css, open_tab }
-import ../rules/words { glossary_of, join, plain }
+import ../rules/glossary { Glossary }
+import ../rules/noun { Noun }
+import ../rules/words { glossary_of, join, plain, strid, xp }
 import ../visits { answer, open_with, table_row }
 
 with test_tabs
@@ -133,4 +135,44 @@ test "a team's entries go only if someone ticked Replace, whenever they were sav
   if is_heard { expect tab.is_checked(box) == is_ticked }
   tab.click("Import")
   expect counts(tab)[0] == if is_ticked { "Nouns (2)" } else { "Nouns (4)" }
+}
+
+// A glossary of "strid" and "xp", to which a file with "xp", "bonus" and three compounds is added.
+fn choose_xp_file(is_ticked: Bool, hyphen: Str) -> BrowserTab {
+  var glossary = Glossary()
+  glossary.add_noun(strid)
+  glossary.add_noun(Noun { ..xp, english: "experience points", joins_with_hyphen: is_ticked })
+  tab = open_tab("/")
+  tab.store(:unsent, "glossary", json.encode(glossary))
+  file = """
+    swedish,article,joining forms,english,hyphen
+    xp,en,xp,experience points,{hyphen}
+    bonus,en,bonus,bonus,
+    xp + bonus,,,XP bonus,
+    strids + bonus,,,battle bonus,
+    strids + xp,,,battle XP,
+    """
+  choose_file(tab, file.bytes)
+  tab
+}
+
+test "a file that disagrees about a tick is told so, and loses the compounds that depend on it" {
+  (is_ticked, hyphen, here, there) =
+    each((false, "yes", "without", "with"), (true, "", "with", "without"))
+  tab = choose_xp_file(is_ticked, hyphen)
+  expect tab.texts(css(".problems li")) == [
+    "Line 2: The glossary already has “en xp”. It joins {here} a hyphen there, but {there} one in this file.",
+    "Line 4: Its spelling depends on whether “en xp” joins with a hyphen, and line 2 doesn't agree with the glossary.",
+  ]
+  for button in ["Import", "Edit en xp"] { tab.click(button) }
+  expect tab.is_checked("Joins with a hyphen") == is_ticked
+  for button in ["Cancel", "Approved compounds (2)"] { tab.click(button) }
+  expect tab.texts(css("tbody .joined-word")) == ["en stridsbonus", "en stridsxp"]
+}
+
+test "a file that agrees about a tick loses nothing" {
+  tab = choose_xp_file(true, "yes")
+  expect tab.count(css(".problems li")) == 0
+  for button in ["Import", "Approved compounds (3)"] { tab.click(button) }
+  expect tab.texts(css("tbody .joined-word")) == ["en stridsbonus", "en stridsxp", "en xp-bonus"]
 }
