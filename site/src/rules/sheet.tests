@@ -206,3 +206,65 @@ test "in either kind of file, text past the last heading is kept, however the ro
   expect padded.map(row => row.surplus) == surpluses
   expect padded == bare
 }
+
+// The nouns alone, some of which have been ticked or unticked.
+fn with_other_ticks(glossary: Glossary, flips: u8) -> Glossary {
+  var changed = Glossary()
+  for i, noun in glossary.nouns.values() {
+    is_flipped = (flips >> i) & 1 == 1
+    changed.add_noun(Noun { ..noun, joins_with_hyphen: noun.joins_with_hyphen != is_flipped })
+  }
+
+  changed
+}
+
+test "a file loses just the nouns whose ticks differ, and the compounds that those would respell" (
+  seed: Int,
+  flips: u8,
+) {
+  // An export that has no ticks has no hyphen column either.
+  theirs = crowded_glossary(seed, has_ticks: each(false, true))
+  ours = with_other_ticks(theirs, flips)
+  imported = read_sheet(write_sheet(theirs), ours)
+  var lines = List<Int>(), kept = List<Text>()
+  for i, noun in theirs.nouns.values() {
+    if ours.nouns.get(noun.id()) != noun { lines.push(2 + i) }
+  }
+
+  for i, compound in theirs.compounds {
+    if compound.links.all(link => ours.nouns.get(link.noun.id()) == link.noun) {
+      kept.push(compound.name())
+    } else {
+      lines.push(2 + theirs.nouns.size + i)
+    }
+  }
+
+  expect imported.problems.map(it => it.line) == lines
+  expect imported.problems.all(it => it.message.contains("hyphen"))
+  expect imported.glossary.compounds.map(it => it.name()) == kept
+  expect imported.glossary.nouns == ours.nouns
+}
+
+test "whatever the glossary has, a file's compound is spelled as in the file, or listed" (
+  seeds: (Int, Int),
+  flips: u8,
+) {
+  theirs = crowded_glossary(seeds.0, has_ticks: true)
+  ours = with_other_ticks(crowded_glossary(each(seeds.0, seeds.1), has_ticks: true), flips)
+
+  // The nouns' rows may be left out for something else as well.
+  (right, wrong) =
+    each(("", ""), ("thing", "other"), ("thing", ""), ("thing", "a,b"), ("yes", "ja"))
+  whole = write_sheet(theirs)
+  imported = read_sheet(if right.is_empty() { whole } else { whole.replace(right, wrong) }, ours)
+  for i, meant in theirs.compounds {
+    if imported.problems.any(it => it.line == 2 + theirs.nouns.size + i) { continue }
+    expect imported.glossary.compounds.any(it => it.name() == meant.name())
+  }
+
+  for compound in imported.glossary.compounds {
+    expect theirs.compounds.any(
+      it => it.english == compound.english and it.name() == compound.name()
+    )
+  }
+}
