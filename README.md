@@ -42,7 +42,11 @@ still *drak*.
 
 - **In a file,** the optional column *hyphen* has "yes" for a ticked noun. Anything else in it leaves
   the line out. A compound may be written `xp + bonus` or `xp- + bonus`. An export has the column,
-  last, only if some noun is ticked.
+  last, only if some noun is ticked. In a file without it, every noun is unticked.
+- **If a file and the glossary differ** in a noun's tick, the glossary's noun stays as it is. The
+  preview says so, and lists and leaves out each of the file's compounds in which that noun has a part
+  after it. Those also go if the noun's row has another fault, or neither "yes" nor nothing under
+  *hyphen*. So a compound whose nouns are all in its file is never spelled otherwise than there.
 - **In the drill,** the hyphen is its noun's linking letter. *xpbonus* misses that, and is traced to
   *xp* and to no habit. In a cut, the hyphen stays with the part before it. The join is named as it
   would be without the hyphen, and "Another change" is right too.

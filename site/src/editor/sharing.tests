@@ -161,7 +161,7 @@ test "a file that disagrees about a tick is told so, and loses the compounds tha
     each((false, "yes", "without", "with"), (true, "", "with", "without"))
   tab = choose_xp_file(is_ticked, hyphen)
   expect tab.texts(css(".problems li")) == [
-    "Line 2: The glossary already has “en xp”. It joins {here} a hyphen there, but {there} one in this file.",
+    "Line 2: The glossary already has “en xp”. It joins {here} a hyphen there, but {there} one on this line.",
     "Line 4: Its spelling depends on whether “en xp” joins with a hyphen, and line 2 doesn't agree with the glossary.",
   ]
   for button in ["Import", "Edit en xp"] { tab.click(button) }

@@ -10,7 +10,7 @@ import csv
 import unicode
 import ./compound { Compound, Link }
 import ./glossary { Glossary }
-import ./noun { BadEntry, Gender, Noun, read_english, read_form, read_noun, tidy }
+import ./noun { BadEntry, Gender, Noun, NounId, read_english, read_form, read_noun, tidy }
 
 const headings: List<Text> = ["swedish", "article", "joining forms", "english"]
 const all_headings: List<Text> = headings + ["hyphen"]
@@ -27,8 +27,9 @@ pub data Row {
   surplus: Text,
 }
 
-// What can be made out of a noun whose row was refused.
-data LeftOut { line: Int, name: Text, word: Text, forms: List<Text> }
+// What can be made out of a noun whose row was refused. It `disputes_tick` if the glossary had that
+// noun before the import, and the row has something else under "hyphen".
+data LeftOut { line: Int, name: Text, word: Text, forms: List<Text>, disputes_tick: Bool }
 
 pub data Problem { line: Int, message: Text }
 
@@ -55,7 +56,7 @@ pub fn read_sheet(text: Str, base: Glossary) -> Imported {
   rows.sort_by(row => row.is_compound())
   for row in rows {
     add_row(edit glossary, row, left_out) catch bad {
-      if not row.is_compound() { left_out.push(row.left_out()) }
+      if not row.is_compound() { left_out.push(row.left_out(base)) }
       problems.push(Problem { line: row.line, message: bad.message })
     }
   }
@@ -135,10 +136,17 @@ pub fn Row.check_length(self) fails BadEntry {
 
 fn Row.is_compound(self) -> Bool { @swedish.has('+') }
 
-fn Row.left_out(self) -> LeftOut {
+fn Row.left_out(self, base: Glossary) -> LeftOut {
   word = tidy(@swedish)
   forms = @forms.filter_map(typed => read_form(typed)).map(form => Text(form))
-  LeftOut { line: @line, name: "{@article} {word}", word, forms }
+  disputes_tick = Gender.from_name(@article) is some(gender)
+    and base.nouns.get(NounId { gender, word }) is some(known)
+    and @hyphen != hyphen_cell(known)
+  LeftOut { line: @line, name: "{@article} {word}", word, forms, disputes_tick }
+}
+
+fn hyphen_cell(noun: Noun) -> Str {
+  if noun.joins_with_hyphen { "yes" } else { "" }
 }
 
 fn add_row(edit glossary: Glossary, row: Row, left_out: [LeftOut]) fails BadEntry {
@@ -152,7 +160,16 @@ fn add_row(edit glossary: Glossary, row: Row, left_out: [LeftOut]) fails BadEntr
   } else {
     noun = row.noun()
     if glossary.nouns.get(noun.id()) == noun { return }
+    if glossary.nouns.get(noun.id()) is some(known) { check_same_tick(known, noun) }
     glossary.add_noun(noun) catch refusal { fail BadEntry { message: refusal.message() } }
+  }
+}
+
+fn check_same_tick(known: Noun, noun: Noun) fails BadEntry {
+  if known.joins_with_hyphen == noun.joins_with_hyphen { return }
+  (there, here) = if known.joins_with_hyphen { ("with", "without") } else { ("without", "with") }
+  fail BadEntry {
+    message: "The glossary already has “{noun.name()}”. It joins {there} a hyphen there, but {here} one on this line.",
   }
 }
 
@@ -183,6 +200,12 @@ fn Row.compound(self, glossary: Glossary, left_out: [LeftOut]) -> Compound fails
   links = pieces.map(piece => {
     noun = piece.choose(nouns_joining_as(glossary, piece.spelling), "joins as")
     piece.rule_out(left_out.filter(it => it.forms.has(piece.spelling)), noun)
+    if left_out.first_where(it => it.disputes_tick and it.name == noun.name()) is some(row) {
+      fail BadEntry {
+        message: "Its spelling depends on whether “{noun.name()}” joins with a hyphen, and line {row.line} doesn't agree with the glossary.",
+      }
+    }
+
     Link { noun, form: piece.spelling }
   })
 
@@ -241,7 +264,7 @@ pub fn write_sheet(glossary: Glossary) -> Text {
   width = if has_ticks { all_headings.size } else { headings.size }
   writer.write_row(all_headings[..width])
   for _, noun in glossary.nouns {
-    hyphen = if noun.joins_with_hyphen { "yes" } else { "" }
+    hyphen = hyphen_cell(noun)
     cells: List<Text> = [noun.word, noun.gender.name, noun.forms.join(" "), noun.english, hyphen]
     writer.write_row(cells[..width])
   }

@@ -268,3 +268,9 @@ test "whatever the glossary has, a file's compound is spelled as in the file, or
     )
   }
 }
+
+test "a file that has a noun twice goes by the first row, and the other is listed" {
+  imported = read_sheet("{xp_file}\nxp,en,xp,experience points,", sample_glossary())
+  expect imported.problems.map(it => it.line) == [7]
+  expect imported.glossary == read_sheet(xp_file, sample_glossary()).glossary
+}
