@@ -35,7 +35,8 @@ pub view CompoundDialog(before: Compound?, on.close) {
   fn save() {
     left = tidy(@search)
     if not left.is_empty() {
-      @problem = "“{left}” hasn't been added as a part. Pick it from the list, or empty “Add a part”."
+      @problem =
+        "“{left}” hasn't been added as a part. Pick it from the list, or empty “Add a part”."
       return
     }
 

@@ -27,6 +27,8 @@ fn align_slips(written: Str, expected: [Text], stems: [Text]) -> List<Text>? {
 
   var pieces = List<Text>(), at = 0
   for i, piece in expected {
+    invariant 0 <= at <= written.size and letters_of(pieces) == written.bytes[..at]
+
     // No slip changes a piece's size, since å, ä and ö are two bytes each.
     typed = try written.slice(at, at + piece.size)
     stem = try typed.strip_suffix(piece.trim_prefix(stems[i]))

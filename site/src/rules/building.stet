@@ -90,7 +90,7 @@ fn split_at_gaps(compound: Compound, written: Str) -> List<Text> {
 fn mark_pieces(compound: Compound, pieces: [Text]) -> List<Finding> {
   require pieces.size == compound.links.size + 1
   claim result.all(finding => finding.is_right()) == (pieces == compound.pieces())
-  claim every finding in result { finding.skill() != :split }
+  claim every finding in result { finding.skill() != :split and finding != :misordered }
 
   var findings = List<Finding>()
   for i, link in compound.links {
@@ -108,7 +108,7 @@ fn mark_pieces(compound: Compound, pieces: [Text]) -> List<Finding> {
 // A slip in the stem says nothing about whether the learner knows how the noun joins.
 fn mark_link(link: Link, written: Str) -> List<Finding> {
   claim result.all(finding => finding.is_right()) == (written.bytes == link.letters())
-  claim every finding in result { finding.skill() != :split }
+  claim every finding in result { finding.skill() != :split and finding != :misordered }
 
   if written == link.piece() { return [:spelled(link.noun), :linked(link)] }
   if written.starts_with(link.stem()) { return [:spelled(link.noun), :mislinked(link, written)] }

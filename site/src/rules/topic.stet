@@ -14,14 +14,14 @@ pub Skill is Json
 // Spelling only keeps a typing slip from being blamed on one of these.
 pub const main_skills: List<Skill> = [:split, :link, :gender]
 
-pub table Habit | label: Str                            | cure: Str {
-  spaces        | "Writing the parts as separate words" | "English leaves a space. Swedish closes it."
-  hyphens       | "Joining the parts with a hyphen"     | "Ordinary nouns join without one."
-  missing_s     | "Leaving out the linking s"           | "Learn the s along with the noun."
-  extra_s       | "Adding an s that doesn't belong"     | "Many nouns join without one."
-  kept_vowel    | "Keeping a vowel that should go"      | "A final a or e often drops or changes."
-  stray_s       | "Cutting before the linking s"        | "The s stays with the part before it."
-  wrong_order | "Putting the parts in the wrong order" | "The thing itself comes last."
+pub table Habit | label: Str                             | cure: Str {
+  spaces        | "Writing the parts as separate words"  | "English leaves a space. Swedish closes it."
+  hyphens       | "Joining the parts with a hyphen"      | "Ordinary nouns join without one."
+  missing_s     | "Leaving out the linking s"            | "Learn the s along with the noun."
+  extra_s       | "Adding an s that doesn't belong"      | "Many nouns join without one."
+  kept_vowel    | "Keeping a vowel that should go"       | "A final a or e often drops or changes."
+  stray_s       | "Cutting before the linking s"         | "The s stays with the part before it."
+  wrong_order   | "Putting the parts in the wrong order" | "The thing itself comes last."
 }
 
 pub Habit is Json
