@@ -122,15 +122,18 @@ records, and that it shows and saves what they return.
 - Proved: every wrong answer is traced to something, and no right one is. Each part or habit that's
   listed under "Traced to" gets one miss in its record, and no other does. It's then *due* until it
   has been right twice in a row.
+- Proved: a built answer that's marked as out of order counts neither for nor against any noun's
+  spelling or form. Telling which answers are out of order is only tested, against a plain model.
 - Proved: a round deals only approved compounds, and never the same spelling twice. Unless you end
   it, it goes on for ten words or until none is left.
 - Proved: the next question follows up something that's due, whenever a word that's left practices
   it in one of the round's exercises, but never three times running. Of those, what needs the most
   right answers goes first. It comes back in the spelling that was missed only if no other word
   that's left will do.
-- Only tested: which part or habit gets the blame or the credit, which words practice a habit, that
-  the team's own answer to a follow-up counts toward clearing the miss, that right answers to a word
-  can clear whatever it can be blamed for, and the order of new words.
+- Only tested: which part or habit gets the blame or the credit, including that a swap or an *oe*
+  costs one noun's spelling alone, which words practice a habit, that the team's own answer to a
+  follow-up counts toward clearing the miss, that right answers to a word can clear whatever it can
+  be blamed for, and the order of new words.
 
 **An edit changes only what it's meant to.**
 
@@ -140,8 +143,9 @@ records, and that it shows and saves what they return.
   nouns are always exactly the glossary's. A file that's added to a glossary loses or changes none
   of the entries that were there.
 - Only tested: that a valid correction to a noun is accepted, what Undo brings back and where it
-  puts it, what counts as a triple consonant or a repeated compound, what an export holds, and what
-  an import adds or leaves out, including that its compounds are spelled as the file has them.
+  puts it, what counts as a triple consonant or a repeated compound, that nothing is approved while
+  a part is still being typed, what an export holds, and what an import adds or leaves out, including
+  that its compounds are spelled as the file has them.
 
 **A term is approved as it's spelled, and the page never chooses between its readings.**
 
@@ -166,8 +170,8 @@ records, and that it shows and saves what they return.
   it's told to, what happens when something saved can't be read, and several tabs at once.
 
 The tests also generate glossaries in which many words are spelled alike, with and without ticked
-nouns. On those, they read exports back, and check cutting, readings, statuses, known terms,
-leftovers and *Approve all ready* against plain models.
+nouns. On those, they read exports back, and check cutting, the order of parts, readings, statuses,
+known terms, leftovers and *Approve all ready* against plain models.
 
 ## Where the brief was silent
 
