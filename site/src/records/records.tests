@@ -164,3 +164,17 @@ test "whatever is saved and can't be read gets its own warning, and costs nothin
 
   expect hits_glossary or tab.stored(:unsent, "glossary") == glossary
 }
+
+test "records that were saved before the order was a habit open as they were" {
+  missed = `{"right":0,"missed":1,"owed":2,"missed_in":"drakägg"}`
+  link = `{"part":[{"gender":"en","word":"drake"},"link"]}`
+  habit = `{"habit":"kept_vowel"}`
+  earlier =
+    "\{\"records\":[[{link},{missed}],[{habit},{missed}]],\"times_asked\":\{\"drakägg\":1\}\}"
+  tab = open_tab("/?screen=records")
+  tab.store(:local, "progress", earlier)
+  tab.reload()
+  expect tab.texts(css(".unreadable, .coming-back :is(.topic, .badge)"))
+    == ["The joining form of drake", "2 to go", "Keeping a vowel that should go", "2 to go"]
+  expect tab.stored(:local, "progress") == earlier
+}
