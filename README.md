@@ -233,8 +233,9 @@ known terms, leftovers and *Approve all ready* against plain models.
   than spaces, *Approve* is refused, and says why. So is saving in *Give to a noun*, while *Find the
   noun* has text.
 - The same nouns may join in two ways only if the English differs by more than its capitals.
-- Undo puts a compound back in its place, with its nouns as they are now. It's refused if one has
-  since been removed, or given another word or gender, or if its form could only be guessed.
+- Undo puts a compound back at the position that it had, with its nouns as they are now. It's refused
+  if one has since been removed, or given another word or gender. It's also refused if the compound's
+  form has gone, unless the noun has lost just that form and gained just one.
 - A round never repeats a word, and has at most two follow-ups in a row. A part that's in no other
   compound comes back in a later round.
 - Records go by a noun's word and gender, so they outlast an import. Correcting either one starts
@@ -259,6 +260,29 @@ known terms, leftovers and *Approve all ready* against plain models.
   *hp-dryck* is counted apart from *hp-* from *hpdryck*.
 - Giving a leftover form to a noun never ticks or unticks it, since that would respell its compounds.
   The dialog says so if the term needs the box the other way.
+
+## Limits
+
+- **An abbreviation that comes last gets no hyphen before it.** The page writes *kabeltv* where Swedish
+  has *kabel-tv*.
+- **Undoing two removals, oldest first, can swap the compounds,** and so change a newcomer's first word.
+- **Undo follows a form that was replaced in two separate edits as if it had been swapped.** If you
+  remove *kungsörn*, take *kungs* off *kung* and then give it *kung*, Undo brings back *kungörn*.
+- **A ready term may have the wrong reading.** The sample has no *sport*, so *Bergsport* is Ready as
+  *bergs* + *port* (gate). Read the rows before you press *Approve all ready*.
+- **A term can be known although its meaning or article disagrees.** *Lock* (curl) is known because of
+  *ett lock* (lid), and so is *en drakägg*. The preview only counts such terms.
+- **A term that's known for just a moment is lost without a warning.** Restoring the sample can do that,
+  and so can removing a noun, even if you undo it.
+- **English that differs only in its spaces counts as another meaning,** so two questions that read
+  alike may expect different linking letters.
+- **Two nouns can't have the same word and gender.** A file's second *en bok* (beech) is left out, and
+  its compounds are built from the first (book).
+- **Two stray quotation marks in a file make one cell of the rows between them,** without a warning.
+- **A compound that's respelled during a round can be asked again in that round.**
+- **The search for nouns doesn't know their articles.** It finds *kung*, but not *en kung*.
+- **A large glossary is slow.** With 3,000 nouns and 5,000 compounds, an import or an edit can take a
+  few seconds, and a larger one takes much longer.
 
 ## Stet's parts
 
