@@ -1,9 +1,9 @@
-import ./building { mark_building }
 import ./compound { Compound }
-import ./words { bonus, drake, egg, join, skaft, strid, ticked, xp, yxa }
+import ./noun { Gender }
+import ./words { bonus, built, drake, egg, join, skaft, strid, ticked, xp, yxa }
 
 fn advice(reading: Compound, written: Str, skill: Skill) -> Text {
-  explain(Verdict { reading, findings: mark_building(reading, written), article: :en }, skill)
+  explain(built(reading, written, Gender.en), skill)
 }
 
 test "every join is explained when all are right, and otherwise just the wrong ones" {

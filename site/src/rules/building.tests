@@ -1,14 +1,14 @@
 import ./sample { sample_glossary }
 import ./topic { Skill, Topic }
-import ./verdict { Mark, Verdict }
+import ./verdict { Mark }
 import ./words {
-  bonus, crowded_glossary, drake, egg, join, plain, sample_word, skaft, strid, ticked, xp, yxa,
+  bonus, built, crowded_glossary, drake, egg, join, plain, sample_word, skaft, strid, ticked, xp,
+  yxa,
 }
 
 // The marks for the split, the linking letter and the spelling of "drakägg".
 fn marks(written: Str) -> List<Mark> {
-  reading = join([drake, egg])
-  verdict = Verdict { reading, findings: mark_building(reading, written), article: :ett }
+  verdict = built(join([drake, egg]), written)
   [Skill.split, Skill.link, Skill.spelling].map(skill => verdict.mark(skill))
 }
 
@@ -43,8 +43,7 @@ test "a join that has two names still has one spelling, and its miss is the noun
   (english, written) =
     each(("hourglass", "timmglas"), ("hourglass", "timmeglas"), ("drinking horn", "dryckshorn"))
   reading = sample_glossary().compounds.filter(it => it.english == english)[0]
-  verdict = Verdict { reading, findings: mark_building(reading, written), article: :ett }
-  expect verdict.missed_topics() == [:part(reading.links[0].noun.id(), :link)]
+  expect traced(reading, written) == [:part(reading.links[0].noun.id(), :link)]
 }
 
 test "the learner's own space says which part a slip is in" {
@@ -76,14 +75,8 @@ test "in each word of the sample, a noun that's left unchanged is the only part 
       var pieces = reading.pieces()
       pieces[i] = link.noun.word
       written = pieces.join(gap)
-      verdict = Verdict {
-        reading,
-        findings: mark_building(reading, written),
-        article: reading.gender(),
-      }
-
       blamed: List<Topic> = [:part(link.noun.id(), :link)]
-      expect (written, verdict.missed_topics().filter(topic => topic is :part(_, _)))
+      expect (written, traced(reading, written).filter(topic => topic is :part(_, _)))
         == (written, blamed)
     }
   }
@@ -102,13 +95,7 @@ fn slips_in(piece: Str) -> List<Text> {
 }
 
 fn parts_blamed(reading: Compound, written: Str) -> List<Text> {
-  verdict = Verdict {
-    reading,
-    findings: mark_building(reading, written),
-    article: reading.gender(),
-  }
-
-  verdict.missed_topics().filter_map(topic => if topic is :part(id, _) { id.word } else { none })
+  traced(reading, written).filter_map(topic => if topic is :part(id, _) { id.word } else { none })
 }
 
 test "in each word of the sample, written apart, a slip is blamed on the part that it's in" {
@@ -135,8 +122,7 @@ test "in each word of the sample, a part that's left out is the only one that's 
 }
 
 fn traced(reading: Compound, written: Str) -> List<Topic> {
-  findings = mark_building(reading, written)
-  Verdict { reading, findings, article: reading.gender() }.missed_topics()
+  built(reading, written).missed_topics()
 }
 
 test "a ticked noun's hyphen is its linking letter, and a space is still a gap" {

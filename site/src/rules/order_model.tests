@@ -2,12 +2,10 @@
 // write a word's nouns.
 import random
 import ./advice { explain }
-import ./building { mark_building }
 import ./compound { Compound }
 import ./noun { Noun }
 import ./sample { sample_glossary }
-import ./verdict { Verdict }
-import ./words { crowded_glossary }
+import ./words { built, crowded_glossary }
 
 fn orders_of(nouns: [Noun]) -> List<List<Noun>> {
   max_depth 10
@@ -52,12 +50,7 @@ fn expect_marked_as_in_model(word: Compound, answers: [Text]) {
   possible = Set.of(orders_of(word.nouns()).flat_map(order => ways_to_write(order, ["", "|"])))
   for written in answers {
     is_misordered = possible.has(without_gaps(written)) and not right.has(without_gaps(written))
-    verdict = Verdict {
-      reading: word,
-      findings: mark_building(word, written),
-      article: word.gender(),
-    }
-
+    verdict = built(word, written)
     traced = verdict.missed_topics()
     is_told = explain(verdict, :spelling).contains("wrong order")
     is_traced = traced.has(:habit(:wrong_order))

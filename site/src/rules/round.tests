@@ -1,10 +1,9 @@
-import ./building { mark_building }
 import ./compound { Change }
 import ./draft { Draft }
 import ./noun { Gender }
 import ./sample { sample_glossary }
 import ./words {
-  crowded_glossary, drake, egg, glossary_of, join, plain, right_answer, skaft, strid, yxa,
+  built, crowded_glossary, drake, egg, glossary_of, join, plain, right_answer, skaft, strid, yxa,
 }
 
 data Learner {
@@ -18,8 +17,7 @@ fn Learner.next(self, seed: Int = 0) -> Question {
 }
 
 fn Learner.answer(edit self, question: Question, written: Str, article: Gender) {
-  reading = question.compound
-  verdict = Verdict { reading, findings: mark_building(reading, written), article }
+  verdict = built(question.compound, written, article)
   @progress.add(verdict)
   @round.turns.push(Turn { question, verdict })
 }

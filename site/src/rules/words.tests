@@ -1,10 +1,12 @@
-// The nouns and compounds that the rules' tests share.
+// The nouns, compounds and answers that the rules' tests share.
 import random
+import ./building { mark_building }
 import ./compound { Compound, Link }
 import ./draft { Draft }
 import ./glossary { Glossary }
 import ./noun { Gender, Noun, Spelling }
 import ./sample { sample_glossary }
+import ./verdict { Verdict }
 
 pub const drake = Noun { gender: :en, word: "drake", forms: ["drak"], english: "dragon" }
 pub const egg = Noun { gender: :ett, word: "ägg", forms: ["ägg", "äggs"], english: "egg" }
@@ -59,6 +61,15 @@ pub fn glossary_of(compounds: [Compound]) -> Glossary {
   }
 
   glossary
+}
+
+// The verdict on building the word as `written`. The article is the right one, unless it's given.
+pub fn built(word: Compound, written: Str, article: Gender? = none) -> Verdict {
+  Verdict {
+    reading: word,
+    findings: mark_building(word, written),
+    article: article else word.gender(),
+  }
 }
 
 // An answer that's right in any exercise.
