@@ -16,6 +16,16 @@ fn misses(compound: Compound, written: Str) -> List<Finding> {
   mark_building(compound, written).filter(finding => not finding.is_right())
 }
 
+fn traced(reading: Compound, written: Str) -> List<Topic> {
+  built(reading, written).missed_topics()
+}
+
+fn parts_blamed(reading: Compound, written: Str) -> List<Text> {
+  traced(reading, written).filter_map(topic => if topic is :part(id, _) { id.word } else { none })
+}
+
+// The marks, and the part that a miss is traced to.
+
 test "the split and the linking letter are marked separately" {
   expect marks("drakägg") == [:right, :right, :right]
   expect marks(each("drak ägg", "drak-ägg", "drak\u{a0}ägg", "drak – ägg"))
@@ -24,10 +34,10 @@ test "the split and the linking letter are marked separately" {
   expect marks("drake ägg") == [:missed, :missed, :right]
 }
 
-test "a typing slip isn't taken for a wrong linking letter" {
-  expect marks("drakagg") == [:right, :right, :missed]
-  expect marks("darkägg") == [:right, :unmarked, :missed]
-  expect marks(each("ägg", "")) == [:unmarked, :unmarked, :missed]
+test "any text can be marked as a built word, and only the right spelling has no miss" (
+  written: Text,
+) {
+  expect marks(written).has(:missed) == (written != "drakägg")
 }
 
 test "a miss is traced to the part that it's in" {
@@ -39,32 +49,22 @@ test "a miss is traced to the part that it's in" {
   expect misses(handle, "stridsyx-skaft") == [:hyphenated]
 }
 
+// Linking letters.
+
+test "a wrong linking letter isn't taken for a slip" {
+  expect traced(sample_word("drakägg"), "drakeägg")
+    == [:part(drake.id(), :link), :habit(:kept_vowel)]
+  expect traced(sample_word("tidsstopp"), "tidstopp")
+    == [:part(plain("tid", "tids").id(), :link), :habit(:missing_s)]
+  expect traced(sample_word("kartbok"), "karta bok")
+    == [:part(plain("karta", "kart").id(), :link), :habit(:kept_vowel), :habit(:spaces)]
+}
+
 test "a join that has two names still has one spelling, and its miss is the noun's alone" {
   (english, written) =
     each(("hourglass", "timmglas"), ("hourglass", "timmeglas"), ("drinking horn", "dryckshorn"))
   reading = sample_glossary().compounds.filter(it => it.english == english)[0]
   expect traced(reading, written) == [:part(reading.links[0].noun.id(), :link)]
-}
-
-test "the learner's own space says which part a slip is in" {
-  (treasure, chest) = (plain("skatt", "skatt"), plain("kista", "kist"))
-  expect misses(join([treasure, chest]), "skatt chista") == [:misspelled(chest, "chista"), :spaced]
-  handle = join([yxa, skaft])
-  expect misses(handle, "yxa kaft")
-    == [:mislinked(handle.links[0], "yxa"), :misspelled(skaft, "kaft"), :spaced]
-}
-
-test "a gap that isn't at a join doesn't move the blame" {
-  expect misses(join([strid, yxa]), "strid syxa") == [:spaced]
-  expect misses(join([drake, egg]), "et drakägg") == [:misspelled(drake, "etdrak"), :spaced]
-}
-
-test "a part that's left out takes no letters from the one before it" {
-  expect misses(join([strid, skaft]), "strids") == [:misspelled(skaft, "")]
-}
-
-test "anything can be marked" (written: Text) {
-  expect marks(written).has(:missed) == (written != "drakägg")
 }
 
 test "in each word of the sample, a noun that's left unchanged is the only part that's blamed" {
@@ -82,6 +82,21 @@ test "in each word of the sample, a noun that's left unchanged is the only part 
   }
 }
 
+// Gaps.
+
+test "the learner's own space says which part a slip is in" {
+  (treasure, chest) = (plain("skatt", "skatt"), plain("kista", "kist"))
+  expect misses(join([treasure, chest]), "skatt chista") == [:misspelled(chest, "chista"), :spaced]
+  handle = join([yxa, skaft])
+  expect misses(handle, "yxa kaft")
+    == [:mislinked(handle.links[0], "yxa"), :misspelled(skaft, "kaft"), :spaced]
+}
+
+test "a gap that isn't at a join doesn't move the blame" {
+  expect misses(join([strid, yxa]), "strid syxa") == [:spaced]
+  expect misses(join([drake, egg]), "et drakägg") == [:misspelled(drake, "etdrak"), :spaced]
+}
+
 // The piece with any one of its letters dropped, doubled or changed.
 fn slips_in(piece: Str) -> List<Text> {
   var slips = List<Text>()
@@ -92,10 +107,6 @@ fn slips_in(piece: Str) -> List<Text> {
   }
 
   slips
-}
-
-fn parts_blamed(reading: Compound, written: Str) -> List<Text> {
-  traced(reading, written).filter_map(topic => if topic is :part(id, _) { id.word } else { none })
 }
 
 test "in each word of the sample, written apart, a slip is blamed on the part that it's in" {
@@ -111,6 +122,12 @@ test "in each word of the sample, written apart, a slip is blamed on the part th
   }
 }
 
+// Parts that are left out.
+
+test "a part that's left out takes no letters from the one before it" {
+  expect misses(join([strid, skaft]), "strids") == [:misspelled(skaft, "")]
+}
+
 test "in each word of the sample, a part that's left out is the only one that's blamed" {
   for reading in sample_glossary().compounds {
     for i, noun in reading.nouns() {
@@ -121,9 +138,7 @@ test "in each word of the sample, a part that's left out is the only one that's 
   }
 }
 
-fn traced(reading: Compound, written: Str) -> List<Topic> {
-  built(reading, written).missed_topics()
-}
+// Nouns that join with a hyphen.
 
 test "a ticked noun's hyphen is its linking letter, and a space is still a gap" {
   (word, link) = (join([xp, bonus]), Topic.part(xp.id(), :link))
@@ -165,6 +180,14 @@ test "whichever nouns of a sample word are ticked, each join is marked by itself
   }
 }
 
+// Typing slips.
+
+test "a typing slip isn't taken for a wrong linking letter" {
+  expect marks("drakagg") == [:right, :right, :missed]
+  expect marks("darkägg") == [:right, :unmarked, :missed]
+  expect marks(each("ägg", "")) == [:unmarked, :unmarked, :missed]
+}
+
 test "a slip at the start of a noun isn't blamed on the linking letter before it" {
   (spelling, written) = each(
     ("drakägg", "drakgäg"),
@@ -182,13 +205,10 @@ test "a slip that puts an s at the join isn't blamed on a habit" {
   expect traced(join([plain("trä", "trä"), box]), "träsak") == [:part(box.id(), :spelling)]
 }
 
-test "a wrong linking letter isn't taken for a slip" {
-  expect traced(sample_word("drakägg"), "drakeägg")
-    == [:part(drake.id(), :link), :habit(:kept_vowel)]
-  expect traced(sample_word("tidsstopp"), "tidstopp")
-    == [:part(plain("tid", "tids").id(), :link), :habit(:missing_s)]
-  expect traced(sample_word("kartbok"), "karta bok")
-    == [:part(plain("karta", "kart").id(), :link), :habit(:kept_vowel), :habit(:spaces)]
+test "a slip is still its own noun's beside a gap, or beside another noun's slip" {
+  expect misses(join([drake, egg]), "drak gäg") == [:misspelled(egg, "gäg"), :spaced]
+  expect misses(join([drake, strid, egg]), "darkstridsaegg")
+    == [:misspelled(drake, "dark"), :misspelled(egg, "aegg")]
 }
 
 // The stem with any two neighboring letters swapped, or with aa, ae or oe for any of å, ä and ö.
@@ -239,24 +259,22 @@ test "in each word of the sample, ticked or not, any typing slip costs its noun'
   }
 }
 
-test "so it does in nouns that have several of å, ä and ö" {
+test "in nouns that have several of å, ä and ö, any typing slip costs its noun's spelling alone" {
   nouns = [
     plain("överhöghet", "överhöghets"), plain("ålkött", "ålkötts"), plain("äppelträ", "äppelträ"),
   ]
   expect_slips_cost_one_spelling(join([nouns[each(0..3)], nouns[each(0..3)], nouns[each(0..3)]]))
 }
 
-test "so it does in a crowded glossary" (seed: Int) {
+test "in a crowded glossary, a typing slip costs its noun's spelling alone, or else the order" (
+  seed: Int,
+) {
   for word in crowded_glossary(seed, has_ticks: each(false, true)).compounds {
     expect_slips_cost_one_spelling(word, is_crowded: true)
   }
 }
 
-test "a slip is still its own noun's beside a gap, or beside another noun's slip" {
-  expect misses(join([drake, egg]), "drak gäg") == [:misspelled(egg, "gäg"), :spaced]
-  expect misses(join([drake, strid, egg]), "darkstridsaegg")
-    == [:misspelled(drake, "dark"), :misspelled(egg, "aegg")]
-}
+// The order of the parts.
 
 test "nouns in the wrong order are traced to that habit, and their gaps as any others are" {
   order = Topic.habit(:wrong_order)

@@ -69,7 +69,7 @@ test "each word of the sample is out of order in just the ways that the model li
   }
 }
 
-test "so is a crowded glossary's, even if a noun is left out, repeated or has a gap in it" (
+test "crowded words are out of order as the model says, even with a noun missing, repeated or split" (
   seed: Int,
 ) {
   set_time_limit(120s)
