@@ -1,8 +1,7 @@
-import json
-import test_tabs { BrowserTab, css, open_tab }
+import test_tabs { BrowserTab, css }
 import ../rules/sample { sample_glossary }
 import ../rules/words { bonus, glossary_of, join, plain, sample_word, strid, xp }
-import ../visits { answer, marked, open_with }
+import ../visits { answer, marked, open_on, open_with }
 
 with test_tabs
 
@@ -93,9 +92,7 @@ test "holding Enter checks an answer, and doesn't skip its marks" {
 
 fn build_xp_bonus(typed: Str) -> BrowserTab {
   potion = join([xp, plain("dryck", "dryckes")], english: "XP potion")
-  tab = open_tab("/")
-  glossary = glossary_of([join([xp, bonus]), join([strid, xp]), potion])
-  tab.store(:unsent, "glossary", json.encode(glossary))
+  tab = open_on(glossary_of([join([xp, bonus]), join([strid, xp]), potion]))
   tab.click("Build")
   answer(tab, typed)
   tab
@@ -122,8 +119,7 @@ fn build_book_of_maps(typed: Str) -> BrowserTab {
   book = sample_word("kartbok")
   glossary.withdraw(book)
   glossary.restore(book, 0)
-  tab = open_tab("/")
-  tab.store(:unsent, "glossary", json.encode(glossary))
+  tab = open_on(glossary)
   tab.click("Build")
   answer(tab, typed)
   tab

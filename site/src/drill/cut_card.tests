@@ -1,8 +1,7 @@
-import json
 import test_tabs { BrowserTab, css, open_tab }
 import ../rules/noun { Noun }
 import ../rules/words { bonus, glossary_of, join, plain, xp }
-import ../visits { marked, open_with }
+import ../visits { marked, open_on, open_with, store_glossary }
 
 with test_tabs
 
@@ -41,10 +40,9 @@ test "a split that the team didn't have in mind is accepted, with its own articl
 }
 
 test "someone whose reading has another article is told the team's" {
-  tab = open_tab("/")
   var glossary = glossary_of([join([plain("krig", "krigs"), plain("lag", "lag")], english: "law")])
   glossary.add_noun(Noun { gender: :ett, word: "lag", forms: [], english: "team" })
-  tab.store(:unsent, "glossary", json.encode(glossary))
+  tab = open_on(glossary)
   click_all(tab, ["Cut", "Cut after krigs", "Adds an s", "ett", "Check"])
   expect tab.texts(css(".meaning"))
     == ["You found another reading, krig + team. The team's is “en krigslag”, krigs + lag (law)."]
@@ -67,9 +65,7 @@ test "an s that's cut out by itself stays with its noun" {
 fn records_after_cutting(browser: Str, cuts: [Str]) -> Text {
   horn = Noun { ..plain("horn", "horn"), gender: :ett }
   tab = open_tab("/", browser: browser)
-  tab.store(:unsent, "glossary", json.encode(glossary_of([
-    join([plain("dryck", "dryckes"), horn]),
-  ])))
+  store_glossary(tab, glossary_of([join([plain("dryck", "dryckes"), horn])]))
   tab.click("Cut")
   click_all(tab, cuts)
   expect tab.texts(css(".piece b")) == ["dryckes-", "horn"]
@@ -122,8 +118,7 @@ test "a miscut part comes back in another word, and in the next round until it's
 }
 
 fn cut_xp_bonus(cut: Str) -> BrowserTab {
-  tab = open_tab("/")
-  tab.store(:unsent, "glossary", json.encode(glossary_of([join([xp, bonus])])))
+  tab = open_on(glossary_of([join([xp, bonus])]))
   click_all(tab, ["Cut", cut])
   tab
 }

@@ -1,5 +1,5 @@
 import test_tabs { BrowserTab, css, open_tab }
-import ../visits { open_with, table_row }
+import ../visits { counts, open_with, refusal, table_row }
 
 with test_tabs
 
@@ -21,7 +21,7 @@ fn add_parts(tab: BrowserTab, searches: [Str]) {
 // Presses Approve, and returns why that was refused.
 fn approve(tab: BrowserTab) -> Text {
   tab.click("Approve")
-  tab.texts(css("dialog .danger")).join("")
+  refusal(tab)
 }
 
 test "a compound is approved once its parts, form and English are given" {
@@ -36,7 +36,7 @@ test "a compound is approved once its parts, form and English are given" {
   tab.type("In English", "mountain eagle")
   expect approve(tab) == ""
   expect table_row(tab, "en bergsörn") == "en bergsörn | ett berg + en örn | mountain eagle"
-  expect tab.texts(css("[role=tab]")) == ["Nouns (8)", "Approved compounds (3)", "Waiting (0)"]
+  expect counts(tab) == "Nouns (8), Approved compounds (3), Waiting (0)"
 }
 
 test "a noun with no form can't lead, and a compound can't be approved twice" {
@@ -71,7 +71,7 @@ test "Undo brings a compound back after one of its nouns was edited" {
   for button in ["Remove drakägg", "Nouns (8)", "Edit en drake"] { tab.click(button) }
   tab.type("In English", "wyrm")
   for button in ["Save", "Undo"] { tab.click(button) }
-  expect tab.texts(css("[role=tab]")) == ["Nouns (8)", "Approved compounds (2)", "Waiting (0)"]
+  expect counts(tab) == "Nouns (8), Approved compounds (2), Waiting (0)"
 }
 
 test "after Undo, newcomers still start with the same word" {
@@ -104,26 +104,25 @@ test "a removal that's undone leaves the glossary as if it had never been made" 
 
 fn picked(tab: BrowserTab) -> List<Text> { tab.texts(css("dialog ol .noun-tag")) }
 
-fn compounds_tab(tab: BrowserTab) -> Text { tab.texts(css("[role=tab]"))[1] }
-
 test "a compound isn't approved without a part that wasn't found" {
   set_time_limit(120s)
   tab = open_tab("/?screen=glossary")
   for button in ["Approved compounds (96)", "Add a compound"] { tab.click(button) }
   tab.type("In English", "iron shield handle")
   add_parts(tab, ["järn", "sköld", "handtag"])
-  unchanged: (List<Text>, Text) = (["ett järn", "en sköld"], "Approved compounds (96)")
-  expect (picked(tab), compounds_tab(tab)) == unchanged
+  unchanged: (List<Text>, Text) =
+    (["ett järn", "en sköld"], "Nouns (81), Approved compounds (96), Waiting (0)")
+  expect (picked(tab), counts(tab)) == unchanged
   expect approve(tab)
     == "“handtag” hasn't been added as a part. Pick it from the list, or empty “Add a part”."
-  expect (picked(tab), compounds_tab(tab)) == unchanged
+  expect (picked(tab), counts(tab)) == unchanged
   expect tab.value("Add a part") == "handtag" and tab.value("In English") == "iron shield handle"
   add_parts(tab, [""])
-  expect (picked(tab), compounds_tab(tab)) == unchanged and tab.count(css("dialog .danger")) == 0
+  expect (picked(tab), counts(tab)) == unchanged and tab.count(css("dialog .danger")) == 0
   add_parts(tab, ["skaft"])
   expect approve(tab) == ""
   expect tab.is_visible("Approved “ett järnsköldskaft”.")
-  expect compounds_tab(tab) == "Approved compounds (97)"
+  expect counts(tab) == "Nouns (81), Approved compounds (97), Waiting (0)"
 }
 
 // Opens a dialog whose compound could be approved as it stands.

@@ -1,5 +1,6 @@
 import test_tabs { BrowserTab, css }
-import ./term_steps { choose_terms, counts, exported, file_of, open_waiting, open_with_xp, waiting }
+import ../visits { counts, exported, open_with_xp }
+import ./term_steps { choose_terms, file_of, open_waiting, waiting }
 
 with test_tabs
 

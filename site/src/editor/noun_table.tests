@@ -1,6 +1,5 @@
 import test_tabs { BrowserTab, css, open_tab, wait }
-import ../visits { answer, marked, open_with, table_row }
-import ./term_steps { exported, open_with_xp }
+import ../visits { answer, exported, marked, open_with, open_with_xp, refusal, table_row }
 
 with test_tabs
 
@@ -9,8 +8,6 @@ fn open_glossary() -> BrowserTab {
   tab.click("Glossary")
   tab
 }
-
-fn problem(tab: BrowserTab) -> Text { tab.texts(css("dialog .danger")).join("") }
 
 // Fills in all of a new noun but its forms.
 fn start_noun(tab: BrowserTab, word: Str) {
@@ -31,13 +28,13 @@ test "a noun is saved once it's complete, with no gender or form chosen for it" 
   tab = open_glossary()
   tab.click("Add a noun")
   tab.click("Save")
-  expect problem(tab) == "The Swedish noun is missing."
+  expect refusal(tab) == "The Swedish noun is missing."
   tab.type("Swedish", "Gata")
   tab.click("Save")
-  expect problem(tab) == "“gata” needs en or ett."
+  expect refusal(tab) == "“gata” needs en or ett."
   tab.click("en")
   tab.click("Save")
-  expect problem(tab) == "“gata” has no English."
+  expect refusal(tab) == "“gata” has no English."
   tab.type("In English", "street")
   tab.click("Save")
   tab.reload()
@@ -93,7 +90,7 @@ test "a corrected form is previewed, and changes the answer to the open question
   tab.click("Edit en drake")
   tab.click(css(".chip-remove"))
   tab.click("Save")
-  expect problem(tab) == "“drakägg” uses the form “drak-”. Change that compound first."
+  expect refusal(tab) == "“drakägg” uses the form “drak-”. Change that compound first."
   tab.type("Joining forms", "draks")
   tab.press("enter")
   expect tab.is_visible("This also changes “ett drakägg” to “ett draksägg”.")
@@ -117,7 +114,7 @@ test "an edit doesn't overwrite one that another tab made meanwhile" {
   for tab in [first, second] { tab.click("Edit en topp") }
   first.type("In English", "summit")
   for tab in [first, second] { tab.click("Save") }
-  expect problem(second).starts_with("The glossary has changed")
+  expect refusal(second).starts_with("The glossary has changed")
   expect table_row(first, "en topp").contains("summit")
 }
 

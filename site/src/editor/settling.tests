@@ -1,8 +1,7 @@
 import test_tabs { css, open_tab }
-import ../visits { answer, open_with }
+import ../visits { add_noun, answer, choose_glossary, counts, exported, open_with }
 import ./term_steps {
-  add_noun, choose_terms, counts, exported, file_of, import_terms, item_file, items_waiting,
-  open_waiting, waiting,
+  choose_terms, file_of, import_terms, item_file, items_waiting, open_waiting, waiting,
 }
 
 with test_tabs
@@ -149,8 +148,7 @@ test "2,000 terms are imported, approved and put back, with 3,000 nouns" {
   set_time_limit(120s)
   tab = open_tab("/?screen=glossary")
   nouns = List.filled_by(3000, i => "\n{made_up(i)},en,{made_up(i)}s,thing").join("")
-  tab.add_file("words.csv", "text/csv", "swedish,article,joining forms,english{nouns}".bytes)
-  tab.type("Import CSV", "words.csv")
+  choose_glossary(tab, "swedish,article,joining forms,english{nouns}".bytes)
   tab.click("Import")
   import_terms(tab, file_of(List.filled_by(2000, i => "{made_up(i)}s{made_up(i + 1000)},Item {i}")))
   first_page = waiting(tab)

@@ -1,9 +1,8 @@
-import json
 import test_tabs { BrowserTab, css, open_tab }
 import ../rules/glossary { Glossary }
 import ../rules/noun { Noun }
 import ../rules/words { glossary_of, join, plain, strid, xp }
-import ../visits { answer, open_with, table_row }
+import ../visits { answer, choose_glossary, counts, open_on, open_with, store_glossary, table_row }
 
 with test_tabs
 
@@ -15,41 +14,33 @@ const team_file = """
   yxa + is,,,axe ice
   """
 
-fn choose_file(tab: BrowserTab, contents: [u8]) {
-  tab.click("Glossary")
-  tab.add_file("words.csv", "text/csv", contents)
-  tab.type("Import CSV", "words.csv")
-}
-
-fn counts(tab: BrowserTab) -> List<Text> { tab.texts(css("[role=tab]")) }
-
 test "a team's file takes the sample's place, after a look at what's wrong in it" {
   tab = open_tab("/")
-  choose_file(tab, team_file.bytes)
+  choose_glossary(tab, team_file.bytes)
   expect tab.count(css(".sample-note")) == 1
   expect tab.texts(css(".outcome, .problems li"))
     == ["The glossary will have 2 nouns and 1 compound.", "Line 5: No noun joins as “yxa”."]
   tab.click("Import")
-  expect counts(tab) == ["Nouns (2)", "Approved compounds (1)", "Waiting (0)"]
+  expect counts(tab) == "Nouns (2), Approved compounds (1), Waiting (0)"
     and tab.count(css(".sample-note")) == 0
 }
 
 test "a file is added to a team's own glossary" {
   tab = open_with([("drak + ägg", "dragon egg")])
-  choose_file(tab, team_file.bytes)
+  choose_glossary(tab, team_file.bytes)
   tab.click("Cancel")
-  expect counts(tab) == ["Nouns (8)", "Approved compounds (1)", "Waiting (0)"]
-  choose_file(tab, team_file.bytes)
+  expect counts(tab) == "Nouns (8), Approved compounds (1), Waiting (0)"
+  choose_glossary(tab, team_file.bytes)
   expect tab.is_visible("The glossary will have 9 nouns and 2 compounds.")
   tab.click("Import")
-  expect counts(tab) == ["Nouns (9)", "Approved compounds (2)", "Waiting (0)"]
+  expect counts(tab) == "Nouns (9), Approved compounds (2), Waiting (0)"
 }
 
 test "the wrong kind of file can't wipe the glossary" {
   tab = open_tab("/")
-  choose_file(tab, [0xe4, 0x67, 0x67])
+  choose_glossary(tab, [0xe4, 0x67, 0x67])
   expect tab.is_visible("That file couldn't be read. Save it as “CSV UTF-8”.")
-  choose_file(tab, "name,age".bytes)
+  choose_glossary(tab, "name,age".bytes)
   expect tab.is_disabled("Import")
 }
 
@@ -58,7 +49,7 @@ test "a newcomer practices on the file that a colleague exported" {
   colleague.click("Glossary")
   colleague.click("Export CSV")
   newcomer = open_tab("/", browser: "newcomer")
-  choose_file(newcomer, colleague.downloads()[0].body)
+  choose_glossary(newcomer, colleague.downloads()[0].body)
   for button in ["Import", "Drill", "Build"] { newcomer.click(button) }
   answer(newcomer, "en stridsyxa")
   expect newcomer.is_visible("Rätt! That's right")
@@ -91,18 +82,18 @@ test "a saved glossary that can't be read is reported" {
 
 test "an import keeps what another tab changed while its preview was open" {
   first = open_with([("drak + ägg", "dragon egg")])
-  choose_file(first, team_file.bytes)
+  choose_glossary(first, team_file.bytes)
   second = open_tab("/?screen=glossary")
   second.click("Remove en topp")
   first.click("Import")
   for tab in [first, second] {
-    expect counts(tab) == ["Nouns (8)", "Approved compounds (2)", "Waiting (0)"]
+    expect counts(tab) == "Nouns (8), Approved compounds (2), Waiting (0)"
   }
 }
 
 test "a file that was to replace the sample doesn't wipe a noun that's been entered since" {
   first = open_tab("/")
-  choose_file(first, team_file.bytes)
+  choose_glossary(first, team_file.bytes)
   second = open_tab("/?screen=glossary")
   second.click("Add a noun")
   second.type("Swedish", "apa")
@@ -117,14 +108,10 @@ test "a team's entries go only if someone ticked Replace, whenever they were sav
   own = glossary_of([join([plain("apa", "ap"), plain("bur", "bur")])])
   (is_early, is_heard, is_ticked) = (each(false, true), each(false, true), each(false, true))
   tab = open_tab("/")
-  if is_early {
-    tab.store(:unsent, "glossary", json.encode(own), is_heard: is_heard)
-  }
+  if is_early { store_glossary(tab, own, is_heard: is_heard) }
 
-  choose_file(tab, team_file.bytes)
-  if not is_early {
-    tab.store(:unsent, "glossary", json.encode(own), is_heard: is_heard)
-  }
+  choose_glossary(tab, team_file.bytes)
+  if not is_early { store_glossary(tab, own, is_heard: is_heard) }
 
   box = "Replace all the entries that are here now"
   if is_ticked {
@@ -134,7 +121,7 @@ test "a team's entries go only if someone ticked Replace, whenever they were sav
 
   if is_heard { expect tab.is_checked(box) == is_ticked }
   tab.click("Import")
-  expect counts(tab)[0] == if is_ticked { "Nouns (2)" } else { "Nouns (4)" }
+  expect counts(tab).starts_with(if is_ticked { "Nouns (2)" } else { "Nouns (4)" })
 }
 
 // A glossary of "strid" and "xp", to which a file with "xp", "bonus" and three compounds is added.
@@ -142,8 +129,7 @@ fn choose_xp_file(is_ticked: Bool, hyphen: Str) -> BrowserTab {
   var glossary = Glossary()
   glossary.add_noun(strid)
   glossary.add_noun(Noun { ..xp, english: "experience points", joins_with_hyphen: is_ticked })
-  tab = open_tab("/")
-  tab.store(:unsent, "glossary", json.encode(glossary))
+  tab = open_on(glossary)
   file = """
     swedish,article,joining forms,english,hyphen
     xp,en,xp,experience points,{hyphen}
@@ -152,7 +138,7 @@ fn choose_xp_file(is_ticked: Bool, hyphen: Str) -> BrowserTab {
     strids + bonus,,,battle bonus,
     strids + xp,,,battle XP,
     """
-  choose_file(tab, file.bytes)
+  choose_glossary(tab, file.bytes)
   tab
 }
 

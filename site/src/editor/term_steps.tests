@@ -1,6 +1,5 @@
-// The steps that the term list's page tests share.
+// The steps and files that are about term lists. The general ones are in visits.tests.
 import test_tabs { BrowserTab, css, open_tab }
-import ../rules/words { xp_file }
 
 pub const item_file = """
   ID;English;Swedish;Notes
@@ -36,34 +35,7 @@ pub fn open_waiting(file: Str) -> BrowserTab {
   tab
 }
 
-// Opens the sample, and adds the ticked noun "xp" and three compounds of it.
-pub fn open_with_xp() -> BrowserTab {
-  tab = open_tab("/?screen=glossary")
-  tab.add_file("xp.csv", "text/csv", xp_file.bytes)
-  tab.type("Import CSV", "xp.csv")
-  for control in ["Replace all the entries that are here now", "Import"] { tab.click(control) }
-  tab
-}
-
 // Each term that's listed, and its status.
 pub fn waiting(tab: BrowserTab) -> List<Text> {
   tab.texts(css("tbody .term, tbody .badge")).chunks(2).map(row => row.join(" "))
-}
-
-pub fn counts(tab: BrowserTab) -> Text { tab.texts(css("[role=tab]")).join(", ") }
-
-pub fn exported(tab: BrowserTab) -> Text {
-  tab.click("Export CSV")
-  (tab.downloads().last() else panic("nothing was exported")).body.utf8_lossy()
-}
-
-// Adds a noun that joins as it is, and comes back to the waiting terms.
-pub fn add_noun(tab: BrowserTab, article: Str, word: Str, english: Str) {
-  tab.click(css("[role=tab]:first-of-type"))
-  for button in ["Add a noun", article] { tab.click(button) }
-  tab.type("Swedish", word)
-  tab.type("Joining forms", word)
-  tab.type("In English", english)
-  tab.click("Save")
-  tab.click(css("[role=tab]:last-of-type"))
 }

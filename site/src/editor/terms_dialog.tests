@@ -1,7 +1,7 @@
 import test_tabs { css, open_tab }
+import ../visits { add_noun, choose_glossary, counts, exported }
 import ./term_steps {
-  add_noun, choose_terms, counts, exported, file_of, import_terms, item_file, items_waiting,
-  open_waiting, waiting,
+  choose_terms, file_of, import_terms, item_file, items_waiting, open_waiting, waiting,
 }
 
 with test_tabs
@@ -36,8 +36,7 @@ test "waiting terms outlast a replaced glossary, unless that knows them" {
   expect waiting(tab) == ["draksköld Stuck", "järnnyckel Stuck", "stridsyxskaft Stuck"]
   sheet = "swedish,article,joining forms,english\n"
     + "järn,ett,järn,iron\nnyckel,en,,key\njärn + nyckel,,,iron key"
-  tab.add_file("words.csv", "text/csv", sheet.bytes)
-  tab.type("Import CSV", "words.csv")
+  choose_glossary(tab, sheet.bytes)
   for button in ["Import", "More", "Restore the sample", "Start over"] { tab.click(button) }
   expect waiting(tab) == ["draksköld Ready", "stridsyxskaft Ready"]
 }

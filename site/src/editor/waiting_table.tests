@@ -1,5 +1,6 @@
 import test_tabs { css }
-import ./term_steps { add_noun, file_of, open_waiting, waiting }
+import ../visits { add_noun }
+import ./term_steps { file_of, open_waiting, waiting }
 
 with test_tabs
 

@@ -1,5 +1,5 @@
 import test_tabs { BrowserTab, css, open_tab }
-import ../visits { answer, open_with }
+import ../visits { answer, choose_glossary, open_with }
 
 with test_tabs
 
@@ -107,8 +107,7 @@ fn expect_warnings(tab: BrowserTab, warnings: [Text]) {
 test "damaged records are reported until an answer is recorded, and the glossary is kept" {
   tab = open_tab("/?screen=glossary")
   sheet = "swedish,article,joining forms,english\nis,en,is,ice\nyxa,en,yx,axe\nis + yxa,,,ice axe"
-  tab.add_file("words.csv", "text/csv", sheet.bytes)
-  tab.type("Import CSV", "words.csv")
+  choose_glossary(tab, sheet.bytes)
   for button in ["Import", "Drill", "En or ett", "ett"] { tab.click(button) }
   whole = tab.stored(:local, "progress") else panic("nothing was recorded")
   tab.store(:local, "progress", whole.first_bytes(whole.size - 5))
