@@ -52,6 +52,9 @@ pub fn answer(tab: BrowserTab, typed: Str) {
 // The skills that have a mark, which is "right", "missed" or "unmarked".
 pub fn marked(tab: BrowserTab, mark: Str) -> List<Text> { tab.texts(css(".is-{mark} dt")) }
 
+// What the marks of that kind say.
+pub fn explanations(tab: BrowserTab, mark: Str) -> List<Text> { tab.texts(css(".is-{mark} dd")) }
+
 // The cells of the row that begins with `first`, without the one for its buttons.
 pub fn table_row(tab: BrowserTab, first: Str) -> Text {
   rows = tab.texts(css("tbody tr > *")).chunks(tab.count(css("thead th"))).map(row => row.list())

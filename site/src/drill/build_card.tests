@@ -1,7 +1,7 @@
 import test_tabs { BrowserTab, css }
 import ../rules/sample { sample_glossary }
-import ../rules/words { bonus, glossary_of, join, plain, sample_word, strid, xp }
-import ../visits { answer, marked, open_on, open_with }
+import ../rules/words { bonus, glossary_of, join, plain, sample_word, skaft, strid, xp, yxa }
+import ../visits { answer, explanations, marked, open_on, open_with }
 
 with test_tabs
 
@@ -36,7 +36,7 @@ test "a space costs the split alone, and is traced to a habit" {
 test "a missed joining form comes straight back in another compound" {
   tab = start_building()
   answer(tab, "ett drakeägg")
-  expect tab.texts(css(".is-missed dd")) == ["“drake” loses its e: “drak-”. You wrote “drake-”."]
+  expect explanations(tab, "missed") == ["“drake” loses its e: “drak-”. You wrote “drake-”."]
   expect tab.texts(css(".traced li"))
     == ["The joining form of drake", "Keeping a vowel that should go"]
   tab.click("Next")
@@ -160,4 +160,26 @@ test "the wrong order comes back until two other words have been built rightly" 
   tab.click("Records")
   expect tab.is_visible("Nothing is waiting for another try.")
   expect tab.texts(css(".habits span")) == [wrong_order, "1 time"]
+}
+
+fn build_axe_handle(typed: Str) -> BrowserTab {
+  tab = open_on(glossary_of([join([strid, yxa, skaft])]))
+  tab.click("Build")
+  answer(tab, typed)
+  tab
+}
+
+test "three parts in the wrong order pass the split, and are named in the right one" {
+  tab = build_axe_handle("ett yxstridsskaft")
+  expect marked(tab, "right") == ["Split", "Gender"] and marked(tab, "missed") == ["Spelling"]
+  expect tab.texts(css(".traced li")) == [wrong_order]
+  expect explanations(tab, "missed")
+    == ["The parts are in the wrong order. Swedish has “strid”, then “yxa”, then “skaft”."]
+}
+
+test "a last part that's left out leaves the split unmarked, and passes the linking letter" {
+  tab = build_axe_handle("ett stridsyx")
+  expect marked(tab, "unmarked") == ["Split"]
+  expect marked(tab, "right") == ["Linking letter", "Gender"]
+  expect tab.texts(css(".traced li")) == ["The spelling of skaft"]
 }

@@ -1,7 +1,7 @@
 import test_tabs { BrowserTab, css, open_tab }
 import ../rules/noun { Noun }
-import ../rules/words { bonus, glossary_of, join, plain, xp }
-import ../visits { marked, open_on, open_with, store_glossary }
+import ../rules/words { bonus, glossary_of, join, plain, sample_word, xp }
+import ../visits { explanations, marked, open_on, open_with, store_glossary }
 
 with test_tabs
 
@@ -53,6 +53,24 @@ test "cutting before the s is traced to that habit, and leaves the link unmarked
   click_all(tab, ["Cut after strid", "Stays the same", "en", "Check"])
   expect marked(tab, "missed") == ["Split"] and marked(tab, "unmarked") == ["Linking letter"]
   expect tab.texts(css(".traced li")) == ["Cutting before the linking s"]
+}
+
+test "a wrong cut's mark says where the s belongs, or whose edges were missed" {
+  (cut, explanation) = each(
+    ("Cut after strid", "The s belongs to “strids-”, so the cut comes after it."),
+    ("Cut after stri", "You missed the edges of “strid” (battle)."),
+  )
+  tab = start_cutting("strids + yxa", "battle axe")
+  click_all(tab, [cut, "Stays the same", "en", "Check"])
+  expect marked(tab, "missed") == ["Split"] and explanations(tab, "missed") == [explanation]
+}
+
+test "a right cut's marks say how the word comes apart, and what its noun becomes" {
+  tab = open_on(glossary_of([sample_word("gatulykta")]))
+  click_all(tab, ["Cut", "Cut after gatu", "Another change", "en", "Check"])
+  expect marked(tab, "right") == ["Split", "Linking letter", "Gender"]
+  expect explanations(tab, "right")[..2]
+    == ["It comes apart as gatu + lykta.", "“gata” becomes “gatu-”."]
 }
 
 test "an s that's cut out by itself stays with its noun" {

@@ -125,6 +125,19 @@ test "a compound isn't approved without a part that wasn't found" {
   expect counts(tab) == "Nouns (81), Approved compounds (97), Waiting (0)"
 }
 
+test "a refusal goes once a part is added or taken out, and a double click takes out only one" {
+  set_time_limit(120s)
+  tab = open_tab("/?screen=glossary")
+  for button in ["Approved compounds (96)", "Add a compound"] { tab.click(button) }
+  expect approve(tab) == "A compound needs at least two parts."
+  add_parts(tab, ["järn"])
+  expect refusal(tab) == ""
+  add_parts(tab, ["sköld", "skaft"])
+  expect approve(tab) == "“järnsköldskaft” has no English."
+  tab.double_click("Take out järn")
+  expect refusal(tab) == "" and picked(tab) == ["en sköld", "ett skaft"]
+}
+
 // Opens a dialog whose compound could be approved as it stands.
 fn open_finished(is_new: Bool) -> BrowserTab {
   tab = open_compounds()

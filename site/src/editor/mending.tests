@@ -1,6 +1,6 @@
 import test_tabs { BrowserTab, css }
 import ../visits { counts, exported, open_with_xp }
-import ./term_steps { choose_terms, file_of, open_waiting, waiting }
+import ./term_steps { choose_terms, file_of, import_terms, open_waiting, waiting }
 
 with test_tabs
 
@@ -108,6 +108,21 @@ test "giving a noun a hyphenated form doesn't tick it, and the dialog says so" {
   ]
   tab.click("Save")
   expect exported(tab) == before.replace("ett,svärds", "ett,svärds svärd")
+}
+
+test "giving a ticked noun a form without a hyphen doesn't untick it, and the dialog says so" {
+  set_time_limit(120s)
+  tab = open_with_xp()
+  import_terms(tab, file_of(["XPkarta,XP Map"]))
+  expect waiting(tab) == ["xpkarta Stuck"]
+  expect tab.texts(css(".lack")) == ["It may lack the joining form xp-"]
+  tab.click("Give to a noun: xp-")
+  tab.type("Find the noun", "xp")
+  tab.press("enter")
+  expect tab.texts(css("dialog .warning"))
+    == ["To spell the term, you'd also have to edit “en xp” and untick “Joins with a hyphen”."]
+  tab.click("Save")
+  expect tab.count(css("dialog")) == 0 and waiting(tab) == ["xpkarta Stuck"]
 }
 
 test "the Waiting tab and a leftover's buttons fit a phone" {

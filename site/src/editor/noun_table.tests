@@ -41,6 +41,14 @@ test "a noun is saved once it's complete, with no gender or form chosen for it" 
   expect table_row(tab, "en gata") == "en gata | last part only | street | 0"
 }
 
+test "a noun's refusal goes once a letter is typed" {
+  tab = open_glossary()
+  for button in ["Add a noun", "Save"] { tab.click(button) }
+  expect refusal(tab) == "The Swedish noun is missing."
+  tab.type("Swedish", "g")
+  expect refusal(tab) == ""
+}
+
 test "a form that's typed and left in its field is saved too" {
   tab = open_glossary()
   tab.click("Edit en topp")

@@ -162,3 +162,21 @@ test "a file that agrees about a tick loses nothing" {
   for button in ["Import", "Approved compounds (3)"] { tab.click(button) }
   expect tab.texts(css("tbody .joined-word")) == ["en stridsbonus", "en stridsxp", "en xp-bonus"]
 }
+
+test "a noun's row with no gender may be another noun, so its compound is left out" {
+  var glossary = Glossary()
+  glossary.add_noun(plain("xp", "xp"))
+  tab = open_on(glossary)
+  file = """
+    swedish,article,joining forms,english,hyphen
+    xp,den,xp,experience points,yes
+    bonus,en,bonus,bonus,
+    xp + bonus,,,XP bonus,
+    """
+  choose_glossary(tab, file.bytes)
+  expect tab.texts(css(".outcome, .problems li")) == [
+    "The glossary will have 2 nouns and 0 compounds.",
+    "Line 2: “xp” needs en or ett.",
+    "Line 4: “xp” may be the noun on line 2, which was left out.",
+  ]
+}

@@ -30,6 +30,24 @@ test "a term list is previewed, and then waits without changing the glossary or 
   expect tab.stored(:unsent, "glossary") is none and tab.stored(:local, "progress") is none
 }
 
+test "a term list's unnamed column and its hyphen column aren't read" {
+  tab = open_tab("/?screen=glossary")
+  choose_terms(tab, "swedish,,english,hyphen\nDraksköld,rare,Dragon Shield,maybe")
+  expect tab.texts(css("dialog li"))
+    == ["1 term will wait for approval.", "0 are already known.", "0 are repeats."]
+  tab.click("Import")
+  expect waiting(tab) == ["draksköld Ready"]
+}
+
+test "a quotation mark that's never closed refuses the whole file, of either kind" {
+  file = "swedish,article,joining forms,english\nis,en,is,ice\nyxa,en,yx,\"axe"
+  tab = open_tab("/?screen=glossary")
+  if each(false, true) { choose_terms(tab, file) } else { choose_glossary(tab, file.bytes) }
+  expect tab.is_disabled("Import")
+  expect tab.texts(css(".problems li"))
+    == ["Line 3: This isn't valid CSV. Check its quotation marks."]
+}
+
 test "waiting terms outlast a replaced glossary, unless that knows them" {
   tab = open_waiting(item_file)
   for button in ["More", "Start from nothing", "Start over"] { tab.click(button) }

@@ -57,6 +57,21 @@ test "what's coming back is counted down, and outlasts a reload" {
   ]
 }
 
+test "a miss stays listed when its only word is removed, and says that none can bring it back" {
+  tab = open_with([("drak + ägg", "dragon egg")])
+  tab.click("Build")
+  answer(tab, "ett drakeägg")
+  for button in ["Glossary", "Approved compounds (1)", "Remove drakägg", "Records"] {
+    tab.click(button)
+  }
+
+  outlook = "Missed in drakägg. No approved word can bring it back yet."
+  expect tab.texts(css(".coming-back :is(.topic, small, .badge)")) == [
+    "The joining form of drake", outlook, "2 to go",
+    "Keeping a vowel that should go", outlook, "2 to go",
+  ]
+}
+
 test "answers from two tabs are all counted" {
   first = open_with([("drak + ägg", "dragon egg")])
   second = open_tab("/")

@@ -69,6 +69,22 @@ test "a compound isn't given another noun in place of one whose row was left out
     == ["2: The glossary already has “en drake”."]
 }
 
+test "a compound's row that has several faults is refused for the first that's looked for" {
+  (row, reason) = each(
+    ("x + y,den,,,yes,more", "“more” has no heading."),
+    ("x + y,den,,,yes", "“x + y” has “yes” under hyphen"),
+    ("x + y,den", "No noun is spelled “y”."),
+    ("x + ägg,den", "“ägg” may be the noun on line 2"),
+    ("x + drake,den", "“x + drake” ends in “en drake”"),
+    ("x + ägg + drake", "No noun joins as “x”."),
+    ("ägg + x + drake", "“ägg” may be the noun on line 2"),
+    ("drak + x + drake", "Its spelling depends on whether “en drake”"),
+  )
+  left_out = "ägg,den,ägg,egg\ndrake,en,drak,dragon,yes"
+  text = "swedish,article,joining forms,english,hyphen\n{left_out}\n{row}"
+  expect read_sheet(text, glossary_of([join([drake, egg])])).problems[2].message.starts_with(reason)
+}
+
 test "a slip in a noun's row costs that noun and its compounds, and changes no other" (seed: Int) {
   glossary = crowded_glossary(seed, has_ticks: each(false, true))
   nouns = glossary.nouns.values()

@@ -26,6 +26,11 @@ test "other columns are ignored, even the glossary's own" {
   expect read_terms(text) == TermFile { terms: [shield], problems: [] }
 }
 
+test "a term's English loses the mark that keeps a spreadsheet from running it" {
+  expect read_terms("swedish,english\nDraksköld,'+1 Shield").terms
+    == [Term { ..shield, english: "+1 Shield" }]
+}
+
 test "each line that's left out of a term list says why" {
   text = """
     swedish,article,english
