@@ -25,42 +25,61 @@ pub fn mark_building(compound: Compound, written: Str) -> List<Finding> {
     }
   }
 
-  words: List<Text> = if written == compound.spelling() {
-    [written]
-  } else {
-    split_at_gaps(compound, written)
-  }
-
+  words = words_of(compound, written)
   pieces = align_words(words, compound.pieces(), compound.stems())
-  is_misordered = pieces != compound.pieces() and is_out_of_order(compound.nouns(), written)
-  var findings: List<Finding> = if is_misordered {
-    [:misordered]
-  } else {
-    mark_pieces(compound, pieces)
+  by_part = mark_pieces(compound, pieces)
+  shape = shape_of(compound, written, pieces, by_part)
+  mark_letters(shape, by_part)
+    + mark_split(gap_in(written, words), shape, compound.has_closed_join())
+}
+
+// What an answer's letters show about the compound's parts. Several misspelled parts may be
+// misplaced ones with a slip, so they show neither the right order nor a wrong one.
+type Shape = in_order | out_of_order | part_left_out | several_misspelled
+
+fn shape_of(compound: Compound, written: Str, pieces: [Text], by_part: [Finding]) -> Shape {
+  if pieces == compound.pieces() { return :in_order }
+  if is_out_of_order(compound.nouns(), written) { return :out_of_order }
+  if pieces.has("") { return :part_left_out }
+  if by_part.count(it => it is :misspelled(_, _)) > 1 { :several_misspelled } else { :in_order }
+}
+
+fn mark_letters(shape: Shape, by_part: [Finding]) -> List<Finding> {
+  match shape {
+    :in_order => by_part + [Finding.ordered]
+    :out_of_order => [:misordered]
+    :part_left_out | :several_misspelled => by_part
   }
+}
 
-  has_every_part = is_misordered or not pieces.has("")
+// An answer that has both kinds of gap counts as having a space.
+type Gap = no_gap | space | hyphen
 
-  // Several misspelled parts may be misplaced ones with a slip, so they don't show the right order.
-  if has_every_part and not is_misordered and findings.count(it => it is :misspelled(_, _)) <= 1 {
-    findings.push(:ordered)
-  }
+fn gap_in(written: Str, words: [Text]) -> Gap {
+  if joined(words) == written { return :no_gap }
+  if written.char_list().any(letter => letter.is_space()) { :space } else { :hyphen }
+}
 
-  if joined(words) != written {
-    findings.push(
-      if written.char_list().any(letter => letter.is_space()) { :spaced } else { :hyphenated }
-    )
-  } else if has_every_part {
-    // Someone who left a part out hasn't shown that they would have joined it on.
-    findings.push(if compound.has_closed_join() { :one_word } else { :unspaced })
-  }
+// Someone who left a part out hasn't shown that they would have joined it on.
+table mark_split(gap: Gap, shape: Shape, has_closed_join: Bool) -> List<Finding> {
+  :space  | _              | _     => [:spaced]
+  :hyphen | _              | _     => [:hyphenated]
+  :no_gap | :part_left_out | _     => []
+  :no_gap | _              | true  => [:one_word]
+  :no_gap | _              | false => [:unspaced]
+}
 
-  findings
+// The glossary's spelling is one word by definition. So the proof that it passes doesn't depend on
+// how gaps are found, nor on nouns being letters only, which their type doesn't promise.
+fn words_of(compound: Compound, written: Str) -> List<Text> {
+  if written == compound.spelling() { [written] } else { split_at_gaps(compound, written) }
 }
 
 // A hyphen that may be a linking letter isn't a gap, so it stays at the end of its word. Nor is one
 // a gap if no join is closed, since that would blame a habit that this compound can't clear.
 fn split_at_gaps(compound: Compound, written: Str) -> List<Text> {
+  // Whether a hyphen is a gap depends on whose it is, so the answer is aligned with its gaps still
+  // in it. These pieces settle nothing else. The ones that are marked are aligned from the words.
   has_hyphen = compound.links.any(link => link.noun.joins_with_hyphen)
   pieces: List<Text> = if has_hyphen {
     align_words([written], compound.pieces(), compound.stems())
