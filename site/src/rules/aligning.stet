@@ -1,40 +1,40 @@
 // Shares out the letters that a learner wrote among the parts that they were meant to be. This only
 // decides which part a miss is traced to, and never whether an answer is right.
-import ./compound { joined, letters_of }
+import ./compound { Part, joined, letters_of }
 
 // `words` are what was written between gaps. If there's one for each part, they say where the parts
 // meet. But if all the letters are right, a gap in the wrong place is no part's fault.
-// Each of the `expected` pieces begins with its own one of the `stems`.
-pub fn align_words(words: [Text], expected: [Text], stems: [Text]) -> List<Text> {
-  require expected.size >= 1 and stems.size == expected.size
-  claim result.size == expected.size
+pub fn align_words(words: [Text], parts: [Part]) -> List<Text> {
+  require parts.size >= 1
+  spec right = parts.map(part => part.piece)
+  claim result.size == parts.size
   claim letters_of(result) == letters_of(words)
-  claim if letters_of(words) == letters_of(expected) { result == expected }
+  claim if letters_of(words) == letters_of(right) { result == right }
 
+  expected = parts.map(part => part.piece)
   written = joined(words)
   if written == joined(expected) { return expected }
   if resemble(words, expected) { return words }
-  align_slips(written, expected, stems) else align(written, expected)
+  align_slips(written, parts) else align(written, expected)
 }
 
 // Returns none unless every piece is right, or has a typing slip in its stem. Counting edits would
 // often give one of the slip's letters to the piece before.
-fn align_slips(written: Str, expected: [Text], stems: [Text]) -> List<Text>? {
-  require stems.size == expected.size
+fn align_slips(written: Str, parts: [Part]) -> List<Text>? {
   claim if result is some(pieces) {
-    pieces.size == expected.size and letters_of(pieces) == written.bytes
+    pieces.size == parts.size and letters_of(pieces) == written.bytes
   }
 
   var pieces = List<Text>(), at = 0
-  for i, piece in expected {
+  for part in parts {
     invariant 0 <= at <= written.size and letters_of(pieces) == written.bytes[..at]
 
     // No slip changes a piece's size, since å, ä and ö are two bytes each.
-    typed = try written.slice(at, at + piece.size)
-    stem = try typed.strip_suffix(piece.trim_prefix(stems[i]))
-    if spelled_out(stem) != spelled_out(stems[i]) and not is_swap(stem, stems[i]) { return none }
+    typed = try written.slice(at, at + part.piece.size)
+    stem = try typed.strip_suffix(part.piece.trim_prefix(part.stem))
+    if spelled_out(stem) != spelled_out(part.stem) and not is_swap(stem, part.stem) { return none }
     pieces.push(typed)
-    at += piece.size
+    at += part.piece.size
   }
 
   if at == written.size { pieces } else { none }

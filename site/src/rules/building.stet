@@ -26,7 +26,7 @@ pub fn mark_building(compound: Compound, written: Str) -> List<Finding> {
   }
 
   words = words_of(compound, written)
-  pieces = align_words(words, compound.pieces(), compound.stems())
+  pieces = align_words(words, compound.parts())
   by_part = mark_pieces(compound, pieces)
   shape = shape_of(compound, written, pieces, by_part)
   mark_letters(shape, by_part)
@@ -81,11 +81,7 @@ fn split_at_gaps(compound: Compound, written: Str) -> List<Text> {
   // Whether a hyphen is a gap depends on whose it is, so the answer is aligned with its gaps still
   // in it. These pieces settle nothing else. The ones that are marked are aligned from the words.
   has_hyphen = compound.links.any(link => link.noun.joins_with_hyphen)
-  pieces: List<Text> = if has_hyphen {
-    align_words([written], compound.pieces(), compound.stems())
-  } else {
-    [written]
-  }
+  pieces: List<Text> = if has_hyphen { align_words([written], compound.parts()) } else { [written] }
 
   var words: List<Text> = [""]
   for i, piece in pieces {

@@ -125,9 +125,15 @@ pub fn Compound.pieces(self) -> List<Text> {
   pieces
 }
 
-// The stem of each part. The last noun doesn't change, so all of it is its stem.
-pub fn Compound.stems(self) -> List<Text> {
-  @links.map(link => Text(link.stem())) + [Text(@last.word)]
+// How a part is written in a compound, and the stem that this begins with.
+pub data Part { piece: Text, stem: Text }
+
+// The last noun doesn't change, so all of it is its stem.
+pub fn Compound.parts(self) -> List<Part> {
+  claim if @pieces() returns pieces { result.map(part => part.piece) == pieces }
+
+  @links.map(link => Part { piece: link.piece(), stem: link.stem() })
+    + [Part { piece: @last.word, stem: @last.word }]
 }
 
 pub fn Compound.spelling(self) -> Text {
