@@ -4,11 +4,11 @@ import storage
 import ./rules/approving { approve_ready, take_back_each }
 import ./rules/compound { Compound }
 import ./rules/glossary { Glossary, Refusal }
+import ./rules/importing { read_sheet }
 import ./rules/noun { Noun }
 import ./rules/progress { Progress }
 import ./rules/readings { Lexicon }
 import ./rules/sample { sample_glossary }
-import ./rules/sheet { read_sheet }
 import ./rules/term { Term }
 import ./rules/verdict { Verdict }
 import ./rules/waiting { WaitingList, WaitingTerm }

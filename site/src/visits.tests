@@ -2,7 +2,7 @@
 import json
 import test_tabs { BrowserTab, css, open_tab }
 import ./rules/glossary { Glossary }
-import ./rules/sheet { read_sheet }
+import ./rules/importing { read_sheet }
 import ./rules/words { xp_file }
 
 const nouns = """

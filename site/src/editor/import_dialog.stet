@@ -1,7 +1,8 @@
 // Shows what a file would do to the glossary, before anything is changed.
 import widgets/dialog
+import ../rules/csv_file { Problem }
 import ../rules/glossary { Glossary }
-import ../rules/sheet { Problem, read_sheet }
+import ../rules/importing { read_sheet }
 import ../saved
 
 pub view ImportDialog(text: Str, on.close) {

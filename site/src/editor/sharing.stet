@@ -5,9 +5,9 @@ import uploads
 import widgets/dialog
 import widgets/menus
 import widgets/toasts
+import ../rules/exporting { write_sheet }
 import ../rules/glossary { Glossary }
 import ../rules/sample { sample_glossary }
-import ../rules/sheet { write_sheet }
 import ../saved
 import ./import_dialog { ImportDialog }
 import ./terms_dialog { TermsDialog }

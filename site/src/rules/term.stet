@@ -1,8 +1,8 @@
 // An item's name from the game's term list, which is a whole word with no parts marked.
 import json { Json }
 import unicode
+import ./csv_file { Problem, Row, read_rows }
 import ./noun { BadEntry, Gender, Spelling, read_english, tidy }
-import ./sheet { Problem, Row, read_rows }
 
 pub data Term { spelling: Spelling, english: Text, article: Gender? }
 pub Term is Json

@@ -1,5 +1,7 @@
+import ./exporting { write_sheet }
 import ./sample { sample_glossary }
-import ./words { bonus, crowded_glossary, drake, egg, glossary_of, join, plain, xp, xp_file }
+import ./sheet { write_pieces }
+import ./words { bonus, crowded_glossary, drake, egg, glossary_of, join, plain, xp_file }
 
 const header = "swedish,article,joining forms,english\n"
 
@@ -107,26 +109,6 @@ test "no row makes the reader panic" (cells: List<Text>) {
   _ = problems(cells.join(each(",", " + ")) + ",,,x")
 }
 
-test "a crowded glossary reads back from its export, and importing that again adds nothing" (
-  seed: Int,
-) {
-  glossary = crowded_glossary(seed, has_ticks: each(false, true))
-  for base in [Glossary(), glossary] {
-    expect read_sheet(write_sheet(glossary), base) == Imported { glossary, problems: [] }
-  }
-}
-
-const awkward: List<Text> = [
-  ",", ";", "\t", "\"", "'", "=", "+", "-", "@", "(", " ", "\n", "å", "1",
-]
-
-test "any English reads back, whatever it means to a spreadsheet" (picks: List<u8>) {
-  typed = picks.map(pick => awkward[Int(pick) % awkward.size]).join("")
-  english = read_english("{typed}x", "drake")
-  glossary = glossary_of([join([Noun { ..drake, english }, egg], english: english)])
-  expect read_sheet(write_sheet(glossary), Glossary()) == Imported { glossary, problems: [] }
-}
-
 test "English that's written in by hand is read whole, or its line is reported" (picks: List<u8>) {
   marks: List<Text> = [",", ";", "\t", "|", " ", "å"]
   english = "x{picks.map(pick => marks[Int(pick) % marks.size]).join("")}x"
@@ -138,12 +120,6 @@ test "English that's written in by hand is read whole, or its line is reported" 
   } else {
     expect imported.glossary.nouns.values() == [Noun { ..drake, english }]
   }
-}
-
-test "a long English cell that has other separators doesn't hide the headings" {
-  english = each(",\t\n\t\n\t\n\t\n\tx", "dragon;\nwyrm;\ndrake;\nwyvern;\nserpent;\nworm;\nkite")
-  glossary = glossary_of([join([Noun { ..drake, english }, egg], english: english)])
-  expect read_sheet(write_sheet(glossary), Glossary()) == Imported { glossary, problems: [] }
 }
 
 test "a sheet may have any of the usual separators and line endings" {
@@ -177,15 +153,6 @@ test "a ticked noun is still letters only" {
   expect read_sheet("{xp_file}\n{row}", sample_glossary()).problems.map(it => it.line) == [7]
 }
 
-test "an export has no hyphen column unless a noun is ticked, even one that has no form" {
-  var glossary = glossary_of([join([drake, egg])])
-  expect write_sheet(glossary)
-    == "\u{feff}swedish,article,joining forms,english\r\ndrake,en,drak,dragon\r\n"
-      + "ägg,ett,ägg äggs,egg\r\n\"drak + ägg\",\"\",\"\",\"item\"\r\n"
-  glossary.add_noun(Noun { ..xp, forms: [] })
-  expect read_sheet(write_sheet(glossary), Glossary()) == Imported { glossary, problems: [] }
-}
-
 test "a noun doesn't lose a form or its tick because the headings end in a comma" {
   text = """
     swedish,article,joining forms,english,
@@ -197,30 +164,6 @@ test "a noun doesn't lose a form or its tick because the headings end in a comma
   imported = read_sheet(text, Glossary())
   expect imported.problems.map(it => it.line) == [2, 3, 5]
   expect imported.glossary.nouns.values() == [bonus] and imported.glossary.compounds == []
-}
-
-test "in either kind of file, text past the last heading is kept, however the rows are padded" (
-  picks: [[u8; 8]; 3],
-  padding: [u8; 4],
-) {
-  (names, separator) =
-    (each(headings, all_headings, headings[..1] + headings[3..]), each(",", ";", "\t", "|"))
-  blanks = ["", "", " ", `""`, "\u{a0}"]
-  var lines: List<Text> = [names.join(separator)], surpluses = List<Text>()
-  for row in picks {
-    cells = List.filled_by(Int(row[0]) % 8, i => ["", "", "yes", "iron"][Int(row[i + 1]) % 4])
-    lines.push((["ord"] + cells).join(separator))
-    surpluses.push(cells[min(names.size - 1, cells.size)..].join(" ").trim())
-  }
-
-  bare = read_rows(lines.join("\n"), names)
-  for i, pad in padding {
-    lines[i] += (separator + blanks[Int(pad) % blanks.size]).repeat(Int(pad) % 4)
-  }
-
-  padded = read_rows(lines.join("\n"), names)
-  expect padded.map(row => row.surplus) == surpluses
-  expect padded == bare
 }
 
 // The nouns alone, some of which have been ticked or unticked.
