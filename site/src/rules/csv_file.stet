@@ -1,22 +1,12 @@
-// Reads the rows of a CSV file that a spreadsheet or a person wrote, be it a glossary or a term
-// list.
+// Reads the rows of a glossary file or a term list, as a spreadsheet or a person wrote them.
 import csv
 import unicode
 import ./noun { BadEntry, tidy }
-import ./sheet { all_headings }
 
 const separators: List<csv.Separator> = [',', ';', '\t', '|']
 
 // `surplus` is whatever the row has beyond the last heading.
-pub data Row {
-  line: Int,
-  swedish: Text,
-  article: Text,
-  forms: List<Text>,
-  english: Text,
-  hyphen: Text,
-  surplus: Text,
-}
+pub data Row { line: Int, cells: List<Text>, surplus: Text }
 
 pub data Problem { line: Int, message: Text }
 
@@ -32,7 +22,7 @@ fn find_separator(text: Str, needed: [Text]) -> csv.Separator {
   csv.guess_separator(text)
 }
 
-// Only the `needed` and `optional` columns are read, and a row's other fields are empty.
+// A row has a cell for each of the `needed` headings, and then one for each of the `optional`.
 pub fn read_rows(text: Str, needed: [Text], optional: [Text] = []) -> List<Row> fails Problem {
   separator = find_separator(text, needed)
   strict = csv.repair(text, separator)
@@ -45,10 +35,7 @@ pub fn read_rows(text: Str, needed: [Text], optional: [Text] = []) -> List<Row> 
     fail Problem { line: 1, message: "The first row needs these headings: {needed.join(", ")}." }
   }
 
-  columns = all_headings.map(heading => {
-    if needed.has(heading) or optional.has(heading) { names.find(heading) } else { none }
-  })
-
+  columns = (needed + optional).map(heading => names.find(heading))
   var rows = List<Row>()
   while next_cells(edit reader) is some(cells) {
     // A spreadsheet may leave off the empty cells at the end of a row.
@@ -59,16 +46,8 @@ pub fn read_rows(text: Str, needed: [Text], optional: [Text] = []) -> List<Row> 
     })
 
     if wanted.all(cell => cell.is_empty()) { continue }
-    [swedish, article, forms, english, hyphen] = wanted else panic("there are five headings")
-    rows.push(Row {
-      line: reader.line,
-      swedish,
-      article: tidy(article),
-      forms: unicode.words(forms.replace(",", " ").replace("/", " ")).map(form => Text(form)),
-      english: csv.unescape_formula(english),
-      hyphen: tidy(hyphen),
-      surplus: unicode.trim(cells[min(names.size, cells.size)..].join(" ")),
-    })
+    surplus = unicode.trim(cells[min(names.size, cells.size)..].join(" "))
+    rows.push(Row { line: reader.line, cells: wanted.map(cell => Text(cell)), surplus })
   }
 
   rows
@@ -82,10 +61,10 @@ fn next_cells(edit reader: csv.Reader) -> List<Text>? fails Problem {
   if has_row { reader.row } else { none }
 }
 
-pub fn Row.check_length(self) fails BadEntry {
-  if not @surplus.is_empty() {
+pub fn check_no_surplus(surplus: Str) fails BadEntry {
+  if not surplus.is_empty() {
     fail BadEntry {
-      message: "“{@surplus}” has no heading. A cell with a separator in it needs quotation marks.",
+      message: "“{surplus}” has no heading. A cell with a separator in it needs quotation marks.",
     }
   }
 }

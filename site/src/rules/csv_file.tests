@@ -1,4 +1,4 @@
-import ./sheet { headings }
+import ./sheet { all_headings, headings }
 
 test "in either kind of file, text past the last heading is kept, however the rows are padded" (
   picks: [[u8; 8]; 3],

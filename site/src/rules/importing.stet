@@ -1,6 +1,8 @@
 // Adds a file's nouns and compounds to a glossary. sheet.stet describes the file.
+import csv
+import unicode
 import ./compound { Compound, Link }
-import ./csv_file { Problem, Row, read_rows }
+import ./csv_file { Problem, Row, check_no_surplus, read_rows }
 import ./glossary { Glossary }
 import ./noun { BadEntry, Gender, Noun, NounId, read_english, read_form, read_noun, tidy }
 import ./sheet { Piece, headings, hyphen_cell, nouns_joining_as, nouns_spelled, read_piece }
@@ -22,45 +24,68 @@ pub fn read_sheet(text: Str, base: Glossary) -> Imported {
   // Whatever the file says, no entry of `base` is lost or changed.
   claim keeps(base, result.glossary)
 
-  var rows = read_rows(text, headings, optional: ["hyphen"]) catch problem {
+  rows = read_rows(text, headings, optional: ["hyphen"]) catch problem {
     return Imported { glossary: base, problems: [problem] }
   }
 
   var glossary = base, problems = List<Problem>(), left_out = List<LeftOut>()
 
   // Nouns go first, since a compound may be listed before its parts.
-  rows.sort_by(row => is_compound(row))
-  for row in rows {
-    add_row(edit glossary, row, left_out) catch bad {
-      if not is_compound(row) { left_out.push(left_out_of(row, base)) }
-      problems.push(Problem { line: row.line, message: bad.message })
+  for entry in rows.map(read_entry).sorted_by(it => it.is_compound()) {
+    add_entry(edit glossary, entry, left_out) catch bad {
+      if not entry.is_compound() { left_out.push(entry.left_out(base)) }
+      problems.push(Problem { line: entry.line, message: bad.message })
     }
   }
 
   Imported { glossary, problems: problems.sorted_by(problem => problem.line) }
 }
 
-fn is_compound(row: Row) -> Bool { row.swedish.has('+') }
-
-fn left_out_of(row: Row, base: Glossary) -> LeftOut {
-  word = tidy(row.swedish)
-  forms = row.forms.filter_map(typed => read_form(typed)).map(form => Text(form))
-  disputes_tick = Gender.from_name(row.article) is some(gender)
-    and base.nouns.get(NounId { gender, word }) is some(known)
-    and row.hyphen != hyphen_cell(known)
-  LeftOut { line: row.line, name: "{row.article} {word}", word, forms, disputes_tick }
+// A row of a glossary file, which is a noun or a compound.
+data Entry {
+  line: Int,
+  swedish: Text,
+  article: Text,
+  forms: List<Text>,
+  english: Text,
+  hyphen: Text,
+  surplus: Text,
 }
 
-fn add_row(edit glossary: Glossary, row: Row, left_out: [LeftOut]) fails BadEntry {
+fn read_entry(row: Row) -> Entry {
+  [swedish, article, forms, english, hyphen] = row.cells else panic("five columns were asked for")
+  Entry {
+    line: row.line,
+    swedish,
+    article: tidy(article),
+    forms: unicode.words(forms.replace(",", " ").replace("/", " ")).map(form => Text(form)),
+    english: csv.unescape_formula(english),
+    hyphen: tidy(hyphen),
+    surplus: row.surplus,
+  }
+}
+
+fn Entry.is_compound(self) -> Bool { @swedish.has('+') }
+
+fn Entry.left_out(self, base: Glossary) -> LeftOut {
+  word = tidy(@swedish)
+  forms = @forms.filter_map(typed => read_form(typed)).map(form => Text(form))
+  disputes_tick = Gender.from_name(@article) is some(gender)
+    and base.nouns.get(NounId { gender, word }) is some(known)
+    and @hyphen != hyphen_cell(known)
+  LeftOut { line: @line, name: "{@article} {word}", word, forms, disputes_tick }
+}
+
+fn add_entry(edit glossary: Glossary, entry: Entry, left_out: [LeftOut]) fails BadEntry {
   claim keeps(old glossary, glossary)
 
-  row.check_length()
-  if is_compound(row) {
-    compound = compound_of(row, glossary, left_out)
+  check_no_surplus(entry.surplus)
+  if entry.is_compound() {
+    compound = entry.compound(glossary, left_out)
     if glossary.compounds.has(compound) { return }
     glossary.approve(compound) catch refusal { fail BadEntry { message: refusal.message() } }
   } else {
-    noun = noun_of(row)
+    noun = entry.noun()
     if glossary.nouns.get(noun.id()) == noun { return }
     if glossary.nouns.get(noun.id()) is some(known) { check_same_tick(known, noun) }
     glossary.add_noun(noun) catch refusal { fail BadEntry { message: refusal.message() } }
@@ -75,31 +100,27 @@ fn check_same_tick(known: Noun, noun: Noun) fails BadEntry {
   }
 }
 
-fn noun_of(row: Row) -> Noun fails BadEntry {
-  noun = read_noun(row.swedish, Gender.from_name(row.article), row.forms, row.english)
-  if row.hyphen is not "yes" | "" {
-    fail BadEntry {
-      message: "“{noun.word}” has “{row.hyphen}” under hyphen. Write yes, or nothing.",
-    }
+fn Entry.noun(self) -> Noun fails BadEntry {
+  noun = read_noun(@swedish, Gender.from_name(@article), @forms, @english)
+  if @hyphen is not "yes" | "" {
+    fail BadEntry { message: "“{noun.word}” has “{@hyphen}” under hyphen. Write yes, or nothing." }
   }
 
-  Noun { ..noun, joins_with_hyphen: row.hyphen == "yes" }
+  Noun { ..noun, joins_with_hyphen: @hyphen == "yes" }
 }
 
-fn compound_of(row: Row, glossary: Glossary, left_out: [LeftOut]) -> Compound fails BadEntry {
-  if not row.hyphen.is_empty() {
-    fail BadEntry {
-      message: "“{row.swedish}” has “{row.hyphen}” under hyphen, which is only for nouns.",
-    }
+fn Entry.compound(self, glossary: Glossary, left_out: [LeftOut]) -> Compound fails BadEntry {
+  if not @hyphen.is_empty() {
+    fail BadEntry { message: "“{@swedish}” has “{@hyphen}” under hyphen, which is only for nouns." }
   }
 
-  var pieces = row.swedish.split('+').list().map(read_piece)
+  var pieces = @swedish.split('+').list().map(read_piece)
   ending = pieces.pop() else panic("a split has at least one part")
   last = choose(ending, nouns_spelled(glossary, ending.spelling), "is spelled")
   rule_out(ending, left_out.filter(it => it.word == ending.spelling), last)
-  if not row.article.is_empty() and row.article != last.gender.name {
+  if not @article.is_empty() and @article != last.gender.name {
     fail BadEntry {
-      message: "“{row.swedish}” ends in “{last.name()}”, so it can't take “{row.article}”.",
+      message: "“{@swedish}” ends in “{last.name()}”, so it can't take “{@article}”.",
     }
   }
 
@@ -115,7 +136,7 @@ fn compound_of(row: Row, glossary: Glossary, left_out: [LeftOut]) -> Compound fa
     Link { noun, form: piece.spelling }
   })
 
-  Compound { links, last, english: read_english(row.english, row.swedish) }
+  Compound { links, last, english: read_english(@english, @swedish) }
 }
 
 fn choose(piece: Piece, nouns: [Noun], verb: Str) -> Noun fails BadEntry {

@@ -1,7 +1,8 @@
 // An item's name from the game's term list, which is a whole word with no parts marked.
+import csv
 import json { Json }
 import unicode
-import ./csv_file { Problem, Row, read_rows }
+import ./csv_file { Problem, Row, check_no_surplus, read_rows }
 import ./noun { BadEntry, Gender, Spelling, read_english, tidy }
 
 pub data Term { spelling: Spelling, english: Text, article: Gender? }
@@ -26,16 +27,20 @@ pub fn read_terms(text: Str) -> TermFile {
 }
 
 fn read_term(row: Row) -> Term fails BadEntry {
-  row.check_length()
-  spelling = read_name(row.swedish)
-  article = Gender.from_name(row.article)
-  if article is none and not row.article.is_empty() {
-    fail BadEntry {
-      message: "“{spelling}” has the article “{row.article}”, which isn't en or ett.",
-    }
+  check_no_surplus(row.surplus)
+  [swedish, english, typed_article] = row.cells else panic("three columns were asked for")
+  spelling = read_name(swedish)
+  article = read_article(tidy(typed_article), spelling)
+  Term { spelling, english: read_english(csv.unescape_formula(english), spelling), article }
+}
+
+fn read_article(name: Str, spelling: Str) -> Gender? fails BadEntry {
+  article = Gender.from_name(name)
+  if article is none and not name.is_empty() {
+    fail BadEntry { message: "“{spelling}” has the article “{name}”, which isn't en or ett." }
   }
 
-  Term { spelling, english: read_english(row.english, spelling), article }
+  article
 }
 
 // A name is letters, which may have single hyphens between them.
