@@ -7,10 +7,6 @@ import ./glossary { Glossary }
 import ./noun { BadEntry, Gender, Noun, NounId, read_english, read_form, read_noun, tidy }
 import ./sheet { Piece, headings, hyphen_cell, nouns_joining_as, nouns_spelled, read_piece }
 
-// What can be made out of a noun whose row was refused. It `disputes_tick` if the glossary had that
-// noun before the import, and the row has something else under "hyphen".
-data LeftOut { line: Int, name: Text, word: Text, forms: List<Text>, disputes_tick: Bool }
-
 // `glossary` has every row that isn't among the `problems`.
 pub data Imported { glossary: Glossary, problems: List<Problem> }
 
@@ -67,13 +63,29 @@ fn read_entry(row: Row) -> Entry {
 
 fn Entry.is_compound(self) -> Bool { @swedish.has('+') }
 
+// It's none unless the row's article is en or ett.
+fn Entry.noun_id(self) -> NounId? {
+  NounId { gender: try Gender.from_name(@article), word: tidy(@swedish) }
+}
+
+// The glossary's own noun for this row, if the row has something else under "hyphen".
+fn Entry.disputed_noun(self, glossary: Glossary) -> read Noun? {
+  known = try glossary.nouns.get(try @noun_id())
+  if @hyphen != hyphen_cell(known) { known } else { none }
+}
+
+// What can be made out of a noun whose row was refused.
+data LeftOut { line: Int, id: NounId?, word: Text, forms: List<Text>, disputes_tick: Bool }
+
+// Only a noun of `base` can be disputed, since a file that has a noun twice goes by its first row.
 fn Entry.left_out(self, base: Glossary) -> LeftOut {
-  word = tidy(@swedish)
-  forms = @forms.filter_map(typed => read_form(typed)).map(form => Text(form))
-  disputes_tick = Gender.from_name(@article) is some(gender)
-    and base.nouns.get(NounId { gender, word }) is some(known)
-    and @hyphen != hyphen_cell(known)
-  LeftOut { line: @line, name: "{@article} {word}", word, forms, disputes_tick }
+  LeftOut {
+    line: @line,
+    id: @noun_id(),
+    word: tidy(@swedish),
+    forms: @forms.filter_map(typed => read_form(typed)).map(form => Text(form)),
+    disputes_tick: @disputed_noun(base) is not none,
+  }
 }
 
 fn add_entry(edit glossary: Glossary, entry: Entry, left_out: [LeftOut]) fails BadEntry {
@@ -87,16 +99,15 @@ fn add_entry(edit glossary: Glossary, entry: Entry, left_out: [LeftOut]) fails B
   } else {
     noun = entry.noun()
     if glossary.nouns.get(noun.id()) == noun { return }
-    if glossary.nouns.get(noun.id()) is some(known) { check_same_tick(known, noun) }
+    if entry.disputed_noun(glossary) is some(known) { fail other_tick(known) }
     glossary.add_noun(noun) catch refusal { fail BadEntry { message: refusal.message() } }
   }
 }
 
-fn check_same_tick(known: Noun, noun: Noun) fails BadEntry {
-  if known.joins_with_hyphen == noun.joins_with_hyphen { return }
+fn other_tick(known: Noun) -> BadEntry {
   (there, here) = if known.joins_with_hyphen { ("with", "without") } else { ("without", "with") }
-  fail BadEntry {
-    message: "The glossary already has “{noun.name()}”. It joins {there} a hyphen there, but {here} one on this line.",
+  BadEntry {
+    message: "The glossary already has “{known.name()}”. It joins {there} a hyphen there, but {here} one on this line.",
   }
 }
 
@@ -127,7 +138,7 @@ fn Entry.compound(self, glossary: Glossary, left_out: [LeftOut]) -> Compound fai
   links = pieces.map(piece => {
     noun = choose(piece, nouns_joining_as(glossary, piece.spelling), "joins as")
     rule_out(piece, left_out.filter(it => it.forms.has(piece.spelling)), noun)
-    if left_out.first_where(it => it.disputes_tick and it.name == noun.name()) is some(other) {
+    if left_out.first_where(it => it.disputes_tick and it.id == noun.id()) is some(other) {
       fail BadEntry {
         message: "Its spelling depends on whether “{noun.name()}” joins with a hyphen, and line {other.line} doesn't agree with the glossary.",
       }
@@ -152,7 +163,7 @@ fn choose(piece: Piece, nouns: [Noun], verb: Str) -> Noun fails BadEntry {
 // Fails if the piece could as well have meant one of the `rivals`.
 fn rule_out(piece: Piece, rivals: [LeftOut], chosen: Noun) fails BadEntry {
   if piece.noun_name is not none { return }
-  rival = rivals.first_where(it => it.name != chosen.name()) else return
+  rival = rivals.first_where(it => it.id != chosen.id()) else return
   fail BadEntry {
     message: "“{piece.spelling}” may be the noun on line {rival.line}, which was left out.",
   }
