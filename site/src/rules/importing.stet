@@ -121,33 +121,36 @@ fn Entry.noun(self) -> Noun fails BadEntry {
 }
 
 fn Entry.compound(self, glossary: Glossary, left_out: [LeftOut]) -> Compound fails BadEntry {
-  if not @hyphen.is_empty() {
-    fail BadEntry { message: "“{@swedish}” has “{@hyphen}” under hyphen, which is only for nouns." }
-  }
-
+  @check_no_hyphen()
   var pieces = @swedish.split('+').list().map(read_piece)
   ending = pieces.pop() else panic("a split has at least one part")
-  last = choose(ending, nouns_spelled(glossary, ending.spelling), "is spelled")
-  rule_out(ending, left_out.filter(it => it.word == ending.spelling), last)
-  if not @article.is_empty() and @article != last.gender.name {
-    fail BadEntry {
-      message: "“{@swedish}” ends in “{last.name()}”, so it can't take “{@article}”.",
-    }
-  }
-
-  links = pieces.map(piece => {
-    noun = choose(piece, nouns_joining_as(glossary, piece.spelling), "joins as")
-    rule_out(piece, left_out.filter(it => it.forms.has(piece.spelling)), noun)
-    if left_out.first_where(it => it.disputes_tick and it.id == noun.id()) is some(other) {
-      fail BadEntry {
-        message: "Its spelling depends on whether “{noun.name()}” joins with a hyphen, and line {other.line} doesn't agree with the glossary.",
-      }
-    }
-
-    Link { noun, form: piece.spelling }
-  })
-
+  last = find_last(ending, glossary, left_out)
+  @check_article(last)
+  links = pieces.map(piece => find_link(piece, glossary, left_out))
   Compound { links, last, english: read_english(@english, @swedish) }
+}
+
+fn Entry.check_no_hyphen(self) fails BadEntry {
+  if @hyphen.is_empty() { return }
+  fail BadEntry { message: "“{@swedish}” has “{@hyphen}” under hyphen, which is only for nouns." }
+}
+
+fn Entry.check_article(self, last: Noun) fails BadEntry {
+  if @article.is_empty() or @article == last.gender.name { return }
+  fail BadEntry { message: "“{@swedish}” ends in “{last.name()}”, so it can't take “{@article}”." }
+}
+
+fn find_last(piece: Piece, glossary: Glossary, left_out: [LeftOut]) -> Noun fails BadEntry {
+  noun = choose(piece, nouns_spelled(glossary, piece.spelling), "is spelled")
+  check_no_rival(piece, noun, left_out.filter(it => it.word == piece.spelling))
+  noun
+}
+
+fn find_link(piece: Piece, glossary: Glossary, left_out: [LeftOut]) -> Link fails BadEntry {
+  noun = choose(piece, nouns_joining_as(glossary, piece.spelling), "joins as")
+  check_no_rival(piece, noun, left_out.filter(it => it.forms.has(piece.spelling)))
+  check_tick_undisputed(noun, left_out)
+  Link { noun, form: piece.spelling }
 }
 
 fn choose(piece: Piece, nouns: [Noun], verb: Str) -> Noun fails BadEntry {
@@ -161,10 +164,17 @@ fn choose(piece: Piece, nouns: [Noun], verb: Str) -> Noun fails BadEntry {
 }
 
 // Fails if the piece could as well have meant one of the `rivals`.
-fn rule_out(piece: Piece, rivals: [LeftOut], chosen: Noun) fails BadEntry {
+fn check_no_rival(piece: Piece, chosen: Noun, rivals: [LeftOut]) fails BadEntry {
   if piece.noun_name is not none { return }
   rival = rivals.first_where(it => it.id != chosen.id()) else return
   fail BadEntry {
     message: "“{piece.spelling}” may be the noun on line {rival.line}, which was left out.",
+  }
+}
+
+fn check_tick_undisputed(noun: Noun, left_out: [LeftOut]) fails BadEntry {
+  row = left_out.first_where(it => it.disputes_tick and it.id == noun.id()) else return
+  fail BadEntry {
+    message: "Its spelling depends on whether “{noun.name()}” joins with a hyphen, and line {row.line} doesn't agree with the glossary.",
   }
 }
