@@ -1,12 +1,11 @@
 import icons { Icon }
-import widgets/dialog
-import widgets/toasts
 import ../parts/tiles { JoinedWord, NounTag }
 import ../rules/compound { Compound }
-import ../rules/noun { read_english, tidy }
+import ../rules/noun { read_english }
 import ../rules/picking { Pick, join_picks, pick }
 import ../saved
-import ./noun_search { NounSearch }
+import ./entry_dialog { EntryDialog, saver }
+import ./noun_search { NounSearch, check_no_search }
 
 fn picks_of(compound: Compound) -> List<Pick> {
   compound.links.map(link => Pick { noun: link.noun, form: link.form }) + [pick(compound.last)]
@@ -17,63 +16,43 @@ pub view CompoundDialog(before: Compound?, on.close) {
   var picks: List<Pick> = before.map(picks_of) else []
   var english: Text = before?.english else ""
   var search = ""
-  var problem = ""
+  live saving = saver(on.close: on.close())
   live title = if before is none { "New compound" } else { "Edit compound" }
   live preview: Compound? = join_picks(@picks) catch _ { none }
 
+  // The form's `on.input` won't do here, since adding or taking out a part isn't an input event.
   task clear_problem {
     restart on @picks, @english, @search
 
-    @problem = ""
+    @saving.clear_problem()
   }
 
   fn entered() -> Compound {
+    check_no_search(@search, "Add a part", "added as a part")
     joined = join_picks(@picks)
     Compound { ..joined, english: read_english(@english, joined.spelling()) }
   }
 
   fn save() {
-    left = tidy(@search)
-    if not left.is_empty() {
-      @problem =
-        "“{left}” hasn't been added as a part. Pick it from the list, or empty “Add a part”."
-      return
-    }
-
-    compound = entered() catch bad {
-      @problem = bad.message
-      return
-    }
-
-    saved.save_compound(before, compound) catch refusal {
-      @problem = refusal.message()
-      return
-    }
-
-    if not saved.has_save_failed { toasts.show("Approved “{compound.name()}”.", kind: :success) }
-    on.close()
+    @saving.attempt(() => {
+      compound = entered()
+      saved.save_compound(before, compound)
+      "Approved “{compound.name()}”."
+    })
   }
 
-  <dialog.AlertDialog aria-label={@title} on.close={on.close()}>
-    <form on.submit={save()}>
-      <h2>{@title}</h2>
-      // Enter is how a part is added, so it never sends the form, even with Shift.
-      <NounSearch
-        label="Add a part"
-        search={edit @search}
-        on.pick={@picks.push(pick(value))}
-        on.keydown={if event.key == "Enter" { event.prevent_default() }}
-      />
-      if not @picks.is_empty() { <PickedParts picks={edit @picks}/> }
-      if @preview is some(compound) { <p class="preview"><JoinedWord compound={compound}/></p> }
-      <label>"In English" <input autocomplete="off" value={edit @english}/></label>
-      if not @problem.is_empty() { <p class="alert danger" role="alert">{@problem}</p> }
-      <footer>
-        <button type="button" on.click={on.close()}>"Cancel"</button>
-        <button class="primary">"Approve"</button>
-      </footer>
-    </form>
-  </dialog.AlertDialog>
+  <EntryDialog title={@title} saving={@saving} button="Approve" on.submit={save()}>
+    // Enter is how a part is added, so it never sends the form, even with Shift.
+    <NounSearch
+      label="Add a part"
+      search={edit @search}
+      on.pick={@picks.push(pick(value))}
+      on.keydown={if event.key == "Enter" { event.prevent_default() }}
+    />
+    if not @picks.is_empty() { <PickedParts picks={edit @picks}/> }
+    if @preview is some(compound) { <p class="preview"><JoinedWord compound={compound}/></p> }
+    <label>"In English" <input autocomplete="off" value={edit @english}/></label>
+  </EntryDialog>
 }
 
 view PickedParts(edit picks: List<Pick>) {

@@ -1,12 +1,11 @@
 // Adding a leftover to the glossary. The page fills in its letters, and the team gives the rest.
-import widgets/dialog
-import widgets/toasts
 import ../parts/tiles { NounTag }
 import ../rules/leftovers { Leftover }
-import ../rules/noun { Noun, Spelling, tidy }
+import ../rules/noun { Noun, Spelling }
 import ../saved
+import ./entry_dialog { EntryDialog, saver }
 import ./noun_dialog { NounDialog }
-import ./noun_search { NounSearch }
+import ./noun_search { NounSearch, check_no_search }
 
 pub type Mend = new_noun(Leftover) | give_form(Leftover)
 
@@ -61,53 +60,46 @@ fn with_form(noun: Noun, form: Spelling) -> Noun {
 view FormDialog(form: Spelling, needs_tick: Bool, on.close) {
   var picked: Noun? = none
   var search = ""
-  var problem = ""
+  live saving = saver(on.close: on.close())
   live title = "Give “{form}-” to a noun"
 
   fn save() {
     noun = @picked else return
-    left = tidy(@search)
-    if not left.is_empty() {
-      @problem = "“{left}” hasn't been picked. Pick it from the list, or empty “Find the noun”."
-      return
-    }
-
-    saved.save_noun(noun, with_form(noun, form)) catch refusal {
-      @problem = refusal.message()
-      return
-    }
-
-    if not saved.has_save_failed { toasts.show("Saved “{noun.name()}”.", kind: :success) }
-    on.close()
+    @saving.attempt(() => {
+      check_no_search(@search, "Find the noun", "picked")
+      saved.save_noun(copy noun, with_form(noun, form))
+      "Saved “{noun.name()}”."
+    })
   }
 
-  <dialog.AlertDialog aria-label={@title} on.close={on.close()}>
-    <form on.submit={save()} on.input={@problem = ""}>
-      <h2>{@title}</h2>
-      <NounSearch
-        label="Find the noun"
-        search={edit @search}
-        on.pick={(@picked, @problem) = (value, "")}
-      />
-      if @picked is some(noun) {
-        forms = with_form(noun, form).forms.map(it => "{it}-").join(", ")
-        <p class="outcome">
-          <NounTag gender={noun.gender} word={noun.word}/>
-          " ({noun.english}) will join as "
-          <span class="swedish" lang="sv">{forms}</span>
-        </p>
-        if noun.joins_with_hyphen != needs_tick {
-          verb = if needs_tick { "tick" } else { "untick" }
-          <p class="alert warning">
-            "To spell the term, you'd also have to edit “{noun.name()}” and {verb} “Joins with a hyphen”."
-          </p>
-        }
+  <EntryDialog
+    title={@title}
+    saving={@saving}
+    can_save={@picked is not none}
+    on.submit={save()}
+    on.input={@saving.clear_problem()}
+  >
+    <NounSearch
+      label="Find the noun"
+      search={edit @search}
+      on.pick={
+        @picked = value
+        @saving.clear_problem()
       }
-      if not @problem.is_empty() { <p class="alert danger" role="alert">{@problem}</p> }
-      <footer>
-        <button type="button" on.click={on.close()}>"Cancel"</button>
-        <button class="primary" disabled={@picked is none}>"Save"</button>
-      </footer>
-    </form>
-  </dialog.AlertDialog>
+    />
+    if @picked is some(noun) {
+      forms = with_form(noun, form).forms.map(it => "{it}-").join(", ")
+      <p class="outcome">
+        <NounTag gender={noun.gender} word={noun.word}/>
+        " ({noun.english}) will join as "
+        <span class="swedish" lang="sv">{forms}</span>
+      </p>
+      if noun.joins_with_hyphen != needs_tick {
+        verb = if needs_tick { "tick" } else { "untick" }
+        <p class="alert warning">
+          "To spell the term, you'd also have to edit “{noun.name()}” and {verb} “Joins with a hyphen”."
+        </p>
+      }
+    }
+  </EntryDialog>
 }

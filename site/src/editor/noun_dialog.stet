@@ -1,9 +1,8 @@
 import widgets/combobox { MultiSelect, Option }
-import widgets/dialog
-import widgets/toasts
 import ../rules/glossary { Glossary, corrected }
 import ../rules/noun { Gender, Noun, read_noun, tidy, without_last_vowel }
 import ../saved
+import ./entry_dialog { EntryDialog, saver }
 
 // `before` is none for a new noun, which may start with its word, its forms or its tick filled in.
 pub view NounDialog(
@@ -20,7 +19,7 @@ pub view NounDialog(
     before?.forms.map(form => option(form)) else new_forms.map(form => option(form))
   var joins_with_hyphen: Bool = before?.joins_with_hyphen else starts_ticked
   var search = ""
-  var problem = ""
+  live saving = saver(on.close: on.close())
   live title = if before is none { "New noun" } else { "Edit noun" }
 
   fn entered() -> Noun {
@@ -35,72 +34,62 @@ pub view NounDialog(
   }
 
   fn save() {
-    noun = entered() catch bad {
-      @problem = bad.message
-      return
-    }
-
-    saved.save_noun(before, noun) catch refusal {
-      @problem = refusal.message()
-      return
-    }
-
-    if not saved.has_save_failed { toasts.show("Saved “{noun.name()}”.", kind: :success) }
-    on.close()
+    @saving.attempt(() => {
+      noun = entered()
+      saved.save_noun(before, noun)
+      "Saved “{noun.name()}”."
+    })
   }
 
-  <dialog.AlertDialog aria-label={@title} on.close={on.close()}>
-    <form on.submit={save()} on.input={@problem = ""}>
-      <h2>{@title}</h2>
-      <label>
-        "Swedish" <input lang="sv" autocapitalize="off" autocomplete="off" value={edit @word}/>
-      </label>
-      <fieldset>
-        <legend>"Gender"</legend>
-        <div class="row" style.--gap="1.75rem">
-          for choice in Gender.all {
-            <label>
-              <input
-                type="radio"
-                name="gender"
-                checked={@gender == choice}
-                on.change={@gender = choice}
-              />
-              {choice.name}
-            </label>
-          }
-        </div>
-      </fieldset>
-      <div class="stack" style.--gap="0.35rem">
-        <label for="forms">"Joining forms"</label>
-        <MultiSelect
-          id="forms"
-          allows_custom={true}
-          no_options=""
-          chosen={@forms}
-          options={usual_forms(@word, @search)}
-          on.search={@search = value}
-          on.change={@forms = value}
-        />
-        <small class="muted">
-          "How it's written before another part. Type it, or pick a suggestion. Without one, the noun can only come last."
-        </small>
+  <EntryDialog
+    title={@title}
+    saving={@saving}
+    on.submit={save()}
+    on.input={@saving.clear_problem()}
+  >
+    <label>
+      "Swedish" <input lang="sv" autocapitalize="off" autocomplete="off" value={edit @word}/>
+    </label>
+    <fieldset>
+      <legend>"Gender"</legend>
+      <div class="row" style.--gap="1.75rem">
+        for choice in Gender.all {
+          <label>
+            <input
+              type="radio"
+              name="gender"
+              checked={@gender == choice}
+              on.change={@gender = choice}
+            />
+            {choice.name}
+          </label>
+        }
       </div>
-      <label>
-        <input type="checkbox" checked={edit @joins_with_hyphen}/>
-        "Joins with a hyphen"
-      </label>
-      <label>"In English" <input autocomplete="off" value={edit @english}/></label>
-      if not @respelled.is_empty() {
-        <p class="alert warning respelled">"This also changes {@respelled.join(", ")}."</p>
-      }
-      if not @problem.is_empty() { <p class="alert danger" role="alert">{@problem}</p> }
-      <footer>
-        <button type="button" on.click={on.close()}>"Cancel"</button>
-        <button class="primary">"Save"</button>
-      </footer>
-    </form>
-  </dialog.AlertDialog>
+    </fieldset>
+    <div class="stack" style.--gap="0.35rem">
+      <label for="forms">"Joining forms"</label>
+      <MultiSelect
+        id="forms"
+        allows_custom={true}
+        no_options=""
+        chosen={@forms}
+        options={usual_forms(@word, @search)}
+        on.search={@search = value}
+        on.change={@forms = value}
+      />
+      <small class="muted">
+        "How it's written before another part. Type it, or pick a suggestion. Without one, the noun can only come last."
+      </small>
+    </div>
+    <label>
+      <input type="checkbox" checked={edit @joins_with_hyphen}/>
+      "Joins with a hyphen"
+    </label>
+    <label>"In English" <input autocomplete="off" value={edit @english}/></label>
+    if not @respelled.is_empty() {
+      <p class="alert warning respelled">"This also changes {@respelled.join(", ")}."</p>
+    }
+  </EntryDialog>
 }
 
 fn option(form: Str) -> Option { Option { value: form, label: form } }

@@ -1,10 +1,10 @@
 import widgets/combobox { Combobox }
 import ../parts/tiles { NounTag }
-import ../rules/noun { Noun }
+import ../rules/noun { BadEntry, Noun, tidy }
 import ../rules/picking { find_nouns }
 import ../saved
 
-// `search` is what has been typed and not yet picked. A dialog mustn't save as if it weren't there.
+// `search` is what has been typed and not yet picked.
 pub view NounSearch(label: Str, edit search: Text, on.pick: Noun, ...div) {
   <div class="stack" style.--gap="0.35rem" ...>
     <label for="noun-search">{label}</label>
@@ -26,4 +26,13 @@ pub view NounSearch(label: Str, edit search: Text, on.pick: Noun, ...div) {
       }
     </Combobox>
   </div>
+}
+
+// A dialog mustn't save as if a search weren't there. `outcome` is what picking a noun does to it.
+pub fn check_no_search(search: Str, label: Str, outcome: Str) fails BadEntry {
+  left = tidy(search)
+  if left.is_empty() { return }
+  fail BadEntry {
+    message: "“{left}” hasn't been {outcome}. Pick it from the list, or empty “{label}”.",
+  }
 }
