@@ -1,12 +1,11 @@
 // The exercise in which the learner only chooses the article.
+import ../parts/clicks { is_first_click }
 import ../rules/compound { Compound }
 import ../rules/noun { Gender }
 import ./session
 
 pub view ArticleCard(compound: Compound) {
-  // The second half of a double click on Next may land here, and isn't an answer.
-  fn choose(gender: Gender, click_count: Int) {
-    if click_count > 1 { return }
+  fn choose(gender: Gender) {
     session.choose_article(gender)
     session.check()
   }
@@ -19,7 +18,11 @@ pub view ArticleCard(compound: Compound) {
     </hgroup>
     <div class="choices">
       for gender in Gender.all {
-        <button class={gender.name} lang="sv" on.click={choose(gender, event.click_count)}>
+        <button
+          class={gender.name}
+          lang="sv"
+          on.click={if is_first_click(event) { choose(gender) }}
+        >
           {gender.name}
         </button>
       }

@@ -1,5 +1,6 @@
 // An answer's marks, and what its misses were traced to.
 import icons { Icon }
+import ../parts/clicks { is_first_click }
 import ../parts/mark_icon { MarkIcon }
 import ../parts/tiles { JoinedTiles }
 import ../parts/topic_name { TopicName }
@@ -41,14 +42,14 @@ pub view Feedback(turn: Turn) {
   </div>
 }
 
-// The double click or the held Enter that checked an answer mustn't also dismiss its marks.
+// The held Enter that checked an answer mustn't also dismiss its marks.
 view NextButton() {
   <button
     class="primary large next"
     autofocus
     aria-describedby="feedback"
     on.keydown={if event.repeat and event.key == "Enter" { event.prevent_default() }}
-    on.click={if event.click_count < 2 { session.go_on() }}
+    on.click={if is_first_click(event) { session.go_on() }}
   >
     "Next"
     <Icon name={icons.arrow_right}/>

@@ -1,4 +1,5 @@
 import icons { Icon }
+import ../parts/clicks { is_first_click }
 import ../parts/tiles { JoinedWord, NounTag }
 import ../rules/compound { Compound }
 import ../rules/noun { read_english }
@@ -70,7 +71,7 @@ view PickedParts(edit picks: List<Pick>) {
           type="button"
           class="ghost icon small"
           aria-label="Take out {part.noun.word}"
-          on.click={if event.click_count < 2 { _ = @picks.remove(i) }}
+          on.click={if is_first_click(event) { _ = @picks.remove(i) }}
         >
           <Icon name={icons.x}/>
         </button>

@@ -1,6 +1,6 @@
 import icons { Icon }
+import ../parts/clicks { is_first_click }
 
-// A double click on Remove would otherwise take the row that moves up into its place too.
 pub view RowButtons(name: Str, on.open, on.remove) {
   <span>
     <button class="ghost icon small" aria-label="Edit {name}" on.click={on.open()}>
@@ -9,7 +9,7 @@ pub view RowButtons(name: Str, on.open, on.remove) {
     <button
       class="ghost icon small"
       aria-label="Remove {name}"
-      on.click={if event.click_count < 2 { on.remove() }}
+      on.click={if is_first_click(event) { on.remove() }}
     >
       <Icon name={icons.trash}/>
     </button>

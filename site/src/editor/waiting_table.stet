@@ -2,6 +2,7 @@
 import fields
 import icons { Icon }
 import extra/data_table { DataTable, actions_column, column }
+import ../parts/clicks { is_first_click }
 import ../parts/tiles { NounTag }
 import ../rules/compound { Compound }
 import ../rules/leftovers { leftovers_of }
@@ -70,7 +71,7 @@ pub view WaitingTable(on.mend: Mend) {
         "actions" => <button
           class="ghost icon small"
           aria-label="Dismiss {title(row.term)}"
-          on.click={if event.click_count < 2 { settling.dismiss(row.term) }}
+          on.click={if is_first_click(event) { settling.dismiss(row.term) }}
         >
           <Icon name={icons.x}/>
         </button>
@@ -112,14 +113,13 @@ view Readings(row: TermRow, on.mend: Mend) {
   </div>
 }
 
-// A double click would otherwise approve the reading that moves up into this one's place too.
 view ApproveButton(reading: Compound) {
   nouns = reading.nouns().map(noun => noun.name()).join(", ")
 
   <button
     class="small"
     aria-label="Approve {reading.pieces().join(" + ")} ({nouns}) as {reading.english}"
-    on.click={if event.click_count < 2 { settling.approve(reading) }}
+    on.click={if is_first_click(event) { settling.approve(reading) }}
   >
     "Approve"
   </button>
