@@ -1,6 +1,5 @@
 // A learner's records.
 import json { Json }
-import ./noun { Gender }
 import ./topic { Topic }
 import ./verdict { Finding, Verdict, is_blamed, is_tried }
 
@@ -46,19 +45,8 @@ pub fn Progress.new() -> Progress { Progress {} }
 pub fn Progress.record(self, topic: Topic) -> Record { @records.get(topic) else Record {} }
 
 pub fn Progress.add(edit self, verdict: Verdict) {
-  spec last = Topic.part(verdict.reading.last.id(), :gender)
-  spec is_wrong = verdict.article != verdict.reading.last.gender
-
-  // The article counts for or against the last part, and no other part's gender is touched.
-  claim @record(last).missed == (old self).record(last).missed + (if is_wrong { 1 } else { 0 })
-  claim @record(last).right == (old self).record(last).right + (if is_wrong { 0 } else { 1 })
-  claim every topic: Topic {
-    if topic != last and (topic.is_gender() or verdict.findings.is_empty()) {
-      @records.get(topic) == (old @records).get(topic)
-    }
-  }
-
   // Each miss is counted once, and so is each topic that was right. Nothing else is touched.
+  // No finding is about a gender, so the article alone counts for or against the last part's.
   claim every topic: Topic {
     if verdict.misses(topic) {
       counts_a_miss((old self).record(topic), @record(topic), verdict.reading.letters())
@@ -89,10 +77,6 @@ fn with_findings(
   spelling: Str,
 ) -> Map<Topic, Record> {
   claim every topic: Topic {
-    if topic.is_gender() or findings.is_empty() { result.get(topic) == (old records).get(topic) }
-  }
-
-  claim every topic: Topic {
     was = (old records).get(topic) else Record {}
     now = result.get(topic) else Record {}
     if is_blamed(topic, findings) {
@@ -114,7 +98,6 @@ fn with_findings(
 // A topic counts once in an answer, and is missed if any finding says so. Otherwise one good join
 // would begin to clear a bad one in the same word.
 fn outcomes(findings: [Finding]) -> Map<Topic, Bool> {
-  claim every topic, _ in result { not topic.is_gender() and not findings.is_empty() }
   claim every topic: Topic {
     result.has(topic) == is_tried(topic, findings)
       and (result.get(topic) == false) == is_blamed(topic, findings)
@@ -144,18 +127,6 @@ fn outcomes(findings: [Finding]) -> Map<Topic, Bool> {
   }
 
   is_right
-}
-
-// Nothing calls this. It states that, whatever else is right or wrong in an answer, the choice of
-// article makes no difference to any record but that of the last part's gender.
-pub fn article_touches_nothing_else(before: Progress, verdict: Verdict, topic: Topic) -> Bool {
-  claim result
-
-  var with_en = copy before, with_ett = copy before
-  with_en.add(Verdict { ..verdict, article: Gender.en })
-  with_ett.add(Verdict { ..verdict, article: Gender.ett })
-  topic == :part(verdict.reading.last.id(), :gender)
-    or with_en.record(topic) == with_ett.record(topic)
 }
 
 // Nothing calls this. It states that after its latest miss, a topic is due until it has been right

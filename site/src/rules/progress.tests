@@ -1,4 +1,5 @@
 import ./words { drake, egg, join, plain, skaft, strid, yxa }
+import ./noun { Gender }
 
 fn after(verdicts: [Verdict]) -> Progress {
   var progress = Progress()

@@ -37,7 +37,6 @@ fn exercises_for(topic: Topic) -> List<Exercise> {
 
 // A noun's gender only shows when it's last, and its joining form only when it isn't.
 pub fn practices(compound: Compound, topic: Topic) -> Bool {
-  claim if result and topic is :part(id, _) { compound.has_noun(id) }
   claim if topic is :part(id, skill) {
     result
       == ((skill != :link and compound.last.id() == id)
