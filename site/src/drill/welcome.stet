@@ -8,7 +8,11 @@ import ./session
 // The best example has a linking s, and a first part whose article loses.
 fn teaching_value(compound: Compound) -> (Bool, Bool, Bool) {
   first = compound.links[0]
-  (compound.links.size == 1, first.change() == :adds_s, first.noun.gender != compound.gender())
+  (
+    compound.links.size == 1,
+    first.change_to_explain() == :adds_s,
+    first.noun.gender != compound.gender(),
+  )
 }
 
 pub view Welcome() {

@@ -48,7 +48,7 @@ fn explain_miss(finding: Finding, reading: Compound) -> Text? {
 fn explain_link(link: Link) -> Text {
   word = link.noun.word
   ending = if link.noun.joins_with_hyphen { " It joins with a hyphen." } else { "" }
-  match link.change() {
+  match link.change_to_explain() {
     :stays if link.noun.joins_with_hyphen => "“{word}” joins with a hyphen: “{link.form}-”."
     :stays => "“{word}” joins as it is."
     :adds_s => "“{word}” adds an s: “{link.form}-”.{ending}"

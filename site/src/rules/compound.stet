@@ -28,7 +28,8 @@ pub table Change | label: Str {
   other          | "Another change"
 }
 
-pub fn Link.change(self) -> Change {
+// The one name that the page gives the join when it explains it.
+pub fn Link.change_to_explain(self) -> Change {
   if @form == @noun.word { return :stays }
   if @form == "{@noun.word}s" { return :adds_s }
   if without_last_vowel(@noun.word) == @form { :loses_vowel } else { :other }
@@ -60,17 +61,18 @@ pub spec fn names_join(noun: Noun, form: Str, change: Change) -> Bool {
   becomes(noun.word, form, change) or (noun.joins_with_hyphen and change == :other)
 }
 
+// The names that the habits go by, which are the one that's explained and sometimes more.
 // "arbete" becomes "arbets", so it's as fair to say that it loses a vowel as that it adds an s.
-pub fn Link.shows(self, change: Change) -> Bool {
+pub fn Link.counts_for_habits_as(self, change: Change) -> Bool {
   swaps_vowel_for_s = without_last_vowel(@noun.word) is some(stem) and @form == "{stem}s"
-  change == @change() or (swaps_vowel_for_s and change != :stays)
+  change == @change_to_explain() or (swaps_vowel_for_s and change != :stays)
 }
 
-// Whether a learner may give the join this name. That's wider than `shows`, which the habits go by.
-pub fn Link.accepts(self, change: Change) -> Bool {
+// The names that the marks go by. A learner may give any that the habits go by, and a few more.
+pub fn Link.is_marked_right_as(self, change: Change) -> Bool {
   claim result == names_join(@noun, @form, change)
 
-  @shows(change)
+  @counts_for_habits_as(change)
     or (change == :adds_s and @adds_vowel_and_s())
     or (change == :loses_vowel and @loses_vowel_and_double())
     or (change == :other and @noun.joins_with_hyphen)

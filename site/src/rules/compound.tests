@@ -15,22 +15,23 @@ test "a ticked noun has a hyphen after it, unless it comes last" {
 }
 
 test "a joining form is described by how it differs from its noun" {
-  expect link("eld", "eld").change() == :stays
-  expect link("is", "is").change() == :stays
-  expect link("strid", "strids").change() == :adds_s
-  expect link("drake", "drak").change() == :loses_vowel
-  expect link("gata", "gatu").change() == :other
-  expect link("troll", "trol").change() == :other
+  expect link("eld", "eld").change_to_explain() == :stays
+  expect link("is", "is").change_to_explain() == :stays
+  expect link("strid", "strids").change_to_explain() == :adds_s
+  expect link("drake", "drak").change_to_explain() == :loses_vowel
+  expect link("gata", "gatu").change_to_explain() == :other
+  expect link("troll", "trol").change_to_explain() == :other
 }
 
-test "a form that swaps its vowel for an s shows both changes" {
-  expect Change.all.filter(change => link("arbete", "arbets").shows(change))
+test "a form that swaps its vowel for an s counts for the habits of both changes" {
+  expect Change.all.filter(change => link("arbete", "arbets").counts_for_habits_as(change))
     == [:adds_s, :loses_vowel, :other]
-  expect Change.all.filter(change => link("strid", "strids").shows(change)) == [:adds_s]
+  expect Change.all.filter(change => link("strid", "strids").counts_for_habits_as(change))
+    == [:adds_s]
 }
 
 fn names(word: Str, form: Str) -> List<Change> {
-  Change.all.filter(change => link(word, form).accepts(change))
+  Change.all.filter(change => link(word, form).is_marked_right_as(change))
 }
 
 test "a vowel and an s are an added s only if there's one vowel, after the whole noun" {

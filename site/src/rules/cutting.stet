@@ -119,7 +119,7 @@ fn mark_supported(
     candidates = leads(glossary, pieces[i])
     here: read Link? = asked.links.get(links.size)
     lead = try candidates.max_by(
-      it => (it.link.accepts(change), asked.links.has(it.link), here == it.link)
+      it => (it.link.is_marked_right_as(change), asked.links.has(it.link), here == it.link)
     )
     links += lead.before + [lead.link]
     findings += mark_lead(lead.link, change)
@@ -137,8 +137,10 @@ fn mark_lead(link: Link, change: Change) -> List<Finding> {
   claim result.all(finding => finding.is_right()) == names_join(link.noun, link.form, change)
 
   var findings: List<Finding> = [:cut_out(link.noun)]
-  findings.push(if link.accepts(change) { :change_named(link) } else { :change_misnamed(link) })
-  if link.shows(:adds_s) { findings.push(:s_kept) }
+  findings.push(
+    if link.is_marked_right_as(change) { :change_named(link) } else { :change_misnamed(link) }
+  )
+  if link.counts_for_habits_as(:adds_s) { findings.push(:s_kept) }
   findings
 }
 
@@ -153,7 +155,7 @@ fn trace_miscuts(glossary: Glossary, asked: Compound, pieces: [Text]) -> List<Fi
   for i, noun in nouns {
     inside = cuts.filter(cut => edges[i] < cut < edges[i + 1])
     if asked.links.get(i) is some(link)
-        and link.shows(:adds_s)
+        and link.counts_for_habits_as(:adds_s)
         and inside == [edges[i] + link.form.size - 1] {
       findings.push(:s_strayed(link))
     } else if not inside.is_empty() {

@@ -49,7 +49,7 @@ pub fn practices(compound: Compound, topic: Topic) -> Bool {
     :part(id, _) => compound.has_noun(id)
     :habit(:spaces | :wrong_order) => true
     :habit(:hyphens) => compound.has_closed_join()
-    :habit(:stray_s) => compound.links.any(link => link.shows(:adds_s))
+    :habit(:stray_s) => compound.links.any(link => link.counts_for_habits_as(:adds_s))
     :habit(habit) => compound.links.any(link => tempting_habits(link).has(habit))
   }
 }

@@ -11,7 +11,8 @@ pub table Skill | label: Str {
 
 pub Skill is Json
 
-// Spelling only keeps a typing slip from being blamed on one of these.
+// The skills that a round is scored in. Spelling is for the misses that shouldn't be blamed on one
+// of these: a slip in a noun's stem, a part that's left out, and parts in the wrong order.
 pub const main_skills: List<Skill> = [:split, :link, :gender]
 
 pub table Habit | label: Str                             | cure: Str {

@@ -83,13 +83,17 @@ pub fn tempting_habits(link: Link) -> List<Habit> {
   if link.noun.joins_with_hyphen { return [] }
   has_linking_s = link.form.ends_with("s") and link.form != link.stem()
   about_s = if has_linking_s { Habit.missing_s } else { Habit.extra_s }
-  if link.shows(:loses_vowel) { [about_s, :kept_vowel] } else { [about_s] }
+  if link.counts_for_habits_as(:loses_vowel) { [about_s, :kept_vowel] } else { [about_s] }
 }
 
 fn habit_behind(link: Link, written: Str) -> Habit? {
   if "{written}s" == link.form { return :missing_s }
   if written == "{link.form}s" { return :extra_s }
-  if written == link.noun.word and link.shows(:loses_vowel) { :kept_vowel } else { none }
+  if written == link.noun.word and link.counts_for_habits_as(:loses_vowel) {
+    :kept_vowel
+  } else {
+    none
+  }
 }
 
 // `reading` is the compound that the answer was marked against. It's the one that was asked, unless

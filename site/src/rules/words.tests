@@ -78,7 +78,7 @@ pub fn right_answer(compound: Compound) -> Draft {
   for link in compound.links {
     letters += link.piece().char_count()
     draft.toggle_cut(letters)
-    draft.changes[link.piece()] = link.change()
+    draft.changes[link.piece()] = link.change_to_explain()
   }
 
   draft
