@@ -2,7 +2,7 @@
 // that the glossary supports is a fair answer.
 import icons { Icon }
 import ../rules/compound { Change, Compound }
-import ../rules/noun { with_hyphen }
+import ../rules/noun { shown_leading }
 import ../saved
 import ./controls { ArticleChoice, CheckButton }
 import ./session
@@ -53,7 +53,7 @@ view CuttableWord(word: Str) {
 }
 
 view LeadingPiece(piece: Str, is_before_hyphen: Bool) {
-  shown: Text = if is_before_hyphen { piece } else { with_hyphen(piece) }
+  shown: Text = if is_before_hyphen { piece } else { shown_leading(piece) }
 
   <div class="piece">
     <div><b lang="sv">{shown}</b><small>"How does the noun join?"</small></div>

@@ -2,7 +2,7 @@ import icons { Icon }
 import ../parts/clicks { is_first_click }
 import ../parts/tiles { JoinedWord, NounTag }
 import ../rules/compound { Compound }
-import ../rules/noun { read_english }
+import ../rules/noun { read_english, shown_leading }
 import ../rules/picking { Pick, join_picks, pick }
 import ../saved
 import ./entry_dialog { EntryDialog, saver }
@@ -64,7 +64,7 @@ view PickedParts(edit picks: List<Pick>) {
         if i < @picks.size - 1 and part.noun.forms.size > 1 {
           <select aria-label="Form of {part.noun.word}" value={edit @picks[i].form}>
             <option value="">"Choose a form"</option>
-            for form in part.noun.forms { <option value={form}>"{form}-"</option> }
+            for form in part.noun.forms { <option value={form}>{shown_leading(form)}</option> }
           </select>
         }
         <button

@@ -1,7 +1,7 @@
 // Adding a leftover to the glossary. The page fills in its letters, and the team gives the rest.
 import ../parts/tiles { NounTag }
 import ../rules/leftovers { Leftover }
-import ../rules/noun { Noun, Spelling }
+import ../rules/noun { Noun, Spelling, shown_leading }
 import ../saved
 import ./entry_dialog { EntryDialog, saver }
 import ./noun_dialog { NounDialog }
@@ -61,7 +61,7 @@ view FormDialog(form: Spelling, needs_tick: Bool, on.close) {
   var picked: Noun? = none
   var search = ""
   live saving = saver(on.close: on.close())
-  live title = "Give “{form}-” to a noun"
+  live title = "Give “{shown_leading(form)}” to a noun"
 
   fn save() {
     noun = @picked else return
@@ -88,7 +88,7 @@ view FormDialog(form: Spelling, needs_tick: Bool, on.close) {
       }
     />
     if @picked is some(noun) {
-      forms = with_form(noun, form).forms.map(it => "{it}-").join(", ")
+      forms = with_form(noun, form).shown_forms()
       <p class="outcome">
         <NounTag gender={noun.gender} word={noun.word}/>
         " ({noun.english}) will join as "

@@ -21,7 +21,7 @@ fn noun_rows(glossary: Glossary) -> List<NounRow> {
   glossary.nouns.values().map(noun => NounRow {
     noun,
     order: swedish_order(noun.word),
-    forms: noun.forms.map(form => "{form}-").join(", "),
+    forms: noun.shown_forms(),
     compounds: counts.get(noun.id()) else 0,
   })
 }

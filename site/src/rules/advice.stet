@@ -1,6 +1,6 @@
 // Puts a verdict into words.
 import ./compound { Compound, Link }
-import ./noun { with_hyphen }
+import ./noun { shown_leading }
 import ./topic { Skill }
 import ./verdict { Finding, Verdict }
 
@@ -33,12 +33,12 @@ fn explain_miss(finding: Finding, reading: Compound) -> Text? {
     :misspelled(noun, "") => "“{noun.word}” is missing."
     :misspelled(noun, written) => "You wrote “{written}” for “{noun.word}”."
     :mislinked(link, written)
-      if link.noun.forms.any(form => form + link.noun.joiner() == written) => "“{with_hyphen(written)}” is a form of “{link.noun.word}” too, but this word uses “{link.form}-”."
+      if link.noun.forms.any(form => form + link.noun.joiner() == written) => "“{shown_leading(written)}” is a form of “{link.noun.word}” too, but this word uses “{shown_leading(link.form)}”."
     :mislinked(link, written) if link.noun.joins_with_hyphen =>
       "{explain_link(link)} You wrote “{written}”."
-    :mislinked(link, written) => "{explain_link(link)} You wrote “{with_hyphen(written)}”."
+    :mislinked(link, written) => "{explain_link(link)} You wrote “{shown_leading(written)}”."
     :miscut(noun) => "You missed the edges of “{noun.word}” ({noun.english})."
-    :s_strayed(link) => "The s belongs to “{link.form}-”, so the cut comes after it."
+    :s_strayed(link) => "The s belongs to “{shown_leading(link.form)}”, so the cut comes after it."
     :change_misnamed(link) => explain_link(link)
     :one_word | :unspaced | :ordered | :spelled(_) | :linked(_) => none
     :cut_out(_) | :s_kept | :change_named(_) => none
@@ -47,13 +47,14 @@ fn explain_miss(finding: Finding, reading: Compound) -> Text? {
 
 fn explain_link(link: Link) -> Text {
   word = link.noun.word
+  form = shown_leading(link.form)
   ending = if link.noun.joins_with_hyphen { " It joins with a hyphen." } else { "" }
   match link.change_to_explain() {
-    :stays if link.noun.joins_with_hyphen => "“{word}” joins with a hyphen: “{link.form}-”."
+    :stays if link.noun.joins_with_hyphen => "“{word}” joins with a hyphen: “{form}”."
     :stays => "“{word}” joins as it is."
-    :adds_s => "“{word}” adds an s: “{link.form}-”.{ending}"
-    :loses_vowel => "“{word}” loses its {word.trim_prefix(link.form)}: “{link.form}-”.{ending}"
-    :other => "“{word}” becomes “{link.form}-”.{ending}"
+    :adds_s => "“{word}” adds an s: “{form}”.{ending}"
+    :loses_vowel => "“{word}” loses its {word.trim_prefix(link.form)}: “{form}”.{ending}"
+    :other => "“{word}” becomes “{form}”.{ending}"
   }
 }
 

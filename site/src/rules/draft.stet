@@ -3,7 +3,7 @@ import ./building { mark_building }
 import ./compound { Change, Compound, letters_of }
 import ./cutting { Cutting, cutting_ignores_article, mark_cutting }
 import ./glossary { Glossary }
-import ./noun { Gender, tidy, with_hyphen }
+import ./noun { Gender, shown_leading, tidy }
 import ./progress { Progress }
 import ./question { Question }
 import ./splits { attach_linking_letters, can_end_as, can_lead_by, cut_at, has_last_part, supports }
@@ -153,7 +153,7 @@ fn Draft.cutting(self, pieces: [Text]) -> Cutting fails Unfinished {
 
   changes = pieces[..pieces.size - 1].map(piece => {
     @changes.get(piece)
-      else fail Unfinished { hint: "Say how the noun changed to become “{with_hyphen(piece)}”." }
+      else fail Unfinished { hint: "Say how the noun changed to become “{shown_leading(piece)}”." }
   })
 
   Cutting { pieces, changes, article: @chosen_article() }

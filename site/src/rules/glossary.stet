@@ -2,7 +2,7 @@
 import json { Json }
 import unicode
 import ./compound { Compound, Link }
-import ./noun { Noun, NounId }
+import ./noun { Noun, NounId, shown_leading }
 
 pub type Glossary {
   pub readonly nouns: Map<NounId, Noun> = Map(),
@@ -28,7 +28,7 @@ pub fn Refusal.message(self) -> Text {
     :noun_exists(name) => "The glossary already has “{name}”."
     :noun_in_use(example) => "This noun is part of “{example}”. Remove its compounds first."
     :form_in_use(form, example) =>
-      "“{example}” uses the form “{form}-”. Change that compound first."
+      "“{example}” uses the form “{shown_leading(form)}”. Change that compound first."
     :compound_exists(spelling) => "The glossary already has this compound, as “{spelling}”."
     :triple_consonant(spelling) =>
       "“{spelling}” has three of one consonant in a row, and Swedish writes only two. "

@@ -1,6 +1,6 @@
 // What the glossary may lack, for a term that has no reading.
 import extra/text_order
-import ./noun { Spelling, swedish_order }
+import ./noun { Spelling, shown_leading, swedish_order }
 import ./readings { Lexicon }
 import ./term { Term }
 
@@ -15,7 +15,7 @@ pub data Leftover { lack: Lack, letters: Spelling }
 
 // A form has a hyphen at its end, as it does everywhere on the page.
 pub fn Leftover.name(self) -> Text {
-  if @lack == :noun { @letters } else { "{@letters}-" }
+  if @lack == :noun { @letters } else { shown_leading(@letters) }
 }
 
 pub fn leftovers_of(term: Term, lexicon: Lexicon) -> List<Leftover> {

@@ -57,8 +57,11 @@ pub fn read_word(typed: Str) -> Spelling? {
 // Dictionaries write a joining form with a hyphen at its end, so that's allowed.
 pub fn read_form(typed: Str) -> Spelling? { read_word(tidy(typed).trim_suffix("-")) }
 
-// A part that comes before another is shown with one hyphen, whether or not that's its own.
-pub fn with_hyphen(piece: Str) -> Text { "{piece.trim_suffix("-")}-" }
+// A part that comes before another is shown with one hyphen, whether or not that's its own. This
+// is only for showing. `Link.piece` is how the part is spelled in a compound.
+pub fn shown_leading(piece: Str) -> Text { "{piece.trim_suffix("-")}-" }
+
+pub fn Noun.shown_forms(self) -> Text { @forms.map(form => shown_leading(form)).join(", ") }
 
 pub data BadEntry { message: Text }
 
